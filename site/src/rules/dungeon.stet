@@ -1,0 +1,51 @@
+// A dungeon is a tile for each cell of the sheet.
+import ./sheet { Cell, columns, rows }
+import ./tiles { Tile }
+
+pub type Dungeon { tiles: List<Tile> } where tiles.size == columns * rows
+
+pub fn Dungeon.solid_rock() -> Dungeon { Dungeon { tiles: List.filled(columns * rows, Tile.rock) } }
+
+// All that lies beyond the sheet is rock.
+pub fn Dungeon.at(self, cell: Cell) -> Tile {
+  if cell.is_on_sheet() { @tiles[cell.y * columns + cell.x] } else { :rock }
+}
+
+pub fn Dungeon.paint(edit self, cell: Cell, tile: Tile) {
+  claim every other: Cell {
+    @at(other) == if other == cell and cell.is_on_sheet() { tile } else { (old self).at(other) }
+  }
+
+  if cell.is_on_sheet() { @tiles[cell.y * columns + cell.x] = tile }
+}
+
+// The cells that have this tile, in reading order.
+pub fn Dungeon.find(self, tile: Tile) -> List<Cell> {
+  claim every cell: Cell {
+    result.has(cell) == (cell.is_on_sheet() and @at(cell) == tile)
+  }
+
+  sheet.cells().filter(cell => @at(cell) == tile)
+}
+
+// As text, a dungeon has a line of symbols for each row. Whatever a text leaves out is rock.
+pub Dungeon is Shown {
+  fn text(self) -> Text {
+    @tiles.chunks(columns).map(row => row.map(tile => tile.symbol()).join("")).join("\n")
+  }
+}
+
+pub Dungeon is FromText {
+  fn read(text: Str) -> Dungeon? {
+    var dungeon = Dungeon.solid_rock()
+    for y, line in text.lines() {
+      for x, symbol in line.bytes {
+        cell = Cell { x, y }
+        if not cell.is_on_sheet() { return none }
+        dungeon.paint(cell, try Tile.from_symbol(symbol))
+      }
+    }
+
+    dungeon
+  }
+}

@@ -1,0 +1,26 @@
+import random
+import ./dungeon { Dungeon }
+import ./sheet { Cell }
+import ./tiles { Tile }
+
+pub fn drawn(text: Str) -> Dungeon { Dungeon.read(text) else panic("That isn't a dungeon.") }
+
+// The cell that the margins call `label`, such as "B3".
+pub fn at(label: Str) -> Cell {
+  Cell { x: (label[1..].to_int() else panic("That isn't a cell.")) - 1, y: Int(label[0]) - 65 }
+}
+
+// Fills a square in the sheet's corner with tiles that are picked at random from `mix`.
+pub fn scattered(seed: Int, side: Int, mix: [Tile]) -> Dungeon {
+  var dungeon = Dungeon.solid_rock(), dice = random.new(seed)
+  for y in 0..side {
+    for x in 0..side { dungeon.paint(Cell { x, y }, mix[dice.below(mix.size)]) }
+  }
+
+  dungeon
+}
+
+pub const a_bit_of_everything: List<Tile> = List.filled(14, Tile.floor) + [
+  :rock, :rock, :rock, :rock, :water, :deep_water, :door, :secret_door, :trap, :treasure, :stairs,
+  :locked_door(:gold), :locked_door(:ruby), :key(:gold), :key(:ruby),
+]

@@ -1,0 +1,75 @@
+// The sheet of squared paper, and the cells on it.
+import json { Json }
+
+pub const columns = 36
+pub const rows = 26
+
+// A cell may lie off the sheet, as the neighbors of one on its edge do.
+pub data Cell { x: Int, y: Int }
+pub Cell is Json
+
+// Every cell of the sheet, in reading order.
+pub fn cells() -> List<Cell> {
+  claim every cell: Cell { result.has(cell) == cell.is_on_sheet() }
+
+  var found = List<Cell>()
+  for y in 0..rows {
+    invariant every cell: Cell { found.has(cell) == (cell.is_on_sheet() and cell.y < y) }
+
+    for x in 0..columns {
+      invariant every cell: Cell {
+        found.has(cell) == (cell.is_on_sheet() and (cell.y < y or (cell.y == y and cell.x < x)))
+      }
+
+      found.push(Cell { x, y })
+    }
+  }
+
+  found
+}
+
+pub fn Cell.is_on_sheet(self) -> Bool { 0 <= @x < columns and 0 <= @y < rows }
+
+pub fn Cell.moved(self, across: Int, down: Int) -> Cell { Cell { x: @x + across, y: @y + down } }
+
+// Cells that meet only at a corner don't share a side. Neither feet nor light pass between those.
+pub spec fn share_a_side(a: Cell, b: Cell) -> Bool {
+  (a.x == b.x and (a.y == b.y + 1 or a.y == b.y - 1))
+    or (a.y == b.y and (a.x == b.x + 1 or a.x == b.x - 1))
+}
+
+pub fn Cell.neighbors(self) -> List<Cell> {
+  claim every other: Cell { result.has(other) == share_a_side(self, other) }
+
+  [@moved(0, -1), @moved(1, 0), @moved(0, 1), @moved(-1, 0)]
+}
+
+// The eight cells that touch this one, at a side or a corner.
+pub fn Cell.ring(self) -> List<Cell> {
+  @neighbors() + [@moved(-1, -1), @moved(1, -1), @moved(1, 1), @moved(-1, 1)]
+}
+
+pub fn row_letter(row: Int) -> Text { "{Char(u8(65 + row))}" }
+
+// The cell as the sheet's margins name it, such as "C12".
+pub fn Cell.label(self) -> Text { "{row_letter(@y)}{@x + 1}" }
+
+// The cells that can be reached from `starts`, a side at a time, through those that `belongs`
+// accepts.
+pub fn flood(starts: [Cell], belongs: fn(Cell) -> Bool) -> Set<Cell> {
+  var found = Set.of(starts), next = 0
+  while next < found.size {
+    for neighbor in found.key_at(next).neighbors() {
+      if neighbor.is_on_sheet() and belongs(neighbor) { found.add(neighbor) }
+    }
+
+    next += 1
+  }
+
+  found
+}
+
+expect Cell { x: 11, y: 2 }.label() == "C12"
+expect cells().last()?.label() == "Z36"
+expect flood([Cell { x: 0, y: 0 }], cell => cell.x < 3 and cell.y < 2).size == 6
+expect flood([Cell { x: 0, y: 0 }], cell => cell.x == cell.y).size == 1
