@@ -1,0 +1,193 @@
+// Works out where a party can get to, as it collects keys.
+import ./dungeon { Dungeon }
+import ./sheet { Cell, share_a_side }
+import ./tiles { Lock, Tile }
+
+// A route lists cells in an order in which a party could enter them. The party may go back over
+// its tracks, so a cell only has to be beside some earlier one. It never enters a tile in
+// `avoided`.
+pub spec fn is_route(dungeon: Dungeon, avoided: [Tile], route: [Cell]) -> Bool {
+  every i in 0..route.size { can_enter(dungeon, avoided, route, i, route[i]) }
+}
+
+// Whether a party that has been to the first `count` cells of a route can go on to `cell`.
+pub spec fn can_enter(
+  dungeon: Dungeon,
+  avoided: [Tile],
+  route: [Cell],
+  count: Int,
+  cell: Cell,
+) -> Bool {
+  require 0 <= count <= route.size
+
+  tile = dungeon.at(cell)
+  is_near = any j in 0..count { share_a_side(route[j], cell) }
+  has_key = match tile {
+    :locked_door(lock) => any j in 0..count { dungeon.at(route[j]) == :key(lock) }
+    else => true
+  }
+
+  tile == :stairs or (is_near and has_key and tile.is_walkable() and not avoided.has(tile))
+}
+
+pub data Reach {
+  route: List<Cell> = [],
+  // The keys that were collected, in order.
+  keys: List<Lock> = [],
+  // How many of those the party had when it first entered each cell.
+  stages: Map<Cell, Int> = Map(),
+}
+
+pub fn Reach.has(self, cell: Cell) -> Bool { @stages.has(cell) }
+
+// Goes as far as it can from the stairs, picks up one key, and repeats.
+pub fn explore(dungeon: Dungeon, avoided: [Tile] = []) -> Reach {
+  // A party really could get to each cell that's found.
+  claim result.is_sound(dungeon, avoided)
+
+  // No party could get to any other.
+  claim every route: List<Cell> {
+    if is_route(dungeon, avoided, route) {
+      every i in 0..route.size { result.has(route[i]) }
+    }
+  }
+
+  var reach = Reach {}
+  entrances = dungeon.find(:stairs)
+  for at, cell in entrances {
+    invariant reach.is_sound(dungeon, avoided)
+    invariant every i in 0..at { reach.has(entrances[i]) }
+
+    reach.enter(dungeon, avoided, cell)
+  }
+
+  loop {
+    invariant reach.is_sound(dungeon, avoided) and reach.has_all_stairs(dungeon)
+
+    reach.spread(dungeon, avoided)
+    reach.keys.push(reach.new_key(dungeon) else break)
+  }
+
+  prove every route: List<Cell> {
+    if is_route(dungeon, avoided, route) {
+      every i in 0..route.size { reach.has(route[i]) }
+    }
+  } by {
+    holds_route(dungeon, avoided, reach, route, route.size)
+  }
+
+  reach
+}
+
+fn is_passable(tile: Tile, avoided: [Tile], keys: [Lock]) -> Bool {
+  if tile is :locked_door(lock) and not keys.has(lock) { return false }
+  tile.is_walkable() and not avoided.has(tile)
+}
+
+// Enters every cell that the keys in hand allow.
+fn Reach.spread(edit self, dungeon: Dungeon, avoided: [Tile]) {
+  proved require @is_sound(dungeon, avoided)
+  claim @is_sound(dungeon, avoided) and @extends(old self)
+  claim every i in 0..@route.size { @is_done_with(dungeon, avoided, @route[i]) }
+
+  var next = 0
+  while next < @route.size {
+    invariant @is_sound(dungeon, avoided) and @extends(old self) and 0 <= next <= @route.size
+    invariant every i in 0..next { @is_done_with(dungeon, avoided, @route[i]) }
+
+    @spread_from(dungeon, avoided, next)
+    next += 1
+  }
+}
+
+fn Reach.spread_from(edit self, dungeon: Dungeon, avoided: [Tile], index: Int) {
+  proved require @is_sound(dungeon, avoided) and 0 <= index < @route.size
+  claim @is_sound(dungeon, avoided) and @extends(old self)
+  claim @is_done_with(dungeon, avoided, @route[index])
+
+  neighbors = @route[index].neighbors()
+  for at, cell in neighbors {
+    invariant @is_sound(dungeon, avoided) and @extends(old self)
+    invariant every i in 0..at {
+      if is_passable(dungeon.at(neighbors[i]), avoided, @keys) { @has(neighbors[i]) }
+    }
+
+    if is_passable(dungeon.at(cell), avoided, @keys) and not @has(cell) {
+      prove share_a_side(@route[index], cell)
+      @enter(dungeon, avoided, cell)
+    }
+  }
+}
+
+fn Reach.enter(edit self, dungeon: Dungeon, avoided: [Tile], cell: Cell) {
+  proved require @is_sound(dungeon, avoided)
+  proved require can_enter(dungeon, avoided, @route, @route.size, cell)
+  claim @is_sound(dungeon, avoided) and @extends(old self) and @has(cell)
+
+  @route.push(cell)
+  @stages[cell] = @keys.size
+}
+
+// The first key on the route that hasn't been picked up.
+fn Reach.new_key(self, dungeon: Dungeon) -> Lock? {
+  claim match result {
+    some(lock) => any j in 0..@route.size { dungeon.at(@route[j]) == :key(lock) }
+    none => @has_all_keys(dungeon)
+  }
+
+  for cell in @route {
+    if dungeon.at(cell) is :key(lock) and not @keys.has(lock) { return lock }
+  }
+
+  none
+}
+
+// The route is a real one, and the cells and keys are all from it.
+pub spec fn Reach.is_sound(self, dungeon: Dungeon, avoided: [Tile]) -> Bool {
+  is_route(dungeon, avoided, @route)
+    and (every cell: Cell { @has(cell) == @route.has(cell) })
+    and (every lock in @keys {
+      any j in 0..@route.size { dungeon.at(@route[j]) == :key(lock) }
+    })
+}
+
+spec fn Reach.extends(self, earlier: Reach) -> Bool {
+  @keys == earlier.keys
+    and @route.size >= earlier.route.size
+    and (every i in 0..earlier.route.size { @route[i] == earlier.route[i] })
+    and (every cell: Cell {
+      if earlier.has(cell) { @has(cell) }
+    })
+}
+
+spec fn Reach.has_all_stairs(self, dungeon: Dungeon) -> Bool {
+  every cell: Cell {
+    if dungeon.at(cell) == :stairs { @has(cell) }
+  }
+}
+
+spec fn Reach.has_all_keys(self, dungeon: Dungeon) -> Bool {
+  every cell in @route {
+    if dungeon.at(cell) is :key(lock) { @keys.has(lock) }
+  }
+}
+
+spec fn Reach.is_done_with(self, dungeon: Dungeon, avoided: [Tile], cell: Cell) -> Bool {
+  every other: Cell {
+    if share_a_side(cell, other) and is_passable(dungeon.at(other), avoided, @keys) { @has(other) }
+  }
+}
+
+// Once there's nothing left to enter or pick up, no route can lead anywhere new.
+proof fn holds_route(dungeon: Dungeon, avoided: [Tile], reach: Reach, route: [Cell], count: Int) {
+  require every cell: Cell { reach.has(cell) == reach.route.has(cell) }
+  require reach.has_all_stairs(dungeon) and reach.has_all_keys(dungeon)
+  require every i in 0..reach.route.size { reach.is_done_with(dungeon, avoided, reach.route[i]) }
+  require is_route(dungeon, avoided, route) and 0 <= count <= route.size
+  claim every i in 0..count { reach.has(route[i]) }
+
+  if count > 0 {
+    holds_route(dungeon, avoided, reach, route, count - 1)
+    prove can_enter(dungeon, avoided, route, count - 1, route[count - 1])
+  }
+}
