@@ -1,0 +1,56 @@
+import ./helpers { a_bit_of_everything, at, drawn, scattered }
+
+// The size of each room, in the order of their numbers.
+fn sizes(lines: [Str]) -> List<Int> { find(drawn(lines.join("\n"))).map(room => room.cells.size) }
+
+test "solid rock and a bare passage have no rooms" {
+  expect sizes([]) == []
+  expect sizes(["......"]) == []
+}
+
+test "a door, a gap or a passage parts two rooms" {
+  expect sizes(["..+...", "..#..."]) == [4, 6]
+  expect sizes(["......", "..#..."]) == [4, 6]
+  expect sizes([".........", "..####..."]) == [4, 6]
+}
+
+test "rooms that touch at a corner are two rooms" {
+  expect sizes(["..", "..", "##...", "##..."]) == [4, 6]
+}
+
+test "rooms are numbered from the top, and then from the left" {
+  expect sizes(["###...", "..#...", "..####"]) == [6, 4]
+}
+
+test "water and things on the floor are part of a room" { expect sizes(["<~=", "g^$"]) == [6] }
+
+test "an alcove is part of its room, and a long dead end isn't" {
+  expect sizes([".....", ".."]) == [7]
+  expect sizes(["......", ".."]) == [4]
+}
+
+test "a closet is a room, and the gap between two doors isn't" {
+  expect sizes(["..S$", ".."]) == [4, 1]
+  expect sizes(["..+.+..", "..###.."]) == [4, 4]
+}
+
+test "pillars don't split a hall" { expect sizes([".......", ".#.#.#.", "......."]) == [18] }
+
+test "a number goes in the middle, but not on top of anything" {
+  bare = drawn("...\n...\n...")
+  expect find(bare)[0].middle(bare) == at("B2")
+  crowded = drawn(".~~\n~g~\n~~~")
+  expect find(crowded)[0].middle(crowded) == at("A1")
+}
+
+test "each room is one piece of ground, and shares none of it" (seed: Int) {
+  dungeon = scattered(seed, 10, a_bit_of_everything)
+  var taken = Set<Cell>()
+  for room in find(dungeon) {
+    expect sheet.flood([room.middle(dungeon)], cell => room.cells.has(cell)).same_as(room.cells)
+    for cell in room.cells {
+      expect dungeon.at(cell) != :rock and not dungeon.at(cell).is_door()
+      expect taken.add(cell)
+    }
+  }
+}
