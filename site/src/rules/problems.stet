@@ -1,0 +1,75 @@
+// What's wrong with a dungeon, in words.
+import ./keys { Cause }
+import ./sheet { Cell }
+import ./survey { Survey }
+import ./tiles { Lock }
+
+// An error would stop a party. A warning may be just what the game master wants.
+pub type Severity = error | warning
+
+pub data Problem { severity: Severity, cell: Cell?, text: Text }
+
+// Errors come first.
+pub fn find(survey: Survey) -> List<Problem> {
+  claim every cell in keys.stranded(survey.dungeon) {
+    any problem in result { problem.cell == cell and problem.severity == :error }
+  }
+
+  missing_stairs(survey)
+    + keys.stranded(survey.dungeon).map(cell => stranded_key(survey, cell))
+    + Lock.all.filter_map(lock => missing_key(survey, lock))
+    + unreached_rooms(survey)
+    + Lock.all.filter_map(lock => doubtful_key(survey, lock))
+}
+
+fn missing_stairs(survey: Survey) -> List<Problem> {
+  if not survey.reach.route.is_empty() { return [] }
+  [Problem { severity: :error, cell: none, text: "There's no way in. Paint some stairs." }]
+}
+
+table explain(cause: Cause) -> Str {
+  :walled_off => "has no way to it from the stairs"
+  :own_door   => "can only be reached through its own door"
+  :circle     => "is behind a lock whose key can only be reached through this key's own door"
+  :other_lock => "is behind another lock that never opens"
+}
+
+fn stranded_key(survey: Survey, cell: Cell) -> Problem {
+  claim result.cell == cell and result.severity == :error
+
+  :key(lock) = survey.dungeon.at(cell) else panic("Only keys are stranded.")
+  reason = explain(keys.cause(survey.dungeon, cell, lock))
+  Problem { severity: :error, cell, text: "{key_name(survey, lock, cell)} {reason}." }
+}
+
+fn missing_key(survey: Survey, lock: Lock) -> Problem? {
+  cell = try survey.dungeon.find(:locked_door(lock)).first()
+  if not survey.dungeon.find(:key(lock)).is_empty() { return none }
+  Problem { severity: :error, cell, text: "The {lock.name} door at {cell.label()} has no key." }
+}
+
+fn unreached_rooms(survey: Survey) -> List<Problem> {
+  numbers = survey.unreached_rooms()
+  first = numbers.first() else return []
+  noun = if numbers.size == 1 { "Room" } else { "Rooms" }
+  text = "{noun} {numbers.map(number => "{number}").join(", ")} can't be reached."
+  [Problem { severity: :error, cell: survey.rooms[first - 1].middle(survey.dungeon), text }]
+}
+
+fn doubtful_key(survey: Survey, lock: Lock) -> Problem? {
+  cell = try survey.dungeon.find(:key(lock)).first()
+  doubt = if survey.dungeon.find(:locked_door(lock)).is_empty() {
+    "opens no door"
+  } else if survey.reach.keys.has(lock) and not survey.plain_reach.keys.has(lock) {
+    "will be missed unless the party finds a secret door"
+  } else {
+    return none
+  }
+
+  Problem { severity: :warning, cell, text: "{key_name(survey, lock, cell)} {doubt}." }
+}
+
+fn key_name(survey: Survey, lock: Lock, cell: Cell) -> Text {
+  room = survey.room_at(cell) else return "The {lock.name} key at {cell.label()}"
+  "The {lock.name} key in room {room.number}"
+}

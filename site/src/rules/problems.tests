@@ -1,0 +1,57 @@
+import ./helpers { drawn }
+
+fn said(text: Str) -> List<Text> { find(Survey(drawn(text))).map(problem => problem.text) }
+
+test "a sound dungeon has no problems" { expect said("<gGrR.") == [] }
+
+test "a key behind its own door is reported" {
+  expect said("<.G.g\n..#..") == [
+    "The gold key in room 2 can only be reached through its own door.",
+    "Room 2 can't be reached.",
+  ]
+}
+
+test "a way round the door clears the key, but a diagonal or deep water doesn't" {
+  own_door = "The gold key in room 1 can only be reached through its own door."
+  expect said("<Gg.\n.#..\n.~..") == []
+  expect said("<Gg.\n.#..\n.=..") == [own_door, "Room 1 can't be reached."]
+  expect said("<Gg\n.#.\n..#") == [own_door, "Room 1 can't be reached."]
+}
+
+test "a spare key behind its own door is reported too" {
+  expect said("<gGg") == ["The gold key in room 2 can only be reached through its own door."]
+}
+
+test "two keys that lock each other away are both reported" {
+  expect said("gR<Gr") == [
+    "The gold key in room 1 is behind a lock whose key can only be reached through this key's own door.",
+    "The ruby key in room 2 is behind a lock whose key can only be reached through this key's own door.",
+    "Rooms 1, 2 can't be reached.",
+  ]
+}
+
+test "a key's own door is named even when another lock comes first" {
+  expect said("<RGg") == [
+    "The gold key in room 2 can only be reached through its own door.",
+    "The ruby door at A2 has no key.",
+    "Room 2 can't be reached.",
+  ]
+}
+
+test "other stranded keys say why" {
+  expect said("G<#g") == ["The gold key at A4 has no way to it from the stairs."]
+  expect said("G<Rg")[0] == "The gold key in room 1 is behind another lock that never opens."
+}
+
+test "a dungeon needs stairs" {
+  expect said("..#..\n..#..")
+    == ["There's no way in. Paint some stairs.", "Rooms 1, 2 can't be reached."]
+}
+
+test "a useless key and a well hidden one are only warnings" {
+  expect said("G<jSg") == [
+    "The gold key in room 1 will be missed unless the party finds a secret door.",
+    "The jade key at A3 opens no door.",
+  ]
+  expect find(Survey(drawn("G<jSg"))).all(problem => problem.severity == :warning)
+}

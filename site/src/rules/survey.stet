@@ -1,0 +1,48 @@
+// All that the page works out about a dungeon for its game master.
+import ./dungeon { Dungeon }
+import ./reach { Reach, explore }
+import ./rooms { Room }
+import ./sheet { Cell }
+import ./tiles { Lock }
+
+pub type Survey {
+  pub readonly dungeon: Dungeon,
+  pub readonly rooms: List<Room>,
+  pub readonly reach: Reach,
+  // What a party can reach if it never finds a secret door.
+  pub readonly plain_reach: Reach,
+}
+
+pub fn Survey.new(dungeon: Dungeon) -> Survey {
+  Survey {
+    dungeon,
+    rooms: rooms.find(dungeon),
+    reach: explore(dungeon),
+    plain_reach: explore(dungeon, avoided: [:secret_door]),
+  }
+}
+
+pub fn Survey.room_at(self, cell: Cell) -> Room? {
+  @rooms.first_where(room => room.cells.has(cell))
+}
+
+// How many keys have been collected when the room is first entered, or none if it never is.
+pub fn Survey.stage_of(self, room: Room) -> Int? {
+  room.cells.filter_map(cell => @reach.stages.get(cell)).min()
+}
+
+// The rooms that open up when a key is collected. The first stage needs no key.
+pub data Stage { lock: Lock?, rooms: List<Int> }
+
+pub fn Survey.stages(self) -> List<Stage> {
+  List.filled_by(@reach.keys.size + 1, stage => Stage {
+    lock: if stage == 0 { none } else { @reach.keys[stage - 1] },
+    rooms: @rooms_at_stage(stage),
+  })
+}
+
+pub fn Survey.unreached_rooms(self) -> List<Int> { @rooms_at_stage(none) }
+
+fn Survey.rooms_at_stage(self, stage: Int?) -> List<Int> {
+  @rooms.filter(room => @stage_of(room) == stage).map(room => room.number)
+}
