@@ -1,0 +1,129 @@
+// What a lamp lights. Light goes in straight lines, from the middle of one cell to that of another.
+import ./dungeon { Dungeon }
+import ./sheet { Cell, share_a_side }
+import ./tiles { Tile }
+
+pub fn is_clear(tile: Tile) -> Bool {
+  claim result == (tile is not :rock | :door | :secret_door | :locked_door(_))
+
+  tile != :rock and not tile.is_door()
+}
+
+// The clear cells that a lamp lights, if it shines for `range` cells.
+pub fn lit(dungeon: Dungeon, lamp: Cell, range: Int) -> List<Cell> {
+  claim every cell in result {
+    is_in_range(lamp, cell, range) and has_ray(dungeon, lamp, cell)
+  }
+
+  sheet.cells().filter(cell => is_in_range(lamp, cell, range) and can_see(dungeon, lamp, cell))
+}
+
+// The distance is rounded to whole cells, which gives a pool of light with no spikes.
+pub fn is_in_range(lamp: Cell, cell: Cell, range: Int) -> Bool {
+  (across, down) = (cell.x - lamp.x, cell.y - lamp.y)
+  across * across + down * down <= range * range + range
+}
+
+pub spec fn has_ray(dungeon: Dungeon, from: Cell, to: Cell) -> Bool {
+  any ray: List<Cell> { is_ray(dungeon, from, to, ray) }
+}
+
+// A ray is a chain of clear cells along the straight line. Each shares a side with the one before,
+// so there's no way for it to pass between two rocks that touch at a corner.
+pub spec fn is_ray(dungeon: Dungeon, from: Cell, to: Cell, ray: [Cell]) -> Bool {
+  ray.first() == from
+    and ray.last() == to
+    and (every cell in ray { is_clear(dungeon.at(cell)) and touches_line(from, to, cell) })
+    and (every i in 1..ray.size { share_a_side(ray[i - 1], ray[i]) })
+}
+
+// Whether the line through the middles of `from` and `to` touches this cell, if only at a corner.
+pub spec fn touches_line(from: Cell, to: Cell, cell: Cell) -> Bool {
+  (across, down) = (to.x - from.x, to.y - from.y)
+  2 * ((cell.x - from.x) * down - (cell.y - from.y) * across).abs() <= across.abs() + down.abs()
+}
+
+fn can_see(dungeon: Dungeon, from: Cell, to: Cell) -> Bool {
+  claim if result { has_ray(dungeon, from, to) }
+
+  cast(dungeon, from, to) is not none
+}
+
+// Follows the line a cell at a time, and returns none if it's blocked.
+fn cast(dungeon: Dungeon, from: Cell, to: Cell) -> List<Cell>? {
+  claim if result is some(ray) { is_ray(dungeon, from, to, ray) }
+
+  if not is_clear(dungeon.at(from)) { return none }
+  var ray: List<Cell> = [from], cell = from
+  while cell != to {
+    invariant ray.first() == from and ray.last() == cell and is_between(from, to, cell)
+    invariant every other in ray {
+      is_clear(dungeon.at(other)) and touches_line(from, to, other)
+    }
+
+    invariant every i in 1..ray.size { share_a_side(ray[i - 1], ray[i]) }
+
+    cell = next_on_line(dungeon, from, to, cell)
+    if not is_clear(dungeon.at(cell)) { return none }
+    ray.push(cell)
+  }
+
+  ray
+}
+
+spec fn is_between(from: Cell, to: Cell, cell: Cell) -> Bool {
+  min(from.x, to.x) <= cell.x <= max(from.x, to.x)
+    and min(from.y, to.y) <= cell.y <= max(from.y, to.y)
+}
+
+fn next_on_line(dungeon: Dungeon, from: Cell, to: Cell, cell: Cell) -> Cell {
+  proved require cell != to and is_between(from, to, cell) and touches_line(from, to, cell)
+  claim share_a_side(cell, result)
+    and is_between(from, to, result)
+    and touches_line(from, to, result)
+
+  beside = cell.moved(if to.x < from.x { -1 } else { 1 }, 0)
+  beyond = cell.moved(0, if to.y < from.y { -1 } else { 1 })
+
+  // These say how soon the line leaves the cell's column and its row, scaled to whole numbers.
+  leaves_column = (2 * (cell.x - from.x).abs() + 1) * (to.y - from.y).abs()
+  leaves_row = (2 * (cell.y - from.y).abs() + 1) * (to.x - from.x).abs()
+
+  // If it leaves exactly by a corner, it may graze one rock, but it needs the other side clear.
+  if leaves_column == leaves_row {
+    return if is_clear(dungeon.at(beside)) { beside } else { beyond }
+  }
+
+  if leaves_column < leaves_row { beside } else { beyond }
+}
+
+// No light gets out of an area whose sides are all walled, though its corners may be open.
+pub proof fn light_stays_inside(dungeon: Dungeon, area: Set<Cell>, lamp: Cell, range: Int) {
+  require area.has(lamp) and is_walled(dungeon, area)
+  claim every cell in lit(dungeon, lamp, range) { area.has(cell) }
+
+  prove every cell: Cell {
+    every ray: List<Cell> {
+      if is_ray(dungeon, lamp, cell, ray) { area.has(cell) }
+    }
+  } by {
+    chain_stays_inside(dungeon, area, ray, ray.size - 1)
+  }
+}
+
+pub spec fn is_walled(dungeon: Dungeon, area: Set<Cell>) -> Bool {
+  every cell in area {
+    every other: Cell {
+      if share_a_side(cell, other) and is_clear(dungeon.at(other)) { area.has(other) }
+    }
+  }
+}
+
+proof fn chain_stays_inside(dungeon: Dungeon, area: Set<Cell>, chain: [Cell], index: Int) {
+  require 0 <= index < chain.size and area.has(chain[0]) and is_walled(dungeon, area)
+  require every cell in chain { is_clear(dungeon.at(cell)) }
+  require every i in 1..chain.size { share_a_side(chain[i - 1], chain[i]) }
+  claim area.has(chain[index])
+
+  if index > 0 { chain_stays_inside(dungeon, area, chain, index - 1) }
+}
