@@ -19,6 +19,16 @@ pub fn Dungeon.paint(edit self, cell: Cell, tile: Tile) {
   if cell.is_on_sheet() { @tiles[cell.y * columns + cell.x] = tile }
 }
 
+// A copy in which each cell has the tile that `choose` gives for it.
+pub fn Dungeon.repainted(self, choose: pure fn(Cell, Tile) -> Tile) -> Dungeon {
+  Dungeon {
+    tiles: List.filled_by(
+      columns * rows,
+      i => choose(Cell { x: i % columns, y: i / columns }, @tiles[i]),
+    ),
+  }
+}
+
 // The cells that have this tile, in reading order.
 pub fn Dungeon.find(self, tile: Tile) -> List<Cell> {
   claim every cell: Cell {

@@ -1,0 +1,113 @@
+// The party: where it stands, what it has found, and what it remembers.
+import json { Json }
+import ./dungeon { Dungeon }
+import ./secrets
+import ./sheet { Cell, share_a_side }
+import ./sight
+import ./tiles { Lock }
+
+pub const feet_per_cell = 5
+
+pub table Lamp | label: Str | range: Int {
+  candle       | "Candle"   | 2
+  torch        | "Torch"    | 4
+  lantern      | "Lantern"  | 6
+  spell        | "Spell"    | 12
+}
+
+pub data Party {
+  lamp: Lamp = :lantern,
+  // This is none until the party has moved.
+  marker: Cell? = none,
+  // A door in one of these cells has been opened, and a key there has been picked up.
+  trodden: Set<Cell> = Set(),
+  // The cells whose secrets have been found.
+  found: Set<Cell> = Set(),
+  remembered: Set<Cell> = Set(),
+}
+
+pub Party is Json
+
+// The party waits on the first stairs if it hasn't moved, or if its cell has been painted over.
+pub fn Party.place(self, dungeon: Dungeon) -> Cell? {
+  if @marker is some(cell) and @can_stand(dungeon, cell) { return cell }
+  dungeon.find(:stairs).first()
+}
+
+fn Party.can_stand(self, dungeon: Dungeon, cell: Cell) -> Bool {
+  dungeon.at(cell).is_walkable() and (dungeon.at(cell) != :secret_door or @found.has(cell))
+}
+
+pub fn Party.has_key(self, dungeon: Dungeon, lock: Lock) -> Bool {
+  @trodden.any(cell => dungeon.at(cell) == :key(lock))
+}
+
+pub fn Party.can_enter(self, dungeon: Dungeon, cell: Cell) -> Bool {
+  claim result == match dungeon.at(cell) {
+    :rock | :deep_water => false
+    :secret_door => @found.has(cell)
+    :locked_door(lock) => @trodden.has(cell)
+      or any other in @trodden { dungeon.at(other) == :key(lock) }
+    else => true
+  }
+
+  if dungeon.at(cell) is :locked_door(lock) { return @trodden.has(cell) or @has_key(dungeon, lock) }
+  @can_stand(dungeon, cell)
+}
+
+// What the lamp shows now: the ground that it lights, and the shut doors beside that ground.
+pub fn Party.in_view(self, dungeon: Dungeon) -> Set<Cell> {
+  place = @place(dungeon) else return Set()
+  scene = secrets.disguise(dungeon, @found)
+    .repainted((cell, tile) => if tile.is_door() and @trodden.has(cell) { :floor } else { tile })
+  ground = sight.lit(scene, place, @lamp.range)
+  doors = ground
+    .flat_map(cell => cell.neighbors())
+    .filter(cell => scene.at(cell).is_door() and sight.is_in_range(place, cell, @lamp.range))
+  Set.of(ground + doors)
+}
+
+pub fn Party.seen(self, dungeon: Dungeon) -> Set<Cell> { @remembered.union(@in_view(dungeon)) }
+
+// Takes one step, and returns false if the party can't.
+pub fn Party.step(edit self, dungeon: Dungeon, to: Cell) -> Bool {
+  spec is_near = (old self).place(dungeon) is some(from) and share_a_side(from, to)
+  claim result == (is_near and (old self).can_enter(dungeon, to))
+  claim if result { @marker == to } else { identical(self, old self) }
+  claim every cell in old @remembered { @remembered.has(cell) }
+
+  place = @place(dungeon) else return false
+  if not (place.neighbors().has(to) and @can_enter(dungeon, to)) { return false }
+  @move_to(dungeon, to)
+  true
+}
+
+// Leaves the dungeon, and comes in again by these stairs.
+pub fn Party.take_stairs(edit self, dungeon: Dungeon, stairs: Cell) {
+  require dungeon.at(stairs) == :stairs
+
+  @move_to(dungeon, stairs)
+}
+
+// A view is remembered as it's left. So a party that hasn't moved has no memories of a dungeon
+// that was still being drawn around it.
+fn Party.move_to(edit self, dungeon: Dungeon, cell: Cell) {
+  @remembered = @seen(dungeon)
+  @marker = cell
+  @trodden.add(cell)
+  if dungeon.at(cell) == :trap { @found.add(cell) }
+}
+
+pub fn Party.change_lamp(edit self, dungeon: Dungeon, lamp: Lamp) {
+  if @marker is not none { @remembered = @seen(dungeon) }
+  @lamp = lamp
+}
+
+// Finds the secrets in the eight cells around the party, but none through a wall's corner.
+pub fn Party.search(edit self, dungeon: Dungeon) {
+  place = @place(dungeon) else return
+  footholds = place.neighbors().filter(cell => sight.is_clear(dungeon.at(cell))) + [place]
+  for cell in footholds.flat_map(foothold => foothold.neighbors()) {
+    if place.ring().has(cell) and secrets.is_secret(dungeon.at(cell)) { @found.add(cell) }
+  }
+}
