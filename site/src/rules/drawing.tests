@@ -1,0 +1,48 @@
+import ./helpers { a_bit_of_everything, at, drawn, scattered }
+
+test "walls go round the open cells, and not between them" {
+  expect full_map(drawn("#.+"), Party {}).walls
+    == "M40 0h40M40 40h40M40 0v40" + "M80 0h40M120 0v40M80 40h40"
+}
+
+test "each kind of water is drawn where it was painted" {
+  map = full_map(drawn("~\n="), Party {})
+  expect (map.water, map.deep_water) == ("M0 0h40v40h-40z", "M0 40h40v40h-40z")
+}
+
+test "a door lies across its passage, even as half of a pair" {
+  expect full_map(drawn(".+."), Party {}).marks.map(mark => mark.is_turned) == [true]
+  expect full_map(drawn("..\n++\n.."), Party {}).marks.map(mark => mark.is_turned) == [false, false]
+}
+
+test "an undiscovered secret door is a wall to the players, and a found one is a door" {
+  dungeon = drawn("<S..")
+  hidden = players_map(dungeon, Party {})
+  expect hidden.walls == "M0 0h40M40 0v40M0 40h40M0 0v40"
+  expect hidden == players_map(drawn("<"), Party {})
+  found = players_map(dungeon, Party { found: Set.of([at("A2")]) })
+  expect found.marks.map(mark => mark.tile) == [:stairs, :secret_door]
+}
+
+test "the floor plan leaves out secret rooms, traps, keys, treasure and locks" {
+  expect floor_plan(drawn("<^gG$S..#.."), Party {}) == full_map(drawn("<..+."), Party {})
+}
+
+test "a party that wanders draws the same map whether or not there are secret doors" (
+  seed: Int,
+  turns: [u8; 12],
+) {
+  dungeon = scattered(seed, 6, a_bit_of_everything + [:secret_door, :secret_door, :stairs])
+  plain = dungeon.repainted((_, tile) => if tile == :secret_door { :rock } else { tile })
+  expect players_map(dungeon, wander(dungeon, turns)) == players_map(plain, wander(plain, turns))
+}
+
+fn wander(dungeon: Dungeon, turns: [u8]) -> Party {
+  var party = Party {}
+  for turn in turns {
+    place = party.place(dungeon) else break
+    _ = party.step(dungeon, place.neighbors()[turn % 4])
+  }
+
+  party
+}
