@@ -11,6 +11,7 @@ pub data Drawing {
   ground: Text,
   water: Text,
   deep_water: Text,
+  ripples: Text,
   walls: Text,
   hatching: Text,
   marks: List<Mark>,
@@ -60,6 +61,7 @@ fn draw(dungeon: Dungeon, shown: Set<Cell>, trodden: Set<Cell>) -> Drawing {
     ground: ground_path(ground),
     water: ground_path(ground.filter(cell => dungeon.at(cell) == :water)),
     deep_water: ground_path(ground.filter(cell => dungeon.at(cell) == :deep_water)),
+    ripples: outline.ripple_path(dungeon, ground),
     walls: outline.wall_path(walls),
     hatching: outline.hatching_path(walls),
     marks: ground.filter_map(cell => mark_at(dungeon, cell, trodden)),

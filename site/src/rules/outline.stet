@@ -19,6 +19,19 @@ pub fn ground_path(cells: [Cell]) -> Text {
   cells.map(cell => "M{cell.x * unit} {cell.y * unit}h{unit}v{unit}h-{unit}z").join("")
 }
 
+// A ripple in each cell, or two if it's deep, so that water can be told apart without color.
+pub fn ripple_path(dungeon: Dungeon, cells: [Cell]) -> Text {
+  ripple = "q4 -6 8 0t8 0"
+  var path = ""
+  for cell in cells {
+    (x, y) = (cell.x * unit, cell.y * unit)
+    if dungeon.at(cell) == :water { path.add("M{x + 12} {y + 20}{ripple}") }
+    if dungeon.at(cell) == :deep_water { path.add("M{x + 6} {y + 12}{ripple}m-4 16{ripple}") }
+  }
+
+  path
+}
+
 pub fn wall_path(walls: [Wall]) -> Text {
   var path = ""
   for wall in walls {

@@ -1,0 +1,17 @@
+.paper { fill: var(--paper) }
+.shade { stroke: var(--shade); stroke-width: 34; stroke-linecap: round }
+.hatching { stroke: var(--ink); stroke-width: 1.3; stroke-opacity: 0.75 }
+.ground { fill: var(--ground) }
+.water { fill: #bfe0e6 }
+.deep-water { fill: #79b2cc }
+.ripples { fill: none; stroke: #27607d; stroke-opacity: 0.6; stroke-width: 1.8; stroke-linecap: round }
+.grid { stroke: #4f7f9c; stroke-opacity: 0.28; stroke-width: 1.2 }
+.walls { stroke: var(--ink); stroke-width: 6; stroke-linecap: round }
+
+text { text-anchor: middle; dominant-baseline: central; user-select: none }
+.margins { fill: #776a55; font: 16px var(--font-sans) }
+
+.room-number circle { fill: var(--ink) }
+.room-number text { fill: var(--ground); font: 700 22px var(--font-sans) }
+.room-number.unreached circle { fill: var(--ground); stroke: var(--red-ink); stroke-width: 3; stroke-dasharray: 6 3 }
+.room-number.unreached text { fill: var(--red-ink) }

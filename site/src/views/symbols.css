@@ -1,0 +1,20 @@
+.symbol { fill: none; stroke: var(--ink); stroke-width: 2.5; stroke-linecap: round; stroke-linejoin: round }
+text { fill: var(--ink); stroke: none; font: 700 17px var(--font-sans); text-anchor: middle; dominant-baseline: central }
+
+.lock-gold { --lock: #f3c33c }
+.lock-ruby { --lock: #f4807c }
+.lock-jade { --lock: #62cf9a }
+.lock-cobalt { --lock: #7fb0f7 }
+.lock-amethyst { --lock: #c99af2 }
+
+circle { fill: var(--lock); stroke-width: 2 }
+.jambs { stroke-width: 5; stroke-linecap: butt }
+.door rect { fill: var(--lock, var(--ground)) }
+.key path { stroke-width: 4 }
+.stairs { stroke-width: 3 }
+.treasure { fill: #e2b768 }
+.trap { stroke: var(--red-ink) }
+.secret-door text { fill: var(--red-ink); font: 700 32px var(--font-heading) }
+
+.used .door rect { fill: none; stroke-width: 1.5; stroke-dasharray: 2 4 }
+.used .key, .used .locked > :is(circle, text) { opacity: 0.3 }
