@@ -111,3 +111,13 @@ pub fn Party.search(edit self, dungeon: Dungeon) {
     if place.ring().has(cell) and secrets.is_secret(dungeon.at(cell)) { @found.add(cell) }
   }
 }
+
+// Call this once a cell has been repainted, so that a new secret there is hidden and a new door is
+// shut. Open ground stays remembered, or a gap in the players' map would show where a trap was put.
+pub fn Party.reset_cell(edit self, dungeon: Dungeon, cell: Cell) {
+  @found.swap_remove(cell)
+  @trodden.swap_remove(cell)
+  if secrets.cover_for(dungeon.at(cell)) == :rock { @remembered.swap_remove(cell) }
+  if @marker != cell { return }
+  if @can_enter(dungeon, cell) { @trodden.add(cell) } else { @marker = none }
+}

@@ -49,6 +49,14 @@ pub fn Cell.ring(self) -> List<Cell> {
   @neighbors() + [@moved(-1, -1), @moved(1, -1), @moved(1, 1), @moved(-1, 1)]
 }
 
+// How many steps it would take to get there, with nothing in the way.
+pub fn Cell.distance(self, other: Cell) -> Int { (other.x - @x).abs() + (other.y - @y).abs() }
+
+// The neighbors that are nearer to the target.
+pub fn Cell.steps_toward(self, target: Cell) -> List<Cell> {
+  @neighbors().filter(step => step.distance(target) < @distance(target))
+}
+
 pub fn row_letter(row: Int) -> Text { "{Char(u8(65 + row))}" }
 
 // The cell as the sheet's margins name it, such as "C12".

@@ -1,0 +1,65 @@
+// An adventure is all that's saved: the dungeon, the game master's notes and the party's progress.
+import json { Json }
+import ./dungeon { Dungeon }
+import ./party { Party }
+import ./rooms { Room }
+import ./sheet { Cell }
+import ./tiles { Tile }
+
+pub data Adventure {
+  title: Text = "",
+  dungeon: Dungeon,
+  notes: List<Note> = [],
+  party: Party = Party {},
+}
+
+pub Adventure is Json
+
+// Rooms are renumbered as the map changes, so a note is pinned to one of its room's cells.
+pub data Note { cell: Cell, name: Text = "", text: Text = "" }
+
+pub fn Adventure.heading(self) -> Text {
+  if @title.is_blank() { "Untitled dungeon" } else { @title.trim() }
+}
+
+// There's one key for each lock, so painting a key moves it.
+pub fn Adventure.paint(edit self, cells: [Cell], tile: Tile) {
+  old_rooms = rooms.find(@dungeon)
+  if tile is :key(_) {
+    for cell in @dungeon.find(tile) {
+      if not cells.has(cell) { @paint_cell(cell, :floor) }
+    }
+  }
+
+  for cell in cells { @paint_cell(cell, tile) }
+  new_rooms = rooms.find(@dungeon)
+  @notes = @notes.filter_map(note => note.repinned(old_rooms, new_rooms))
+}
+
+fn Adventure.paint_cell(edit self, cell: Cell, tile: Tile) {
+  if @dungeon.at(cell) == tile { return }
+  @dungeon.paint(cell, tile)
+  @party.reset_cell(@dungeon, cell)
+}
+
+// A note stays with the largest part that's left of its room, and goes only if no part is.
+fn Note.repinned(self, old_rooms: [Room], new_rooms: [Room]) -> Note? {
+  was = try old_rooms.first_where(room => room.cells.has(@cell))
+  left = try new_rooms.map(room => room.cells.intersection(was.cells)).max_by(cells => cells.size)
+  Note { ..self, cell: if left.has(@cell) { @cell } else { try left.keys().first() } }
+}
+
+// If rooms have been knocked together, this has all of their notes.
+pub fn Adventure.note_for(self, room: Room) -> Note {
+  notes = @notes.filter(note => room.cells.has(note.cell))
+  Note {
+    cell: room.cells.key_at(0),
+    name: notes.map(note => note.name).filter(name => not name.is_empty()).join(" / "),
+    text: notes.map(note => note.text).filter(text => not text.is_empty()).join("\n"),
+  }
+}
+
+pub fn Adventure.write_note(edit self, room: Room, name: Str, text: Str) {
+  @notes.retain(note => not room.cells.has(note.cell))
+  @notes.push(Note { cell: room.cells.key_at(0), name, text })
+}

@@ -1,0 +1,78 @@
+import ./drawing { players_map }
+import ./helpers { at, drawn }
+
+fn room_names(adventure: Adventure) -> List<Text> {
+  rooms.find(adventure.dungeon).map(room => adventure.note_for(room).name)
+}
+
+fn two_rooms() -> Adventure {
+  Adventure {
+    dungeon: drawn("###..#......\n###..#......"),
+    notes: [Note { cell: at("A4"), name: "Cell" }, Note { cell: at("A7"), name: "Hall" }],
+  }
+}
+
+test "painting a key moves it, and leaves the others" {
+  var adventure = Adventure { dungeon: drawn("gr.") }
+  adventure.paint([at("A3")], :key(:gold))
+  expect adventure.dungeon == drawn(".rg")
+}
+
+test "a note follows its room when the numbers change" {
+  var adventure = two_rooms()
+  adventure.paint(["A1", "A2", "B1", "B2"].map(label => at(label)), :floor)
+  expect room_names(adventure) == ["", "Cell", "Hall"]
+}
+
+test "a note outlives the cell that it was pinned to" {
+  var adventure = two_rooms()
+  adventure.paint([at("A7"), at("B7")], :rock)
+  expect room_names(adventure) == ["Cell", "Hall"]
+}
+
+test "when a room is split, its note stays with the larger part" {
+  var adventure = two_rooms()
+  adventure.paint([at("A9"), at("B9")], :rock)
+  expect room_names(adventure) == ["Cell", "", "Hall"]
+}
+
+test "rooms that are knocked together keep both notes" {
+  var adventure = two_rooms()
+  adventure.paint([at("A6"), at("B6")], :floor)
+  expect room_names(adventure) == ["Cell / Hall"]
+}
+
+test "a secret that's painted where the party has been is hidden like any other" {
+  (secret, cover) = each((Tile.secret_door, Tile.rock), (Tile.trap, Tile.floor))
+  var adventure = Adventure { dungeon: drawn("<.+.......") }
+  for x in 1..10 {
+    expect adventure.party.step(adventure.dungeon, Cell { x, y: 0 })
+  }
+
+  var plain = copy adventure
+  adventure.paint([at("A3")], secret)
+  plain.paint([at("A3")], cover)
+  expect players_map(adventure.dungeon, adventure.party) == players_map(plain.dungeon, plain.party)
+}
+
+test "a secret door that's erased and painted again is undiscovered again" {
+  var adventure = Adventure { dungeon: drawn("<S."), party: Party { found: Set.of([at("A2")]) } }
+  adventure.paint([at("A2")], :rock)
+  adventure.paint([at("A2")], :secret_door)
+  expect adventure.party.found.is_empty()
+}
+
+test "a party that's buried goes back to the stairs, and stays there" {
+  var adventure = Adventure { dungeon: drawn("<.") }
+  expect adventure.party.step(adventure.dungeon, at("A2"))
+  adventure.paint([at("A2")], :rock)
+  adventure.paint([at("A2")], :floor)
+  expect adventure.party.place(adventure.dungeon) == at("A1")
+}
+
+test "an adventure reads back from its file" {
+  var adventure = two_rooms()
+  adventure.paint([at("A4")], :stairs)
+  expect adventure.party.step(adventure.dungeon, at("A5"))
+  expect json.try_decode<Adventure>(json.encode(adventure)) == adventure
+}
