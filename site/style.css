@@ -10,6 +10,34 @@
   --paper: #eee3c8;
   --shade: #d9cba9;
   --ground: #fffcf2;
+  --water: #bfe0e6;
+  --deep-water: #79b2cc;
   --ink: #2c241c;
   --red-ink: #b5281e;
+}
+
+.lock-gold { --lock: #f3c33c }
+.lock-ruby { --lock: #f4807c }
+.lock-jade { --lock: #62cf9a }
+.lock-cobalt { --lock: #7fb0f7 }
+.lock-amethyst { --lock: #c99af2 }
+
+.app { --chosen: color-mix(in srgb, var(--primary) 18%, transparent) }
+
+.top-bar { display: flex; align-items: center; gap: 4px 16px; padding: 6px 16px; background: var(--card); border-bottom: 1px solid var(--border) }
+.top-bar h1 { margin: 0; display: flex; align-items: center; gap: 8px; color: var(--primary-text); font-size: 17px; white-space: nowrap }
+.actions { display: flex; gap: 2px; margin-left: auto }
+
+.table-top { display: grid; grid-template: minmax(0, 1fr) auto / minmax(0, 1fr); gap: 8px; padding: 14px 14px 10px }
+.hint { display: flex; justify-content: space-between; gap: 16px; color: var(--muted-foreground) }
+.hint b { color: var(--foreground) }
+.place { white-space: nowrap; font-variant-numeric: tabular-nums }
+.ripples { fill: none; stroke: #27607d; stroke-opacity: 0.6; stroke-width: 1.8; stroke-linecap: round }
+.cursor { fill: #e0a63c33; stroke: #b9770e; stroke-width: 3 }
+
+/* A wide window is filled, and its panels scroll. A narrow one scrolls as a whole. */
+@media screen and (width >= 900px) {
+  .app { display: grid; grid-template: auto minmax(0, 1fr) / minmax(0, 1fr); height: 100dvh }
+  .screen { display: grid; grid-template: minmax(0, 1fr) / minmax(0, 1fr) clamp(270px, 23vw, 360px); height: 100% }
+  .screen.with-tools { grid-template-columns: auto minmax(0, 1fr) clamp(270px, 23vw, 360px) }
 }

@@ -61,7 +61,7 @@ fn draw(dungeon: Dungeon, shown: Set<Cell>, trodden: Set<Cell>) -> Drawing {
     ground: ground_path(ground),
     water: ground_path(ground.filter(cell => dungeon.at(cell) == :water)),
     deep_water: ground_path(ground.filter(cell => dungeon.at(cell) == :deep_water)),
-    ripples: outline.ripple_path(dungeon, ground),
+    ripples: ground.map(cell => outline.ripple_path(cell, dungeon.at(cell))).join(""),
     walls: outline.wall_path(walls),
     hatching: outline.hatching_path(walls),
     marks: ground.filter_map(cell => mark_at(dungeon, cell, trodden)),

@@ -2,6 +2,7 @@
 import math { tau }
 import ./dungeon { Dungeon }
 import ./sheet { Cell }
+import ./tiles { Tile }
 
 // The side of a cell, in the picture's units.
 pub const unit = 40
@@ -19,17 +20,14 @@ pub fn ground_path(cells: [Cell]) -> Text {
   cells.map(cell => "M{cell.x * unit} {cell.y * unit}h{unit}v{unit}h-{unit}z").join("")
 }
 
-// A ripple in each cell, or two if it's deep, so that water can be told apart without color.
-pub fn ripple_path(dungeon: Dungeon, cells: [Cell]) -> Text {
-  ripple = "q4 -6 8 0t8 0"
-  var path = ""
-  for cell in cells {
-    (x, y) = (cell.x * unit, cell.y * unit)
-    if dungeon.at(cell) == :water { path.add("M{x + 12} {y + 20}{ripple}") }
-    if dungeon.at(cell) == :deep_water { path.add("M{x + 6} {y + 12}{ripple}m-4 16{ripple}") }
+// One ripple for water, and two if it's deep, so that they can be told apart without color.
+pub fn ripple_path(cell: Cell, tile: Tile) -> Text {
+  (x, y, ripple) = (cell.x * unit, cell.y * unit, "q4 -6 8 0t8 0")
+  match tile {
+    :water => "M{x + 12} {y + 20}{ripple}"
+    :deep_water => "M{x + 6} {y + 12}{ripple}m-4 16{ripple}"
+    else => ""
   }
-
-  path
 }
 
 pub fn wall_path(walls: [Wall]) -> Text {

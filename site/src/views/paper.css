@@ -2,9 +2,8 @@
 .shade { stroke: var(--shade); stroke-width: 34; stroke-linecap: round }
 .hatching { stroke: var(--ink); stroke-width: 1.3; stroke-opacity: 0.75 }
 .ground { fill: var(--ground) }
-.water { fill: #bfe0e6 }
-.deep-water { fill: #79b2cc }
-.ripples { fill: none; stroke: #27607d; stroke-opacity: 0.6; stroke-width: 1.8; stroke-linecap: round }
+.water { fill: var(--water) }
+.deep-water { fill: var(--deep-water) }
 .grid { stroke: #4f7f9c; stroke-opacity: 0.28; stroke-width: 1.2 }
 .walls { stroke: var(--ink); stroke-width: 6; stroke-linecap: round }
 

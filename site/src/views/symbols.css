@@ -1,12 +1,6 @@
 .symbol { fill: none; stroke: var(--ink); stroke-width: 2.5; stroke-linecap: round; stroke-linejoin: round }
 text { fill: var(--ink); stroke: none; font: 700 17px var(--font-sans); text-anchor: middle; dominant-baseline: central }
 
-.lock-gold { --lock: #f3c33c }
-.lock-ruby { --lock: #f4807c }
-.lock-jade { --lock: #62cf9a }
-.lock-cobalt { --lock: #7fb0f7 }
-.lock-amethyst { --lock: #c99af2 }
-
 circle { fill: var(--lock); stroke-width: 2 }
 .jambs { stroke-width: 5; stroke-linecap: butt }
 .door rect { fill: var(--lock, var(--ground)) }
@@ -18,3 +12,8 @@ circle { fill: var(--lock); stroke-width: 2 }
 
 .used .door rect { fill: none; stroke-width: 1.5; stroke-dasharray: 2 4 }
 .used .key, .used .locked > :is(circle, text) { opacity: 0.3 }
+
+.swatch { border-radius: 4px; background: var(--ground) }
+.swatch.rock { background: repeating-linear-gradient(135deg, var(--shade) 0 3px, #6b5f4b 3px 4px) }
+.swatch.water { background: var(--water) }
+.swatch.deep-water { background: var(--deep-water) }

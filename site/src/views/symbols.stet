@@ -1,8 +1,8 @@
 // The symbols on a map. Each is drawn around its cell's middle, within 20 units each way.
 import ../rules/drawing { Mark }
-import ../rules/outline { unit }
+import ../rules/outline { ripple_path, unit }
 import ../rules/sheet { Cell }
-import ../rules/tiles { Lock }
+import ../rules/tiles { Lock, Tile }
 
 // The transform that moves the origin to the middle of a cell.
 pub fn centered_on(cell: Cell) -> Text {
@@ -30,6 +30,23 @@ pub view Symbol(mark: Mark) {
       :rock | :floor | :water | :deep_water => {}
     }
   </g>
+}
+
+// One tile by itself, for a button or a legend.
+pub view Swatch(tile: Tile) {
+  corner = Cell { x: 0, y: 0 }
+
+  <svg
+    class="swatch"
+    class.rock={tile == :rock}
+    class.water={tile == :water}
+    class.deep-water={tile == :deep_water}
+    viewBox="0 0 {unit} {unit}"
+    aria-hidden="true"
+  >
+    <path class="ripples" d={ripple_path(corner, tile)}/>
+    <Symbol mark={Mark { cell: corner, tile }}/>
+  </svg>
 }
 
 fn turn(is_turned: Bool) -> Str? {

@@ -1,0 +1,65 @@
+// The adventure that's open. It's saved in the browser at each change, and changes can be undone.
+import storage
+import extra/undo
+import ../rules/adventure { Adventure }
+import ../rules/sample
+import ../rules/survey { Survey }
+
+live saved = storage.slot("adventure", sample.abbey(), on.outside_change: forget_history())
+
+var history = undo.History<Adventure>.new(max_steps: 200)
+
+// While a drag goes on, this is the adventure from before it. A whole drag is one step to undo.
+pub var before_drag: Adventure? = none
+
+pub live current = @saved.value
+pub live dungeon = @current.dungeon
+pub live party = @current.party
+pub live findings = Survey(@dungeon)
+pub live can_undo = @history.can_undo()
+pub live can_redo = @history.can_redo()
+
+pub fn change(make_change: fn(edit Adventure)) {
+  end_drag()
+  var next = copy @current
+  make_change(edit next)
+  if next == @current { return }
+  @history.record(@current)
+  @saved.set(next)
+}
+
+pub fn begin_drag() {
+  end_drag()
+  @before_drag = @current
+}
+
+// This does nothing if something else has ended the drag, such as Undo or another tab.
+pub fn drag_to(next: Adventure) {
+  if @before_drag is not none { @saved.set(next) }
+}
+
+pub fn end_drag() {
+  if @before_drag.take() is some(before) and before != @current { @history.record(before) }
+}
+
+pub fn cancel_drag() {
+  if @before_drag.take() is some(before) { @saved.set(before) }
+}
+
+pub fn step_back() {
+  end_drag()
+  var next = copy @current
+  if @history.undo(edit next) { @saved.set(next) }
+}
+
+pub fn step_forward() {
+  end_drag()
+  var next = copy @current
+  if @history.redo(edit next) { @saved.set(next) }
+}
+
+// Once another tab has saved, going back would erase its work.
+fn forget_history() {
+  @history.clear()
+  @before_drag = none
+}

@@ -1,0 +1,6 @@
+.board { min-width: 0; min-height: 0 }
+svg { display: block; border-radius: 4px; touch-action: none; outline-offset: -3px }
+
+@media (width < 900px) {
+  .board { aspect-ratio: 38 / 28 }
+}
