@@ -34,6 +34,13 @@
 .place { white-space: nowrap; font-variant-numeric: tabular-nums }
 .ripples { fill: none; stroke: #27607d; stroke-opacity: 0.6; stroke-width: 1.8; stroke-linecap: round }
 .cursor { fill: #e0a63c33; stroke: #b9770e; stroke-width: 3 }
+.chosen { fill: #e0a63c; fill-opacity: 0.35 }
+.stranded { fill: #b5281e22; stroke: var(--red-ink); stroke-width: 5 }
+
+.panel { display: grid; grid-template-columns: minmax(0, 1fr); align-content: start; gap: 22px; padding: 16px; overflow: auto; background: var(--card); border-left: 1px solid var(--border) }
+.panel section { display: grid; grid-template-columns: minmax(0, 1fr); gap: 10px }
+.panel h2 { margin: 0; font: 700 18px var(--font-heading) }
+.number-chip { display: inline-grid; place-items: center; min-width: 20px; height: 20px; border-radius: 10px; background: var(--paper); color: var(--ink); font-size: 11px }
 
 /* A wide window is filled, and its panels scroll. A narrow one scrolls as a whole. */
 @media screen and (width >= 900px) {

@@ -27,6 +27,22 @@ pub fn Tile.is_walkable(self) -> Bool { self is not :rock | :deep_water }
 
 pub fn Tile.is_door(self) -> Bool { self is :door | :secret_door | :locked_door(_) }
 
+pub fn Tile.noun(self) -> Text {
+  match self {
+    :rock => "rock"
+    :floor => "floor"
+    :water => "water"
+    :deep_water => "deep water"
+    :door => "door"
+    :secret_door => "secret door"
+    :locked_door(lock) => "{lock.name} door"
+    :key(lock) => "{lock.name} key"
+    :stairs => "stairs"
+    :trap => "trap"
+    :treasure => "treasure"
+  }
+}
+
 // The character that stands for this tile in a saved file.
 pub fn Tile.symbol(self) -> Text {
   match self {

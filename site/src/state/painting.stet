@@ -72,5 +72,5 @@ pub fn extend(cell: Cell) {
 
 pub fn finish() {
   @latest = none
-  session.end_drag()
+  session.end_step()
 }

@@ -12,6 +12,9 @@ var history = undo.History<Adventure>.new(max_steps: 200)
 // While a drag goes on, this is the adventure from before it. A whole drag is one step to undo.
 pub var before_drag: Adventure? = none
 
+// The field that the latest step typed in, if it did.
+var typing_in: Text? = none
+
 pub live current = @saved.value
 pub live dungeon = @current.dungeon
 pub live party = @current.party
@@ -20,7 +23,7 @@ pub live can_undo = @history.can_undo()
 pub live can_redo = @history.can_redo()
 
 pub fn change(make_change: fn(edit Adventure)) {
-  end_drag()
+  end_step()
   var next = copy @current
   make_change(edit next)
   if next == @current { return }
@@ -28,8 +31,17 @@ pub fn change(make_change: fn(edit Adventure)) {
   @saved.set(next)
 }
 
+// A change that's made by typing. All that's typed in one field in a row is one step to undo.
+pub fn type_in(field: Str, make_change: fn(edit Adventure)) {
+  var next = copy @current
+  make_change(edit next)
+  if next == @current { return }
+  if @typing_in == field { @saved.set(next) } else { change(it => it = copy next) }
+  @typing_in = field
+}
+
 pub fn begin_drag() {
-  end_drag()
+  end_step()
   @before_drag = @current
 }
 
@@ -38,7 +50,9 @@ pub fn drag_to(next: Adventure) {
   if @before_drag is not none { @saved.set(next) }
 }
 
-pub fn end_drag() {
+// Ends any drag or typing, so that the next change is a new step.
+pub fn end_step() {
+  @typing_in = none
   if @before_drag.take() is some(before) and before != @current { @history.record(before) }
 }
 
@@ -47,13 +61,13 @@ pub fn cancel_drag() {
 }
 
 pub fn step_back() {
-  end_drag()
+  end_step()
   var next = copy @current
   if @history.undo(edit next) { @saved.set(next) }
 }
 
 pub fn step_forward() {
-  end_drag()
+  end_step()
   var next = copy @current
   if @history.redo(edit next) { @saved.set(next) }
 }
@@ -62,4 +76,5 @@ pub fn step_forward() {
 fn forget_history() {
   @history.clear()
   @before_drag = none
+  @typing_in = none
 }

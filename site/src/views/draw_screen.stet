@@ -1,42 +1,67 @@
 // Where the game master paints the dungeon.
 import ../rules/drawing
+import ../rules/keys
 import ../rules/outline { ground_path }
 import ../rules/party { Party }
 import ../rules/sheet { Cell }
 import ../state/painting
 import ../state/session
-import ./board { Board }
+import ./board { Board, Press }
 import ./paper { Paper, RoomNumbers }
+import ./report { Report }
+import ./room_notes { RoomNotes }
+import ./symbols { centered_on }
 import ./toolbox { Toolbox }
 
 pub view DrawScreen() {
+  // A room is chosen by one of its cells, since its number may change.
+  var chosen_cell: Cell? = none
+  live chosen_room = if @chosen_cell is some(cell) { session.findings.room_at(cell) } else { none }
+
+  fn choose_room(number: Int?) {
+    @chosen_cell = number.map(it => session.findings.rooms[it - 1].middle(session.dungeon))
+  }
+
   <div class="screen with-tools">
     <Toolbox/>
-    <Easel/>
+    <Easel
+      chosen={@chosen_room?.cells.keys() else [@chosen_cell].filter_map(cell => cell)}
+      on.paint={@chosen_cell = none}
+    />
+    <aside class="panel">
+      <Report survey={session.findings} on.show={@chosen_cell = value}/>
+      <RoomNotes chosen={@chosen_room} on.choose={choose_room(value)}/>
+    </aside>
   </div>
 }
 
-view Easel() {
+view Easel(chosen: List<Cell>, on.paint) {
   var cursor: Cell? = none
   live ink = drawing.full_map(session.dungeon, Party {})
+  live stranded = keys.stranded(session.dungeon)
+
+  fn begin(press: Press) {
+    on.paint()
+    painting.begin(press.cell, is_erasing: press.is_right_button, is_filling: press.has_shift)
+  }
 
   <div class="table-top">
     <Board
       aria-label="Map"
       style.cursor={if painting.tool == :pan { "grab" } else { "crosshair" }}
       grip={if painting.tool == :pan { :nowhere } else { :anywhere }}
-      on.grab={painting.begin(
-        value.cell,
-        is_erasing: value.is_right_button,
-        is_filling: value.has_shift,
-      )}
+      on.grab={begin(value)}
       on.pull={painting.extend(value)}
       on.release={painting.finish()}
       on.interrupt={session.cancel_drag()}
       on.point={@cursor = value}
     >
       <Paper drawing={@ink}/>
+      <path class="chosen" d={ground_path(chosen)}/>
       <RoomNumbers survey={session.findings}/>
+      for cell in @stranded key cell.label() {
+        <circle class="stranded" r="30" transform={centered_on(cell)}/>
+      }
       if @cursor is some(cell) { <path class="cursor" d={ground_path([cell])}/> }
     </Board>
     <p class="hint">

@@ -13,7 +13,7 @@ circle { fill: var(--lock); stroke-width: 2 }
 .used .door rect { fill: none; stroke-width: 1.5; stroke-dasharray: 2 4 }
 .used .key, .used .locked > :is(circle, text) { opacity: 0.3 }
 
-.swatch { border-radius: 4px; background: var(--ground) }
+.swatch { flex: none; width: 22px; height: 22px; border-radius: 4px; background: var(--ground) }
 .swatch.rock { background: repeating-linear-gradient(135deg, var(--shade) 0 3px, #6b5f4b 3px 4px) }
 .swatch.water { background: var(--water) }
 .swatch.deep-water { background: var(--deep-water) }

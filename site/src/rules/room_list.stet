@@ -1,0 +1,66 @@
+// The list of rooms, as it's shown beside the map and printed under it.
+import ./adventure { Adventure }
+import ./party { feet_per_cell }
+import ./rooms { Room }
+import ./survey { Survey }
+import ./tiles { Tile }
+
+pub data Entry { key number: Int, name: Text, size: Text, facts: Text, notes: Text }
+
+pub fn entries(adventure: Adventure, survey: Survey) -> List<Entry> {
+  survey.rooms.map(room => {
+    note = adventure.note_for(room)
+    Entry {
+      number: room.number,
+      name: if note.name.is_blank() { "Room {room.number}" } else { note.name },
+      size: size(room),
+      facts: ([features(survey, room)] + access(survey, room)).join(" "),
+      notes: note.text,
+    }
+  })
+}
+
+// The room's width and length, at their greatest.
+fn size(room: Room) -> Text {
+  across = Set.of(room.cells.map(cell => cell.x)).size
+  down = Set.of(room.cells.map(cell => cell.y)).size
+  "{across * feet_per_cell} × {down * feet_per_cell} ft"
+}
+
+// What's in the room, and then the doors in its walls, as in "Gold key, 2 doors."
+fn features(survey: Survey, room: Room) -> Text {
+  doors =
+    rooms.border(room.cells).map(cell => survey.dungeon.at(cell)).filter(tile => tile.is_door())
+  var counts = Map<Tile, Int>()
+  for tile in room.cells.map(cell => survey.dungeon.at(cell))
+      + doors.sorted_by(door => door.noun()) {
+    if tile != :floor { counts.get_or_insert(tile, 0) += 1 }
+  }
+
+  text = if counts.is_empty() {
+    "empty"
+  } else {
+    counts.map((tile, count) => counted(tile, count)).join(", ")
+  }
+
+  "{text[..1].upper_ascii()}{text[1..]}."
+}
+
+fn counted(tile: Tile, count: Int) -> Text {
+  if count == 1 or tile is :water | :deep_water | :stairs { return tile.noun() }
+  "{count} {tile.noun()}s"
+}
+
+fn access(survey: Survey, room: Room) -> List<Text> {
+  stage = survey.stage_of(room) else return ["Can't be reached."]
+  var sentences = List<Text>()
+  if stage > 0 {
+    sentences.push("Reached with the {survey.reach.keys[stage - 1].name} key.")
+  }
+
+  if not room.cells.any(cell => survey.plain_reach.has(cell)) {
+    sentences.push("A secret door has to be found first.")
+  }
+
+  sentences
+}

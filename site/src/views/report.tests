@@ -1,0 +1,34 @@
+import test_tabs { css, open_tab }
+import ../steps { cells_of, drag, open_with }
+
+with test_tabs
+
+test "the sample's rooms are listed under the keys that open them" {
+  tab = open_tab("/")
+  expect tab.texts(css(".verdict")) == ["Every room and key can be reached."]
+  expect tab.texts(css(".stages p")) == [
+    "From the stairs 1 2 4 6 8",
+    "With the gold key 3 5",
+    "With the ruby key 9",
+    "With the jade key 7 10",
+  ]
+}
+
+test "a key that's moved behind its own door is reported at once, and ringed on the map" {
+  tab = open_tab("/")
+  tab.click("Key")
+  tab.click("jade")
+  drag(tab, "R33")
+  expect tab.texts(css(".verdict")) == [
+    "The jade key in room 7 can only be reached through its own door.",
+    "Rooms 7, 10 can't be reached.",
+  ]
+  expect tab.texts(css(".room-number.unreached")) == ["7", "10"]
+  expect tab.attribute(css(".stranded"), "transform") == "translate(1300 700)"
+}
+
+test "pressing a problem shows where it is" {
+  tab = open_with("<.....R")
+  tab.click("The ruby door at A7 has no key.")
+  expect cells_of(tab, ".chosen") == "A7"
+}

@@ -1,0 +1,63 @@
+// The list of rooms. The one that's chosen opens, for its name and notes.
+import ../rules/room_list { Entry }
+import ../rules/rooms { Room }
+import ../state/session
+
+pub view RoomNotes(chosen: Room?, on.choose: Int?) {
+  live entries = room_list.entries(session.current, session.findings)
+
+  <section>
+    <h2>"Rooms"</h2>
+    if @entries.is_empty() {
+      <p class="muted">
+        "Drag out some floor, at least two squares each way, and it becomes room 1."
+      </p>
+    }
+    <ol class="rooms">
+      for entry in @entries {
+        is_open = chosen?.number == entry.number
+        <li class.open={is_open}>
+          <button
+            class="plain"
+            aria-label="Notes for room {entry.number}"
+            aria-expanded={is_open}
+            on.click={on.choose(if is_open { none } else { entry.number })}
+          >
+            <Summary entry={entry}/>
+          </button>
+          if is_open and chosen is some(room) { <NoteFields room={room}/> }
+        </li>
+      }
+    </ol>
+  </section>
+}
+
+view Summary(entry: Entry) {
+  <b class="number-chip">"{entry.number}"</b>
+  <strong>{entry.name}</strong>
+  <small class="size">{entry.size}</small>
+  <small class="facts">{entry.facts}</small>
+}
+
+view NoteFields(room: Room) {
+  live note = session.current.note_for(room)
+
+  fn write(name: Str, text: Str) {
+    session.type_in("room {room.number}", it => it.write_note(room, name, text))
+  }
+
+  <div class="fields">
+    <input
+      aria-label="Room name"
+      placeholder="Give it a name"
+      value={@note.name}
+      on.input={write(value, @note.text)}
+    />
+    <textarea
+      aria-label="Room notes"
+      placeholder="What happens here?"
+      value={@note.text}
+      on.input={write(@note.name, value)}
+    ></textarea>
+  </div>
+}

@@ -1,0 +1,36 @@
+import test_tabs { css, open_tab }
+import ../steps { cells_of, open_with }
+
+with test_tabs
+
+test "each room is described from the map" {
+  rooms = open_tab("/").texts(css(".rooms li"))
+  expect rooms[0] == "1 Gatehouse 25 × 35 ft Stairs, 2 doors."
+  expect rooms[1] == "2 Nave 45 × 35 ft 2 doors, gold door."
+  expect rooms[4]
+    == "5 Reliquary 20 × 15 ft Treasure, door. Reached with the gold key. A secret door has to be found first."
+  expect rooms[5] == "6 The Black Mere 60 × 60 ft Water, deep water, gold key, jade door."
+}
+
+test "a name goes to the room that's open, and is one step to undo" {
+  tab = open_with("<.#..\n..#..")
+  expect tab.texts(css(".facts")) == ["Stairs.", "Empty. Can't be reached."]
+  tab.click("Notes for room 1")
+  tab.type("Room name", "Great hall")
+  tab.click("Notes for room 2")
+  expect tab.value("Room name") == "" and cells_of(tab, ".chosen") == "A4 A5 B4 B5"
+  tab.type("Room name", "Oubliette")
+  expect tab.texts(css(".rooms strong")) == ["Great hall", "Oubliette"]
+  tab.click("Undo")
+  expect tab.texts(css(".rooms strong")) == ["Great hall", "Room 2"]
+  expect tab.value("Room name") == ""
+}
+
+test "notes outlast a reload" {
+  tab = open_with("..\n..")
+  tab.click("Notes for room 1")
+  tab.type("Room notes", "Two ghouls.")
+  tab.reload()
+  tab.click("Notes for room 1")
+  expect tab.value("Room notes") == "Two ghouls."
+}
