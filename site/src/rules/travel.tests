@@ -1,0 +1,46 @@
+import ./helpers { at, drawn }
+
+fn dragged(dungeon: Dungeon, labels: Str) -> Party {
+  var party = Party { lamp: :candle }
+  for label in labels.words() { walk_toward(edit party, dungeon, at(label)) }
+  party
+}
+
+test "a quick drag reveals all that it passes" {
+  dungeon = drawn("<............")
+  expect dragged(dungeon, "A13").seen(dungeon).size == 13
+}
+
+test "a drag across a wall stops at it, though there's a way round" {
+  dungeon = drawn("<.#.\n#.#.\n#...")
+  expect dragged(dungeon, "A4").place(dungeon) == at("A2")
+}
+
+test "a tap goes round by a known way, but not to a place that hasn't been seen" {
+  dungeon = drawn("<.#.\n#.#.\n#...")
+  var party = Party {}
+  walk_known_way(edit party, dungeon, at("A4"))
+  expect party == Party {}
+  party = dragged(dungeon, "C2 C4 A4")
+  walk_known_way(edit party, dungeon, at("A1"))
+  expect party.place(dungeon) == at("A1")
+}
+
+test "a tap opens no door on its way" {
+  dungeon = drawn("<+.\n...")
+  var party = dragged(dungeon, "B1 B3 A3")
+  walk_known_way(edit party, dungeon, at("A1"))
+  expect party.place(dungeon) == at("A1") and not party.trodden.has(at("A2"))
+}
+
+test "the news tells of keys, locks and traps" {
+  dungeon = drawn("<gG^.")
+  expect news(dungeon, Party {}, dragged(dungeon, "A5"))
+    == ["Picked up the gold key.", "Unlocked the gold door.", "Sprang a trap!"]
+}
+
+test "a lock and deep water are explained, and a secret door isn't" {
+  expect obstacle(Party {}, drawn("<R."), at("A3")) == "The door needs the ruby key."
+  expect obstacle(Party {}, drawn("<=."), at("A3")) == "The water is too deep."
+  expect obstacle(Party {}, drawn("<S."), at("A3")) is none
+}
