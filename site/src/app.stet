@@ -1,12 +1,37 @@
 import icons { Icon }
+import json { Json }
+import storage
+import widgets/tabs
 import widgets/tooltips
 import ./state/session
 import ./views/draw_screen { DrawScreen }
+import ./views/play_screen { PlayScreen }
+
+table Screen | label: Str {
+  draw       | "Draw"
+  play       | "Play"
+}
+
+Screen is Json
+
+live screen = storage.slot("screen", Screen.draw, area: :session)
+
+fn show(next: Screen) {
+  session.end_step()
+  @screen.set(next)
+}
 
 view Page() {
   <div class="app dark">
     <TopBar/>
-    <main><DrawScreen/></main>
+    <main>
+      <tabs.Panel id="screens">
+        match @screen.value {
+          :draw => <DrawScreen/>
+          :play => <PlayScreen/>
+        }
+      </tabs.Panel>
+    </main>
     <tooltips.Tooltips/>
   </div>
 }
@@ -14,6 +39,15 @@ view Page() {
 view TopBar() {
   <header class="top-bar">
     <h1><Icon name={icons.map}/><span>"Dungeon Mapper"</span></h1>
+    <tabs.Tabs
+      id="screens"
+      aria-label="Screens"
+      items={Screen.all}
+      selected={@screen.value}
+      on.select={show(value)}
+    >
+      view label(item) { {item.label} }
+    </tabs.Tabs>
     <div class="actions">
       <button
         class="ghost icon"

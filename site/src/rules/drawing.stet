@@ -37,6 +37,19 @@ pub fn players_map(dungeon: Dungeon, party: Party) -> Drawing {
   draw(disguised, party.seen(disguised), party.trodden)
 }
 
+// The players' map in play, with the cells that are lit now.
+pub data Scene { map: Drawing, light: Text, marker: Cell?, range: Int }
+
+pub fn players_scene(dungeon: Dungeon, party: Party) -> Scene {
+  disguised = disguise(dungeon, party.found)
+  Scene {
+    map: players_map(dungeon, party),
+    light: ground_path(party.in_view(disguised).keys()),
+    marker: party.place(disguised),
+    range: party.lamp.range,
+  }
+}
+
 // A floor plan to hand out. It has all that's joined to the stairs without a hidden door, but no
 // keys or treasure, and doesn't say which doors are locked.
 pub fn floor_plan(dungeon: Dungeon, party: Party) -> Drawing {
@@ -93,6 +106,7 @@ pub proof fn secrets_leave_no_trace(dungeon: Dungeon, plain: Dungeon, party: Par
   }
 
   claim players_map(dungeon, party) == players_map(plain, party)
+  claim players_scene(dungeon, party) == players_scene(plain, party)
   claim floor_plan(dungeon, party) == floor_plan(plain, party)
 
   prove identical(disguise(dungeon, party.found), disguise(plain, party.found))

@@ -82,10 +82,11 @@ pub fn Party.step(edit self, dungeon: Dungeon, to: Cell) -> Bool {
   true
 }
 
-// Leaves the dungeon, and comes in again by these stairs.
+// Comes in by these stairs. If the party hasn't moved yet, it was never on the first ones.
 pub fn Party.take_stairs(edit self, dungeon: Dungeon, stairs: Cell) {
   require dungeon.at(stairs) == :stairs
 
+  if @marker is none { @marker = stairs }
   @move_to(dungeon, stairs)
 }
 
@@ -101,6 +102,16 @@ fn Party.move_to(edit self, dungeon: Dungeon, cell: Cell) {
 pub fn Party.change_lamp(edit self, dungeon: Dungeon, lamp: Lamp) {
   if @marker is not none { @remembered = @seen(dungeon) }
   @lamp = lamp
+}
+
+// A secret door that's hidden again is also shut.
+pub fn Party.set_found(edit self, cell: Cell, is_found: Bool) {
+  if is_found {
+    @found.add(cell)
+  } else {
+    @found.swap_remove(cell)
+    @trodden.swap_remove(cell)
+  }
 }
 
 // Finds the secrets in the eight cells around the party, but none through a wall's corner.

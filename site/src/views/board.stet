@@ -20,7 +20,7 @@ pub view Board(
   ...svg,
 ) {
   var dragging_pointer: Int? = none
-  var tap_start: (F64, F64)? = none
+  var tap_start: (F64, F64, Cell)? = none
   var last_cell: Cell? = none
 
   fn press(event: PointerEvent) {
@@ -35,7 +35,7 @@ pub view Board(
       (@dragging_pointer, @last_cell) = (event.id, cell)
       on.grab(Press { cell, is_right_button: event.button == 2, has_shift: event.shift })
     } else if event.button == 0 {
-      @tap_start = if @tap_start is none { (event.client_x, event.client_y) } else { none }
+      @tap_start = if @tap_start is none { (event.client_x, event.client_y, cell) } else { none }
     }
   }
 
@@ -53,10 +53,8 @@ pub view Board(
       on.release()
     }
 
-    (x, y) = @tap_start.take() else return
-    if (event.client_x - x).abs() + (event.client_y - y).abs() < tap_slack {
-      on.tap(cell_under(event))
-    }
+    (x, y, cell) = @tap_start.take() else return
+    if (event.client_x - x).abs() + (event.client_y - y).abs() < tap_slack { on.tap(cell) }
   }
 
   fn interrupt() {
@@ -64,7 +62,8 @@ pub view Board(
     if @dragging_pointer.take() is not none { on.interrupt() }
   }
 
-  <div class="board">
+  // Zoomable captures a pointer that may pan, so only an element outside it hears every one lift.
+  <div class="board" on.pointerup={lift(event)} on.pointercancel={interrupt()}>
     <Zoomable label="Zoom and pan" fills={true} wheel_zooms={true} most={5.0}>
       <svg
         id="map"
@@ -75,8 +74,6 @@ pub view Board(
         tabindex="0"
         on.pointerdown={press(event)}
         on.pointermove={move(event)}
-        on.pointerup={lift(event)}
-        on.pointercancel={interrupt()}
         on.pointerleave={
           @last_cell = none
           on.point(none)

@@ -1,4 +1,4 @@
-.paper { fill: var(--paper) }
+.paper { fill: var(--paper); shape-rendering: crispEdges }
 .shade { stroke: var(--shade); stroke-width: 34; stroke-linecap: round }
 .hatching { stroke: var(--ink); stroke-width: 1.3; stroke-opacity: 0.75 }
 .ground { fill: var(--ground) }
@@ -8,7 +8,7 @@
 .walls { stroke: var(--ink); stroke-width: 6; stroke-linecap: round }
 
 text { text-anchor: middle; dominant-baseline: central; user-select: none }
-.margins { fill: #776a55; font: 16px var(--font-sans) }
+.margins { fill: var(--margin-ink, #776a55); font: 16px var(--font-sans) }
 
 .room-number circle { fill: var(--ink) }
 .room-number text { fill: var(--ground); font: 700 22px var(--font-sans) }

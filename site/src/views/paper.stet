@@ -13,7 +13,8 @@ pub const view_box: Text = "{-unit} {-unit} {width} {height}"
 const grid_lines: Text = List.filled_by(columns + 1, x => "M{x * unit} 0v{rows * unit}").join("")
   + List.filled_by(rows + 1, y => "M0 {y * unit}h{columns * unit}").join("")
 
-pub view Paper(drawing: Drawing) {
+// Any children go over the walls, and under the symbols.
+pub view Paper(drawing: Drawing, children: view()) {
   <g class="drawing">
     <rect class="paper" x={-unit} y={-unit} width={width} height={height}/>
     <path class="shade" d={drawing.walls}/>
@@ -24,6 +25,7 @@ pub view Paper(drawing: Drawing) {
     <path class="ripples" d={drawing.ripples}/>
     <path class="grid" d={grid_lines}/>
     <path class="walls" d={drawing.walls}/>
+    children()
     for mark in drawing.marks key mark.cell.label() { <Symbol mark={mark}/> }
     <Margins/>
   </g>

@@ -7,8 +7,8 @@ circle { fill: var(--lock); stroke-width: 2 }
 .key path { stroke-width: 4 }
 .stairs { stroke-width: 3 }
 .treasure { fill: #e2b768 }
-.trap { stroke: var(--red-ink) }
-.secret-door text { fill: var(--red-ink); font: 700 32px var(--font-heading) }
+.trap { fill: var(--ground); stroke: var(--red-ink) }
+.secret-door text { fill: var(--red-ink); stroke: var(--ground); stroke-width: 6; paint-order: stroke; font: 700 32px var(--font-heading) }
 
 .used .door rect { fill: none; stroke-width: 1.5; stroke-dasharray: 2 4 }
 .used .key, .used .locked > :is(circle, text) { opacity: 0.3 }

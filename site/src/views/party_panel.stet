@@ -1,0 +1,101 @@
+// The sections beside the map in play.
+import icons { Icon }
+import ../rules/party { Lamp, feet_per_cell }
+import ../rules/tiles { Lock }
+import ../state/playing
+import ../state/session
+import ./symbols { Swatch }
+
+live place = session.party.place(session.dungeon)
+
+pub view Lamps() {
+  <section>
+    <h2>"Light"</h2>
+    <div class="lamps" role="group" aria-label="Light">
+      for lamp in Lamp.all {
+        <button
+          class="plain"
+          aria-pressed={session.party.lamp == lamp}
+          on.click={playing.change_lamp(lamp)}
+        >
+          "{lamp.label} "<small>"{lamp.range * feet_per_cell} ft"</small>
+        </button>
+      }
+    </div>
+  </section>
+}
+
+pub view PartyStatus() {
+  live carried = Lock.all.filter(lock => session.party.has_key(session.dungeon, lock))
+
+  <section>
+    <h2>"The party"</h2>
+    <p class="carried">
+      if @carried.is_empty() { <span class="muted">"No keys yet."</span> }
+      for lock in @carried {
+        <span><Swatch tile={:key(lock)}/><b>"{lock.name} key"</b></span>
+      }
+    </p>
+    <div class="row">
+      <button
+        disabled={@place is none}
+        data-tip="Finds the secrets in the squares around the party"
+        on.click={playing.search()}
+      >
+        <Icon name={icons.search}/>"Search here"
+      </button>
+      <button
+        class="ghost"
+        data-tip="Back to the stairs, with nothing seen or found"
+        on.click={playing.start_over()}
+      >
+        <Icon name={icons.rotate_ccw}/>"Start over"
+      </button>
+    </div>
+  </section>
+}
+
+pub view RoomHere() {
+  cell = @place else return
+
+  <section class="here">
+    if session.findings.room_at(cell) is some(room) {
+      note = session.current.note_for(room)
+      <h2>
+        if note.name.is_blank() { "Room {room.number}" } else { "{room.number}. {note.name}" }
+      </h2>
+      <p>
+        if note.text.is_blank() { "You have no notes for this room." } else { {note.text} }
+      </p>
+    } else {
+      <h2>"Between rooms"</h2>
+    }
+  </section>
+}
+
+pub view Secrets() {
+  live cells = session.dungeon.find(:secret_door) + session.dungeon.find(:trap)
+
+  <section class="secrets">
+    <h2>"Secrets found"</h2>
+    <small class="muted">
+      if @cells.is_empty() {
+        "There are no secret doors or traps."
+      } else {
+        "Tick one, or click it on the map, to reveal it."
+      }
+    </small>
+    for cell in @cells key cell.label() {
+      is_found = session.party.found.has(cell)
+      <label>
+        <input
+          type="checkbox"
+          checked={is_found}
+          disabled={is_found and cell == @place}
+          on.change={playing.set_found(cell, checked)}
+        />
+        "The {session.dungeon.at(cell).noun()} at {cell.label()}"
+      </label>
+    }
+  </section>
+}

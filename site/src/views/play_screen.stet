@@ -1,0 +1,69 @@
+// Where the game master leads the party through the dungeon.
+import storage
+import ../rules/drawing
+import ../state/playing
+import ../state/session
+import ./board { Board }
+import ./lamplight { MastersView, PlayersView }
+import ./party_panel { Lamps, PartyStatus, RoomHere, Secrets }
+
+// This outlasts a reload, which would otherwise show the whole map to whoever was watching.
+live shows_all = storage.slot("shows-all", true, area: :session)
+
+pub view PlayScreen() {
+  <div class="screen">
+    <TableTop shows_secrets={@shows_all.value}/>
+    <aside class="panel">
+      <div class="segmented" role="group" aria-label="Whose map">
+        <button aria-pressed={@shows_all.value} on.click={@shows_all.set(true)}>
+          "Game master"
+        </button>
+        <button aria-pressed={not @shows_all.value} on.click={@shows_all.set(false)}>
+          "Players"
+        </button>
+      </div>
+      <Lamps/>
+      <PartyStatus/>
+      if @shows_all.value {
+        <RoomHere/>
+        <Secrets/>
+      }
+    </aside>
+  </div>
+}
+
+view TableTop(shows_secrets: Bool) {
+  live scene = drawing.players_scene(session.dungeon, session.party)
+
+  <div class="table-top">
+    <Board
+      aria-label="Map"
+      grip={if @scene.marker is some(cell) { :only(cell) } else { :nowhere }}
+      on.grab={session.begin_drag()}
+      on.pull={playing.drag_to(value)}
+      on.release={session.end_step()}
+      on.interrupt={session.end_step()}
+      on.tap={playing.tap(value, by_game_master: shows_secrets)}
+    >
+      if shows_secrets {
+        <MastersView
+          scene={@scene}
+          map={drawing.full_map(session.dungeon, session.party)}
+          survey={session.findings}
+        />
+      } else {
+        <PlayersView scene={@scene}/>
+      }
+    </Board>
+    <p class="hint" role="status">
+      if playing.news is some(text) {
+        <b class="news">{text}</b>
+      } else if @scene.marker is none {
+        <b>"The party has no way in. Go to Draw, and paint some stairs."</b>
+      } else {
+        <span><b>"Drag the flame"</b>" to explore, or click a place that the party has seen."</span>
+      }
+      <span class="place">{@scene.marker?.label() else ""}</span>
+    </p>
+  </div>
+}
