@@ -1,11 +1,13 @@
 import icons { Icon }
 import json { Json }
+import router
 import storage
 import widgets/tabs
 import widgets/tooltips
 import ./state/session
 import ./views/draw_screen { DrawScreen }
 import ./views/play_screen { PlayScreen }
+import ./views/players_window { PlayersWindow }
 
 table Screen | label: Str {
   draw       | "Draw"
@@ -22,6 +24,10 @@ fn show(next: Screen) {
 }
 
 view Page() {
+  if router.query("window") == "players" { <PlayersWindow/> } else { <Mapper/> }
+}
+
+view Mapper() {
   <div class="app dark">
     <TopBar/>
     <main>

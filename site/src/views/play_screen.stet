@@ -1,4 +1,5 @@
 // Where the game master leads the party through the dungeon.
+import icons { Icon }
 import storage
 import ../rules/drawing
 import ../state/playing
@@ -14,14 +15,19 @@ pub view PlayScreen() {
   <div class="screen">
     <TableTop shows_secrets={@shows_all.value}/>
     <aside class="panel">
-      <div class="segmented" role="group" aria-label="Whose map">
-        <button aria-pressed={@shows_all.value} on.click={@shows_all.set(true)}>
-          "Game master"
-        </button>
-        <button aria-pressed={not @shows_all.value} on.click={@shows_all.set(false)}>
-          "Players"
-        </button>
-      </div>
+      <section>
+        <div class="segmented" role="group" aria-label="Whose map">
+          <button aria-pressed={@shows_all.value} on.click={@shows_all.set(true)}>
+            "Game master"
+          </button>
+          <button aria-pressed={not @shows_all.value} on.click={@shows_all.set(false)}>
+            "Players"
+          </button>
+        </div>
+        <a class="button" href="?window=players" target="_blank">
+          <Icon name={icons.monitor}/>"Open a window for the players"
+        </a>
+      </section>
       <Lamps/>
       <PartyStatus/>
       if @shows_all.value {

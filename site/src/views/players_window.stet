@@ -1,0 +1,14 @@
+// A window for a second screen. It has the players' map and nothing else, and follows what the game
+// master's window saves.
+import ../rules/drawing
+import ../state/session
+import ./board { Board }
+import ./lamplight { PlayersView }
+
+pub view PlayersWindow() {
+  <main class="players-window dark">
+    <Board aria-label="Players' map" grip={:nowhere}>
+      <PlayersView scene={drawing.players_scene(session.dungeon, session.party)}/>
+    </Board>
+  </main>
+}
