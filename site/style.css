@@ -58,3 +58,8 @@
   .screen { display: grid; grid-template: minmax(0, 1fr) / minmax(0, 1fr) clamp(270px, 23vw, 360px); height: 100% }
   .screen.with-tools { grid-template-columns: auto minmax(0, 1fr) clamp(270px, 23vw, 360px) }
 }
+
+@media print {
+  :root, body, .app { background: #fff }
+  .top-bar, .panel, .hint, .app .toolbox, .app .zoomable-buttons { display: none }
+}

@@ -8,10 +8,12 @@ import ./state/session
 import ./views/draw_screen { DrawScreen }
 import ./views/play_screen { PlayScreen }
 import ./views/players_window { PlayersWindow }
+import ./views/print_screen { PrintScreen }
 
 table Screen | label: Str {
   draw       | "Draw"
   play       | "Play"
+  print      | "Print"
 }
 
 Screen is Json
@@ -35,6 +37,7 @@ view Mapper() {
         match @screen.value {
           :draw => <DrawScreen/>
           :play => <PlayScreen/>
+          :print => <PrintScreen/>
         }
       </tabs.Panel>
     </main>

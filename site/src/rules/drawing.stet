@@ -27,6 +27,14 @@ pub data Mark {
   is_used: Bool = false,
 }
 
+// The tiles that need explaining. Only those that are drawn are listed, so a legend gives no hints.
+pub fn Drawing.legend(self) -> List<Tile> {
+  var tiles = Set.of(@marks.map(mark => mark.tile))
+  if not @water.is_empty() { tiles.add(:water) }
+  if not @deep_water.is_empty() { tiles.add(:deep_water) }
+  tiles.keys().sorted_by(tile => (tile is :key(_) | :locked_door(_), tile.noun()))
+}
+
 pub fn full_map(dungeon: Dungeon, party: Party) -> Drawing {
   draw(dungeon, Set.of(sheet.cells()), party.trodden)
 }

@@ -1,0 +1,60 @@
+// Shows one printout at a time, so that the full map never comes out along with a handout.
+import icons { Icon }
+import ../rules/drawing
+import ../state/session
+import ./printouts { FullPrintout, PlayersPrintout }
+
+table Choice | label: Str            | detail: Str {
+  full       | "Full map"            | "Everything, with the room list and your notes."
+  floor_plan | "Players' floor plan" | "The whole layout, without keys, treasure, undiscovered secrets, or the rooms behind them."
+  explored   | "Players' map so far" | "Only what the party has seen in Play."
+}
+
+pub view PrintScreen() {
+  var choice = Choice.full
+
+  <div class="screen">
+    <div class="preview"><Printout choice={@choice}/></div>
+    <aside class="panel">
+      <section role="radiogroup" aria-label="What to print">
+        <h2>"What to print"</h2>
+        for option in Choice.all {
+          <label>
+            <input
+              type="radio"
+              name="printout"
+              aria-label={option.label}
+              checked={@choice == option}
+              on.change={@choice = option}
+            />
+            <span><b>{option.label}</b><small>{option.detail}</small></span>
+          </label>
+        }
+      </section>
+      if @choice != :full and session.dungeon.find(:stairs).is_empty() {
+        <p class="alert warning">
+          "A players' map starts from the stairs, and there are none yet."
+        </p>
+      }
+      <button class="primary" on.click={Window.print()}>
+        <Icon name={icons.printer}/>"Print this sheet"
+      </button>
+    </aside>
+  </div>
+}
+
+view Printout(choice: Choice) {
+  title = session.current.heading()
+
+  match choice {
+    :full => <FullPrintout adventure={session.current} survey={session.findings}/>
+    :floor_plan => <PlayersPrintout
+      title={title}
+      map={drawing.floor_plan(session.dungeon, session.party)}
+    />
+    :explored => <PlayersPrintout
+      title={title}
+      map={drawing.players_map(session.dungeon, session.party)}
+    />
+  }
+}
