@@ -30,6 +30,8 @@
 .top-bar [role="tab"] { min-height: 30px; margin: 0; padding: 0 20px; border: 0; border-radius: 6px; box-shadow: none; font-weight: 600 }
 .top-bar [role="tab"][aria-selected="true"] { background: var(--primary); color: var(--primary-foreground) }
 [role="tabpanel"] { height: 100%; margin: 0; padding: 0 }
+.title { flex: 1 1 120px; width: 0; border-color: transparent; background: none; box-shadow: none; font: 700 20px var(--font-heading); text-align: center; text-overflow: ellipsis }
+.title:hover, .title:focus { border-color: var(--border); background: var(--background) }
 .actions { display: flex; gap: 2px; margin-left: auto }
 
 .table-top { display: grid; grid-template: minmax(0, 1fr) auto / minmax(0, 1fr); gap: 8px; padding: 14px 14px 10px }
@@ -57,6 +59,15 @@
   .app { display: grid; grid-template: auto minmax(0, 1fr) / minmax(0, 1fr); height: 100dvh }
   .screen { display: grid; grid-template: minmax(0, 1fr) / minmax(0, 1fr) clamp(270px, 23vw, 360px); height: 100% }
   .screen.with-tools { grid-template-columns: auto minmax(0, 1fr) clamp(270px, 23vw, 360px) }
+}
+
+@media screen and (width < 900px) {
+  .top-bar { flex-wrap: wrap; padding: 6px 10px }
+  .top-bar [role="tablist"] { margin-left: auto }
+  .top-bar [role="tab"] { padding: 0 12px }
+  .actions { margin: 0 auto }
+  .table-top { padding: 8px }
+  .hint { font-size: 12px }
 }
 
 @media print {

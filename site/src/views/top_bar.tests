@@ -1,0 +1,44 @@
+import test_tabs { css, open_tab }
+import ../steps { cells_of, open_with }
+
+with test_tabs
+
+test "the untouched sample gives way to a blank sheet without a question, and Undo brings it back" {
+  tab = open_tab("/")
+  tab.click("New")
+  tab.click("Blank sheet")
+  expect cells_of(tab, "#map .ground") == "" and tab.value("Title") == ""
+  tab.click("Undo")
+  expect tab.value("Title") == "The Drowned Abbey"
+}
+
+test "work is replaced only after a question, even after a reload" {
+  tab = open_tab("/")
+  tab.type("Title", "My abbey")
+  tab.reload()
+  tab.click("New")
+  tab.click("Blank sheet")
+  (answer, title) = each(("Cancel", "My abbey"), ("Replace", ""))
+  tab.click(answer)
+  expect tab.value("Title") == title
+}
+
+test "a saved file opens in another browser" {
+  home = open_with("<g.G")
+  home.type("Title", "Barrow")
+  home.click("Save")
+  file = home.downloads()[0]
+  expect file.name == "Barrow.json"
+  club = open_tab("/", browser: "club")
+  club.add_file(file.name, "application/json", file.body)
+  club.type(css("input[type=file]"), file.name)
+  expect club.value("Title") == "Barrow" and cells_of(club, "#map .ground") == "A1 A2 A3 A4"
+}
+
+test "any other file is refused, and the dungeon is kept" {
+  tab = open_tab("/")
+  tab.add_file("other.json", "application/json", each("", `{}`, `{"dungeon":"..?"}`).bytes)
+  tab.type(css("input[type=file]"), "other.json")
+  expect tab.is_visible("That isn't a dungeon that was saved from this page.")
+  expect tab.value("Title") == "The Drowned Abbey"
+}
