@@ -28,6 +28,12 @@ pub fn cells() -> List<Cell> {
   found
 }
 
+// The part of the sheet that lies between two opposite corners.
+pub fn rectangle(a: Cell, b: Cell) -> List<Cell> {
+  (left, right, top, bottom) = (min(a.x, b.x), max(a.x, b.x), min(a.y, b.y), max(a.y, b.y))
+  cells().filter(cell => left <= cell.x <= right and top <= cell.y <= bottom)
+}
+
 pub fn Cell.is_on_sheet(self) -> Bool { 0 <= @x < columns and 0 <= @y < rows }
 
 pub fn Cell.moved(self, across: Int, down: Int) -> Cell { Cell { x: @x + across, y: @y + down } }

@@ -36,9 +36,6 @@ pub fn Stroke.cells(self) -> List<Cell> {
   match @shape {
     :single_cell => [@end]
     :freehand => @trail.keys()
-    :rectangle => sheet.cells().filter(
-      cell => min(@start.x, @end.x) <= cell.x <= max(@start.x, @end.x)
-        and min(@start.y, @end.y) <= cell.y <= max(@start.y, @end.y)
-    )
+    :rectangle => sheet.rectangle(@start, @end)
   }
 }

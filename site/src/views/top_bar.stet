@@ -3,6 +3,7 @@ import uploads
 import widgets/menus
 import ../rules/adventure { Adventure }
 import ../rules/dungeon { Dungeon }
+import ../rules/generator
 import ../rules/sample
 import ../state/files
 import ../state/session
@@ -47,6 +48,9 @@ view FileButtons() {
     view label() { <Icon name={icons.file_plus}/>"New" }
     <menus.MenuItem on.click={files.start(Adventure { dungeon: Dungeon.solid_rock() })}>
       <Icon name={icons.grid_3x3}/>"Blank sheet"
+    </menus.MenuItem>
+    <menus.MenuItem on.click={files.start(generator.roll(Random.below(1 << 30)))}>
+      <Icon name={icons.dices}/>"Roll a random dungeon"
     </menus.MenuItem>
     <menus.MenuItem on.click={files.start(sample.abbey())}>
       <Icon name={icons.church}/>"The sample"

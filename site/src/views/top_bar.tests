@@ -42,3 +42,14 @@ test "any other file is refused, and the dungeon is kept" {
   expect tab.is_visible("That isn't a dungeon that was saved from this page.")
   expect tab.value("Title") == "The Drowned Abbey"
 }
+
+test "dungeons can be rolled one after another" {
+  tab = open_tab("/")
+  var layouts = Set.of([cells_of(tab, "#map .ground")])
+  for _ in 0..2 {
+    tab.click("New")
+    tab.click("Roll a random dungeon")
+    expect layouts.add(cells_of(tab, "#map .ground"))
+    expect tab.is_visible("Every room and key can be reached.")
+  }
+}
