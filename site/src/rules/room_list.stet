@@ -13,18 +13,11 @@ pub fn entries(adventure: Adventure, survey: Survey) -> List<Entry> {
     Entry {
       number: room.number,
       name: if note.name.is_blank() { "Room {room.number}" } else { note.name },
-      size: size(room),
+      size: "{room.across * feet_per_cell} × {room.down * feet_per_cell} ft",
       facts: ([features(survey, room)] + access(survey, room)).join(" "),
       notes: note.text,
     }
   })
-}
-
-// The room's width and length, at their greatest.
-fn size(room: Room) -> Text {
-  across = Set.of(room.cells.map(cell => cell.x)).size
-  down = Set.of(room.cells.map(cell => cell.y)).size
-  "{across * feet_per_cell} × {down * feet_per_cell} ft"
 }
 
 // What's in the room, and then the doors in its walls, as in "Gold key, 2 doors."

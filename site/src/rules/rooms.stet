@@ -6,7 +6,8 @@ import ./sheet { Cell }
 // Narrow ground of up to this many cells may be an alcove or a closet. Any more is a passage.
 const largest_nook = 3
 
-pub data Room { key number: Int, cells: Set<Cell> }
+// `across` and `down` count cells where the room is widest and longest, leaving out its alcoves.
+pub data Room { key number: Int, cells: Set<Cell>, across: Int, down: Int }
 
 // The rooms, numbered from 1 in reading order.
 pub fn find(dungeon: Dungeon) -> List<Room> {
@@ -18,7 +19,13 @@ pub fn find(dungeon: Dungeon) -> List<Room> {
   }
 
   areas.sort_by(area => area.map(cell => (cell.y, cell.x)).sorted()[0])
-  List.filled_by(areas.size, index => Room { number: index + 1, cells: areas[index] })
+  List.filled_by(areas.size, index => measured(index + 1, areas[index], wide))
+}
+
+fn measured(number: Int, cells: Set<Cell>, wide: Set<Cell>) -> Room {
+  body = if cells.has_any(wide) { cells.intersection(wide) } else { copy cells }
+  (xs, ys) = (Set.of(body.map(cell => cell.x)), Set.of(body.map(cell => cell.y)))
+  Room { number, cells, across: xs.size, down: ys.size }
 }
 
 fn is_ground(dungeon: Dungeon, cell: Cell) -> Bool {

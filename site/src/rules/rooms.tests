@@ -54,3 +54,7 @@ test "each room is one piece of ground, and shares none of it" (seed: Int) {
     }
   }
 }
+
+test "an alcove adds nothing to a room's width" {
+  expect find(drawn("....+..\n..\n..")).map(room => (room.across, room.down)) == [(2, 3), (2, 1)]
+}
