@@ -128,18 +128,26 @@ fn Reach.enter(edit self, dungeon: Dungeon, avoided: [Tile], cell: Cell) {
   @stages[cell] = @keys.size
 }
 
-// The first key on the route that hasn't been picked up.
+// A key on the route that hasn't been picked up. One whose door has been found comes first.
 fn Reach.new_key(self, dungeon: Dungeon) -> Lock? {
   claim match result {
     some(lock) => any j in 0..@route.size { dungeon.at(@route[j]) == :key(lock) }
     none => @has_all_keys(dungeon)
   }
 
+  var spare: Lock? = none
   for cell in @route {
-    if dungeon.at(cell) is :key(lock) and not @keys.has(lock) { return lock }
+    if dungeon.at(cell) is :key(lock) and not @keys.has(lock) {
+      if @is_at_door(dungeon, lock) { return lock }
+      spare = lock
+    }
   }
 
-  none
+  spare
+}
+
+fn Reach.is_at_door(self, dungeon: Dungeon, lock: Lock) -> Bool {
+  dungeon.find(:locked_door(lock)).any(door => door.neighbors().any(cell => @has(cell)))
 }
 
 // The route is a real one, and the cells and keys are all from it.

@@ -22,3 +22,7 @@ test "a secret door is a way through, unless it's avoided" {
   expect explore(drawn("<S.")).has(at("A3"))
   expect not explore(drawn("<S."), avoided: [:secret_door]).has(at("A3"))
 }
+
+test "a key that's found early is counted when its door is" {
+  expect explore(drawn("<rgG.R.")).keys == [:gold, :ruby]
+}

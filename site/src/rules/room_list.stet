@@ -3,7 +3,7 @@ import ./adventure { Adventure }
 import ./party { feet_per_cell }
 import ./rooms { Room }
 import ./survey { Survey }
-import ./tiles { Tile }
+import ./tiles { Lock, Tile }
 
 pub data Entry { key number: Int, name: Text, size: Text, facts: Text, notes: Text }
 
@@ -47,13 +47,21 @@ fn counted(tile: Tile, count: Int) -> Text {
 fn access(survey: Survey, room: Room) -> List<Text> {
   stage = survey.stage_of(room) else return ["Can't be reached."]
   var sentences = List<Text>()
-  if stage > 0 {
-    sentences.push("Reached with the {survey.reach.keys[stage - 1].name} key.")
-  }
+  if stage > 0 { sentences.push(needs(survey.keys_needed(room))) }
 
   if not room.cells.any(cell => survey.plain_reach.has(cell)) {
     sentences.push("A secret door has to be found first.")
   }
 
   sentences
+}
+
+fn needs(locks: [Lock]) -> Text {
+  last = locks.last() else return "Needs a key, and there's a choice of them."
+  others = locks[..locks.size - 1].map(lock => lock.name).join(", ")
+  if others.is_empty() {
+    "Needs the {last.name} key."
+  } else {
+    "Needs the {others} and {last.name} keys."
+  }
 }

@@ -11,14 +11,18 @@ pub type Survey {
   pub readonly reach: Reach,
   // What a party can reach if it never finds a secret door.
   pub readonly plain_reach: Reach,
+  // What it can reach without each of the keys that it collects.
+  reach_without: Map<Lock, Reach>,
 }
 
 pub fn Survey.new(dungeon: Dungeon) -> Survey {
+  full_reach = explore(dungeon)
   Survey {
     dungeon,
     rooms: rooms.find(dungeon),
-    reach: explore(dungeon),
+    reach: full_reach,
     plain_reach: explore(dungeon, avoided: [:secret_door]),
+    reach_without: Map.of(full_reach.keys, lock => (lock, explore(dungeon, [:locked_door(lock)]))),
   }
 }
 
@@ -29,6 +33,11 @@ pub fn Survey.room_at(self, cell: Cell) -> Room? {
 // How many keys have been collected when the room is first entered, or none if it never is.
 pub fn Survey.stage_of(self, room: Room) -> Int? {
   room.cells.filter_map(cell => @reach.stages.get(cell)).min()
+}
+
+// The keys without which the room can't be reached, in the order that they're collected.
+pub fn Survey.keys_needed(self, room: Room) -> List<Lock> {
+  @reach.keys.filter(lock => not room.cells.any(cell => @reach_without[lock].has(cell)))
 }
 
 // The rooms that open up when a key is collected. The first stage needs no key.

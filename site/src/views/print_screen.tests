@@ -9,7 +9,7 @@ test "the full map lists each room with its notes" {
   rooms = tab.texts(css(".room-list li"))
   expect rooms.size == 10 and tab.count(css(".drawing .secret-door")) == 2
   expect rooms[8]
-    == "9. Scriptorium 35 × 20 ft The last page of the chronicle is still wet. Jade key, ruby door. Reached with the ruby key."
+    == "9. Scriptorium 35 × 20 ft The last page of the chronicle is still wet. Jade key, ruby door. Needs the gold and ruby keys."
 }
 
 test "a stranded key is reported on paper too" {

@@ -8,7 +8,7 @@ test "each room is described from the map" {
   expect rooms[0] == "1 Gatehouse 25 × 35 ft Stairs, 2 doors."
   expect rooms[1] == "2 Nave 45 × 35 ft 2 doors, gold door."
   expect rooms[4]
-    == "5 Reliquary 20 × 15 ft Treasure, door. Reached with the gold key. A secret door has to be found first."
+    == "5 Reliquary 20 × 15 ft Treasure, door. Needs the gold key. A secret door has to be found first."
   expect rooms[5] == "6 The Black Mere 60 × 55 ft Water, deep water, gold key, jade door."
 }
 
