@@ -54,6 +54,11 @@
 .panel .segmented button { flex: 1 }
 .number-chip { display: inline-grid; place-items: center; min-width: 20px; height: 20px; border-radius: 10px; background: var(--paper); color: var(--ink); font-size: 11px }
 
+.help { width: min(640px, 94vw); max-width: none }
+.help h2 { font: 700 22px var(--font-heading) }
+.help p { color: inherit }
+.help .shortcuts { display: block; columns: 170px; column-gap: 28px }
+
 /* A wide window is filled, and its panels scroll. A narrow one scrolls as a whole. */
 @media screen and (width >= 900px) {
   .app { display: grid; grid-template: auto minmax(0, 1fr) / minmax(0, 1fr); height: 100dvh }

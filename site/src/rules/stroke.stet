@@ -32,6 +32,13 @@ fn drift(from: Cell, to: Cell, cell: Cell) -> Int {
   ((cell.x - from.x) * (to.y - from.y) - (cell.y - from.y) * (to.x - from.x)).abs()
 }
 
+// A rectangle's size in cells, such as "4 × 2".
+pub fn Stroke.measure(self) -> Text? {
+  if @shape != :rectangle { return none }
+  (first, last) = (try @cells().first(), try @cells().last())
+  "{last.x - first.x + 1} × {last.y - first.y + 1}"
+}
+
 pub fn Stroke.cells(self) -> List<Cell> {
   match @shape {
     :single_cell => [@end]

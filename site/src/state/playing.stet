@@ -22,6 +22,13 @@ pub fn drag_to(target: Cell) {
   tell(before.party, travel.obstacle(next.party, next.dungeon, target))
 }
 
+pub fn step(across: Int, down: Int) {
+  place = session.party.place(session.dungeon) else return
+  session.begin_drag()
+  drag_to(place.moved(across, down))
+  session.end_step()
+}
+
 // On the game master's map, a tap can also reveal a secret, or bring the party in by other stairs.
 pub fn tap(cell: Cell, by_game_master: Bool) {
   (before, tile) = (copy session.party, session.dungeon.at(cell))

@@ -17,6 +17,7 @@ pub view Board(
   on.interrupt,
   on.tap: Cell,
   on.point: Cell?,
+  on.arrow: (Int, Int),
   ...svg,
 ) {
   var dragging_pointer: Int? = none
@@ -78,6 +79,10 @@ pub view Board(
           @last_cell = none
           on.point(none)
         }
+        on.keydown.up.prevent={on.arrow((0, -1))}
+        on.keydown.down.prevent={on.arrow((0, 1))}
+        on.keydown.left.prevent={on.arrow((-1, 0))}
+        on.keydown.right.prevent={on.arrow((1, 0))}
         on.contextmenu={event.prevent_default()}
         ...
       >

@@ -45,6 +45,19 @@ view Easel(chosen: List<Cell>, on.paint) {
     painting.begin(press.cell, is_erasing: press.is_right_button, is_filling: press.has_shift)
   }
 
+  fn move_cursor(across: Int, down: Int) {
+    next = (@cursor else Cell { x: sheet.columns / 2, y: sheet.rows / 2 }).moved(across, down)
+    if not next.is_on_sheet() { return }
+    @cursor = next
+    painting.extend(next)
+  }
+
+  fn begin_or_end() {
+    if painting.current is not none { return painting.finish() }
+    begin(Press { cell: @cursor else return, is_right_button: false, has_shift: false })
+    if painting.tool.shape == :single_cell { painting.finish() }
+  }
+
   <div class="table-top">
     <Board
       aria-label="Map"
@@ -54,6 +67,9 @@ view Easel(chosen: List<Cell>, on.paint) {
       on.pull={painting.extend(value)}
       on.release={painting.finish()}
       on.interrupt={session.cancel_drag()}
+      on.arrow={move_cursor(value.0, value.1)}
+      on.keydown.space.prevent={if not event.repeat { begin_or_end() }}
+      on.blur={painting.finish()}
       on.point={@cursor = value}
     >
       <Paper drawing={@ink}/>
@@ -66,7 +82,7 @@ view Easel(chosen: List<Cell>, on.paint) {
     </Board>
     <p class="hint">
       <span><b>"{painting.tool.label}. "</b>{painting.tool.hint}</span>
-      <span class="place">{@cursor?.label() else ""}</span>
+      <span class="place">{painting.current?.measure() else @cursor?.label() else ""}</span>
     </p>
   </div>
 }

@@ -49,6 +49,7 @@ view TableTop(shows_secrets: Bool) {
       on.pull={playing.drag_to(value)}
       on.release={session.end_step()}
       on.interrupt={session.end_step()}
+      on.arrow={playing.step(value.0, value.1)}
       on.tap={playing.tap(value, by_game_master: shows_secrets)}
     >
       if shows_secrets {

@@ -5,6 +5,7 @@ import ../rules/adventure { Adventure }
 import ../rules/dungeon { Dungeon }
 import ../rules/generator
 import ../rules/sample
+import ../state/commands
 import ../state/files
 import ../state/session
 
@@ -38,6 +39,9 @@ pub view TopBar(children: view()) {
         on.click={session.step_forward()}
       >
         <Icon name={icons.redo_2}/>
+      </button>
+      <button class="ghost icon" aria-label="Help" data-tip="Help" on.click={commands.obey(:help)}>
+        <Icon name={icons.circle_question_mark}/>
       </button>
     </div>
   </header>
