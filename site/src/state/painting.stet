@@ -5,6 +5,7 @@ import ../rules/tiles { Lock, Tile }
 import ./session
 
 pub table Tool | label: Str    | shortcut: Str | shape: Shape | hint: Str {
+  select       | "Select"      | "v"           | :single_cell | "Click a room to write its notes. Zoom in and drag to move the paper."
   room         | "Room"        | "r"           | :rectangle   | "Drag out a rectangle of floor."
   floor        | "Floor"       | "f"           | :freehand    | "Drag to dig a passage or a cave."
   rock         | "Rock"        | "e"           | :freehand    | "Drag to erase, or hold Shift for a rectangle."
@@ -17,7 +18,6 @@ pub table Tool | label: Str    | shortcut: Str | shape: Shape | hint: Str {
   key          | "Key"         | "k"           | :single_cell | "There's one key of each color, so placing it again moves it."
   trap         | "Trap"        | "t"           | :single_cell | "To the players it's floor until they find it."
   treasure     | "Treasure"    | "x"           | :single_cell | "Give them a reason to come."
-  pan          | "Pan"         | "v"           | :single_cell | "Zoom in, and then drag to move the paper."
 }
 
 pub table tile_for(tool: Tool, lock: Lock) -> Tile? {
@@ -32,7 +32,7 @@ pub table tile_for(tool: Tool, lock: Lock) -> Tile? {
   :key            | _ => :key(lock)
   :trap           | _ => :trap
   :treasure       | _ => :treasure
-  :pan            | _ => none
+  :select         | _ => none
 }
 
 pub var tool = Tool.room

@@ -5,8 +5,17 @@ import ./paper
 
 pub data Press { cell: Cell, is_right_button: Bool, has_shift: Bool }
 
-// Where a press begins a drag. Anywhere else it moves the paper, or is a tap.
-pub type Grip = anywhere | only(Cell) | nowhere
+// Where a press begins a drag. Anywhere else it moves the paper.
+pub type Grip = anywhere | near(Cell) | nowhere
+
+// One cell is too small for a finger, so those around it count too.
+fn Grip.covers(self, cell: Cell) -> Bool {
+  match self {
+    :anywhere => cell.is_on_sheet()
+    :near(middle) => cell == middle or middle.ring().has(cell)
+    :nowhere => false
+  }
+}
 
 pub view Board(
   grip: Grip,
@@ -25,19 +34,17 @@ pub view Board(
   var last_cell: Cell? = none
 
   fn press(event: PointerEvent) {
+    // A second finger is neither a stroke nor a tap.
+    if @dragging_pointer is not none or @tap_start is not none { return interrupt() }
     cell = cell_under(event)
-    if @dragging_pointer is not none {
-      // A second finger isn't meant to draw.
-      interrupt()
-    } else if cell.is_on_sheet()
-        and event.button != 1
-        and (grip == :anywhere or grip == :only(cell)) {
-      event.stop_propagation()
-      (@dragging_pointer, @last_cell) = (event.id, cell)
-      on.grab(Press { cell, is_right_button: event.button == 2, has_shift: event.shift })
-    } else if event.button == 0 {
-      @tap_start = if @tap_start is none { (event.client_x, event.client_y, cell) } else { none }
+    if grip != :anywhere and event.button == 0 {
+      @tap_start = (event.client_x, event.client_y, cell)
     }
+
+    if not grip.covers(cell) or event.button == 1 { return }
+    event.stop_propagation()
+    (@dragging_pointer, @last_cell) = (event.id, cell)
+    on.grab(Press { cell, is_right_button: event.button == 2, has_shift: event.shift })
   }
 
   fn move(event: PointerEvent) {
@@ -45,7 +52,9 @@ pub view Board(
     if cell == @last_cell { return }
     @last_cell = cell
     on.point(if cell.is_on_sheet() { cell } else { none })
-    if event.id == @dragging_pointer { on.pull(cell) }
+    if event.id != @dragging_pointer { return }
+    @tap_start = none
+    on.pull(cell)
   }
 
   fn lift(event: PointerEvent) {

@@ -26,7 +26,7 @@ pub view DrawScreen() {
     <Toolbox/>
     <Easel
       chosen={@chosen_room?.cells.keys() else [@chosen_cell].filter_map(cell => cell)}
-      on.paint={@chosen_cell = none}
+      on.choose={@chosen_cell = value}
     />
     <aside class="panel">
       <Report survey={session.findings} on.show={@chosen_cell = value}/>
@@ -35,13 +35,13 @@ pub view DrawScreen() {
   </div>
 }
 
-view Easel(chosen: List<Cell>, on.paint) {
+view Easel(chosen: List<Cell>, on.choose: Cell?) {
   var cursor: Cell? = none
   live ink = drawing.full_map(session.dungeon, Party {})
   live stranded = keys.stranded(session.dungeon)
 
   fn begin(press: Press) {
-    on.paint()
+    on.choose(none)
     painting.begin(press.cell, is_erasing: press.is_right_button, is_filling: press.has_shift)
   }
 
@@ -53,6 +53,7 @@ view Easel(chosen: List<Cell>, on.paint) {
   }
 
   fn begin_or_end() {
+    if painting.tool == :select { return on.choose(@cursor) }
     if painting.current is not none { return painting.finish() }
     begin(Press { cell: @cursor else return, is_right_button: false, has_shift: false })
     if painting.tool.shape == :single_cell { painting.finish() }
@@ -61,12 +62,13 @@ view Easel(chosen: List<Cell>, on.paint) {
   <div class="table-top">
     <Board
       aria-label="Map"
-      style.cursor={if painting.tool == :pan { "grab" } else { "crosshair" }}
-      grip={if painting.tool == :pan { :nowhere } else { :anywhere }}
+      style.cursor={if painting.tool == :select { "grab" } else { "crosshair" }}
+      grip={if painting.tool == :select { :nowhere } else { :anywhere }}
       on.grab={begin(value)}
       on.pull={painting.extend(value)}
       on.release={painting.finish()}
       on.interrupt={session.cancel_drag()}
+      on.tap={on.choose(if value.is_on_sheet() { value } else { none })}
       on.arrow={move_cursor(value.0, value.1)}
       on.keydown.space.prevent={if not event.repeat { begin_or_end() }}
       on.blur={painting.finish()}

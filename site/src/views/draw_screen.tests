@@ -72,3 +72,10 @@ test "paint lands under the pointer when the map is zoomed in" {
   drag(tab, "M18 M19")
   expect cells_of(tab, "#map .ground") == "M18 M19"
 }
+
+test "two quick dabs of paint don't zoom the map" {
+  tab = open_with("")
+  point(tab, "C3")
+  tab.double_click(css("#map"))
+  expect cells_of(tab, "#map .ground") == "C3" and tab.is_disabled("Zoom out")
+}

@@ -44,7 +44,7 @@ view TableTop(shows_secrets: Bool) {
   <div class="table-top">
     <Board
       aria-label="Map"
-      grip={if @scene.marker is some(cell) { :only(cell) } else { :nowhere }}
+      grip={if @scene.marker is some(cell) { :near(cell) } else { :nowhere }}
       on.grab={session.begin_drag()}
       on.pull={playing.drag_to(value)}
       on.release={session.end_step()}

@@ -82,3 +82,11 @@ test "without stairs, the page says what to do" {
   expect tab.is_visible("The party has no way in. Go to Draw, and paint some stairs.")
   expect tab.is_disabled("Search here")
 }
+
+test "a press just beside the party drags it, and one further off doesn't" {
+  tab = play("<.....")
+  drag(tab, "A3 A5")
+  expect marker(tab) == "A1"
+  drag(tab, "B2 A4")
+  expect marker(tab) == "A4"
+}

@@ -46,7 +46,9 @@ view NoteFields(room: Room) {
     session.type_in("room {room.number}", it => it.write_note(room, name, text))
   }
 
-  <div class="fields">
+  task come_into_view { Window.scroll_into_view("note-fields") }
+
+  <div id="note-fields" class="fields">
     <input
       aria-label="Room name"
       placeholder="Give it a name"

@@ -1,5 +1,5 @@
 import test_tabs { css, open_tab }
-import ../steps { cells_of, open_with }
+import ../steps { cells_of, drag, open_with }
 
 with test_tabs
 
@@ -33,4 +33,12 @@ test "notes outlast a reload" {
   tab.reload()
   tab.click("Notes for room 1")
   expect tab.value("Room notes") == "Two ghouls."
+}
+
+test "the Select tool opens a room's notes from the map, and paints nothing" {
+  tab = open_tab("/")
+  tab.click("Select")
+  drag(tab, "X31")
+  expect tab.value("Room name") == "The Abbot's rest" and tab.is_disabled("Undo")
+  expect tab.bounding_box("Room name").y < 800.0
 }

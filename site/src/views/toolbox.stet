@@ -25,7 +25,7 @@ view ToolButton(tool: Tool) {
     } else if painting.tile_for(tool, painting.lock) is some(tile) {
       <Swatch tile={tile}/>
     } else {
-      <Icon name={icons.hand}/>
+      <Icon name={icons.mouse_pointer_2}/>
     }
     <span>{tool.label}</span>
     <small>{tool.shortcut.upper_ascii()}</small>
