@@ -1,4 +1,5 @@
 import test_tabs { css, open_tab }
+import ./steps { drag }
 
 with test_tabs
 
@@ -6,4 +7,26 @@ test "the first visit shows the sample, with its rooms numbered" {
   tab = open_tab("/")
   expect tab.texts(css(".room-number")).join(" ") == "1 2 3 4 5 6 7 8 9 10"
   expect tab.count(css("[data-cell=E23] .locked.lock-gold")) == 1
+}
+
+test "a tunnel round the jade door opens the crypt from the start" {
+  tab = open_tab("/")
+  tab.click("Floor")
+  drag(tab, "T24 T25 T26 T27 T28")
+  expect tab.texts(css(".stages p"))[0] == "From the stairs 1 2 4 6 7 8 10"
+}
+
+test "the sample can be played to its last room" {
+  set_time_limit(120s)
+  tab = open_tab("/")
+  tab.click("Play")
+  drag(tab, "E3 E18 O18 O15 U15 U18 W18")
+  drag(tab, "E22")
+  drag(tab, "E22 E34")
+  drag(tab, "H5")
+  drag(tab, "H5 L5 L7 W7 W5")
+  drag(tab, "Q24")
+  drag(tab, "Q24 R24 R32 X32")
+  expect tab.texts(css(".carried b")) == ["gold key", "ruby key", "jade key"]
+  expect tab.texts(css(".here h2")) == ["10. The Abbot's rest"]
 }

@@ -18,9 +18,12 @@ var typing_in: Text? = none
 pub live current = @saved.value
 pub live dungeon = @current.dungeon
 pub live party = @current.party
-pub live findings = Survey(@dungeon)
 pub live can_undo = @history.can_undo()
 pub live can_redo = @history.can_redo()
+
+// Surveying takes longer than a frame, so it waits for a stroke to end.
+live settled = @before_drag?.dungeon else @dungeon
+pub live findings = Survey(@settled)
 
 pub fn change(make_change: fn(edit Adventure)) {
   end_step()

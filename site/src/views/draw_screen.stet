@@ -38,7 +38,7 @@ pub view DrawScreen() {
 view Easel(chosen: List<Cell>, on.choose: Cell?) {
   var cursor: Cell? = none
   live ink = drawing.full_map(session.dungeon, Party {})
-  live stranded = keys.stranded(session.dungeon)
+  live stranded = keys.stranded(session.findings.dungeon)
 
   fn begin(press: Press) {
     on.choose(none)
