@@ -1,4 +1,4 @@
-import test_tabs { css, open_tab }
+import test_tabs { css, open_blank_tab, open_tab }
 import ./steps { drag }
 
 with test_tabs
@@ -29,4 +29,28 @@ test "the sample can be played to its last room" {
   drag(tab, "Q24 R24 R32 X32")
   expect tab.texts(css(".carried b")) == ["gold key", "ruby key", "jade key"]
   expect tab.texts(css(".here h2")) == ["10. The Abbot's rest"]
+}
+
+test "a damaged save is reported" {
+  tab = open_blank_tab()
+  tab.store(:local, "adventure", `{"dungeon":`)
+  tab.visit("/")
+  expect tab.is_visible("Your saved dungeon couldn't be read, so this is the sample.")
+}
+
+test "every screen fits a phone and a small laptop" {
+  set_time_limit(120s)
+  tab = open_tab("/")
+  for width in [360, 900] {
+    tab.resize(width, 700)
+    for screen in ["Play", "Print", "Draw"] {
+      tab.click(screen)
+      expect not tab.overflows_horizontally(css("html"))
+    }
+  }
+}
+
+test "the page stands up to random use" {
+  set_time_limit(180s)
+  open_tab("/").run_random_steps(60)
 }

@@ -55,14 +55,15 @@ pub fn Party.can_enter(self, dungeon: Dungeon, cell: Cell) -> Bool {
   @can_stand(dungeon, cell)
 }
 
-// What the lamp shows now: the ground that it lights, and the shut doors beside that ground.
+// What the lamp shows now: the ground that it lights, and the shut doors that face it across that
+// ground.
 pub fn Party.in_view(self, dungeon: Dungeon) -> Set<Cell> {
   place = @place(dungeon) else return Set()
   scene = secrets.disguise(dungeon, @found)
     .repainted((cell, tile) => if tile.is_door() and @trodden.has(cell) { :floor } else { tile })
   ground = sight.lit(scene, place, @lamp.range)
   doors = ground
-    .flat_map(cell => cell.neighbors())
+    .flat_map(cell => cell.neighbors().filter(next => next.distance(place) > cell.distance(place)))
     .filter(cell => scene.at(cell).is_door() and sight.is_in_range(place, cell, @lamp.range))
   Set.of(ground + doors)
 }
@@ -104,14 +105,18 @@ pub fn Party.change_lamp(edit self, dungeon: Dungeon, lamp: Lamp) {
   @lamp = lamp
 }
 
+// A secret door in a wall that the party has seen goes on its map at once, in place of that wall.
+pub fn Party.discover(edit self, dungeon: Dungeon, cell: Cell) {
+  (seen, scene) = (@seen(dungeon), secrets.disguise(dungeon, @found))
+  is_on_map = cell.neighbors().any(other => seen.has(other) and scene.at(other) != :rock)
+  if dungeon.at(cell) == :secret_door and is_on_map { @remembered.add(cell) }
+  @found.add(cell)
+}
+
 // A secret door that's hidden again is also shut.
-pub fn Party.set_found(edit self, cell: Cell, is_found: Bool) {
-  if is_found {
-    @found.add(cell)
-  } else {
-    @found.swap_remove(cell)
-    @trodden.swap_remove(cell)
-  }
+pub fn Party.hide_again(edit self, cell: Cell) {
+  @found.swap_remove(cell)
+  @trodden.swap_remove(cell)
 }
 
 // Finds the secrets in the eight cells around the party, but none through a wall's corner.
@@ -119,15 +124,14 @@ pub fn Party.search(edit self, dungeon: Dungeon) {
   place = @place(dungeon) else return
   footholds = place.neighbors().filter(cell => sight.is_clear(dungeon.at(cell))) + [place]
   for cell in footholds.flat_map(foothold => foothold.neighbors()) {
-    if place.ring().has(cell) and secrets.is_secret(dungeon.at(cell)) { @found.add(cell) }
+    if place.ring().has(cell) and secrets.is_secret(dungeon.at(cell)) { @discover(dungeon, cell) }
   }
 }
 
 // Call this once a cell has been repainted, so that a new secret there is hidden and a new door is
 // shut. Open ground stays remembered, or a gap in the players' map would show where a trap was put.
 pub fn Party.reset_cell(edit self, dungeon: Dungeon, cell: Cell) {
-  @found.swap_remove(cell)
-  @trodden.swap_remove(cell)
+  @hide_again(cell)
   if secrets.cover_for(dungeon.at(cell)) == :rock { @remembered.swap_remove(cell) }
   if @marker != cell { return }
   if @can_enter(dungeon, cell) { @trodden.add(cell) } else { @marker = none }

@@ -39,6 +39,13 @@ test "a door isn't seen through a corner, or beyond the lamp's range" {
   expect names(Party { lamp: :candle }.in_view(drawn("<..+"))) == "A1 A2 A3"
 }
 
+test "a door isn't seen from behind the wall that it's in" {
+  dungeon = drawn("<...\n....\n##+#")
+  expect Party {}.in_view(dungeon).has(at("C3"))
+  behind = drawn("<.\n..\n..\n#.\n+.")
+  expect Party {}.in_view(behind).has(at("E2")) and not Party {}.in_view(behind).has(at("E1"))
+}
+
 test "a locked door needs its own key" {
   dungeon = drawn("gr<G.")
   expect after_steps(dungeon, "A2 A3 A4").place(dungeon) == at("A3")
@@ -64,4 +71,11 @@ test "a search reaches one cell, and not through a corner" {
 
 test "a trap is found by stepping on it" {
   expect names(after_steps(drawn("<^^"), "A2").found) == "A2"
+}
+
+test "a revealed secret door goes on the map if its wall is there, though it's out of sight" {
+  dungeon = drawn("S<.........S")
+  var party = after_steps(dungeon, "A3 A4 A5", lamp: :candle)
+  for label in ["A1", "A12"] { party.discover(dungeon, at(label)) }
+  expect names(party.seen(dungeon)) == "A1 A2 A3 A4 A5 A6 A7"
 }

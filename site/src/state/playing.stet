@@ -34,7 +34,7 @@ pub fn tap(cell: Cell, by_game_master: Bool) {
   (before, tile) = (copy session.party, session.dungeon.at(cell))
   session.change(it => {
     if by_game_master and secrets.is_secret(tile) and not it.party.found.has(cell) {
-      return it.party.set_found(cell, true)
+      return it.party.discover(it.dungeon, cell)
     }
 
     travel.walk_known_way(edit it.party, it.dungeon, cell)
@@ -54,7 +54,9 @@ pub fn search() {
 }
 
 pub fn set_found(cell: Cell, is_found: Bool) {
-  session.change(it => it.party.set_found(cell, is_found))
+  session.change(it => {
+    if is_found { it.party.discover(it.dungeon, cell) } else { it.party.hide_again(cell) }
+  })
 }
 
 pub fn change_lamp(lamp: Lamp) { session.change(it => it.party.change_lamp(it.dungeon, lamp)) }

@@ -1,6 +1,7 @@
 // The adventure that's open. It's saved in the browser at each change, and changes can be undone.
 import storage
 import extra/undo
+import widgets/toasts
 import ../rules/adventure { Adventure }
 import ../rules/sample
 import ../rules/survey { Survey }
@@ -24,6 +25,16 @@ pub live can_redo = @history.can_redo()
 // Surveying takes longer than a frame, so it waits for a stroke to end.
 live settled = @before_drag?.dungeon else @dungeon
 pub live findings = Survey(@settled)
+
+task warn_if_unreadable {
+  run while @saved.is_unreadable
+
+  toasts.show(
+    "Your saved dungeon couldn't be read, so this is the sample.",
+    kind: :error,
+    duration: 0s,
+  )
+}
 
 pub fn change(make_change: fn(edit Adventure)) {
   end_step()

@@ -1,26 +1,23 @@
 // Where the game master leads the party through the dungeon.
 import icons { Icon }
-import storage
 import ../rules/drawing
 import ../state/playing
+import ../state/screens
 import ../state/session
 import ./board { Board }
 import ./lamplight { MastersView, PlayersView }
 import ./party_panel { Lamps, PartyStatus, RoomHere, Secrets }
 
-// This outlasts a reload, which would otherwise show the whole map to whoever was watching.
-live shows_all = storage.slot("shows-all", true, area: :session)
-
 pub view PlayScreen() {
   <div class="screen">
-    <TableTop shows_secrets={@shows_all.value}/>
+    <TableTop shows_secrets={screens.shows_secrets}/>
     <aside class="panel">
       <section>
         <div class="segmented" role="group" aria-label="Whose map">
-          <button aria-pressed={@shows_all.value} on.click={@shows_all.set(true)}>
+          <button aria-pressed={screens.shows_secrets} on.click={screens.show_secrets(true)}>
             "Game master"
           </button>
-          <button aria-pressed={not @shows_all.value} on.click={@shows_all.set(false)}>
+          <button aria-pressed={not screens.shows_secrets} on.click={screens.show_secrets(false)}>
             "Players"
           </button>
         </div>
@@ -30,7 +27,7 @@ pub view PlayScreen() {
       </section>
       <Lamps/>
       <PartyStatus/>
-      if @shows_all.value {
+      if screens.shows_secrets {
         <RoomHere/>
         <Secrets/>
       }

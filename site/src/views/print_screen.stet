@@ -1,6 +1,7 @@
 // Shows one printout at a time, so that the full map never comes out along with a handout.
 import icons { Icon }
 import ../rules/drawing
+import ../state/screens
 import ../state/session
 import ./printouts { FullPrintout, PlayersPrintout }
 
@@ -11,7 +12,8 @@ table Choice | label: Str            | detail: Str {
 }
 
 pub view PrintScreen() {
-  var choice = Choice.full
+  // If Play has been turned to the players, they may be watching.
+  var choice = if screens.shows_secrets { Choice.full } else { Choice.explored }
 
   <div class="screen">
     <div class="preview"><Printout choice={@choice}/></div>

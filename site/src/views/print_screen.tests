@@ -55,3 +55,11 @@ test "only the sheet goes to the printer, and the sample fits one page" {
   expect not tab.is_visible("Print this sheet") and not tab.is_visible("Undo")
   expect tab.bounding_box(css(".printout")).height <= 965.0
 }
+
+test "printing from the players' view begins with their own map" {
+  tab = open_tab("/")
+  tab.click("Play")
+  tab.click("Players")
+  tab.click("Print")
+  expect tab.is_checked("Players' map so far") and tab.count(css(".secret-door")) == 0
+}
