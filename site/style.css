@@ -72,6 +72,8 @@
   .top-bar [role="tab"] { padding: 0 12px }
   .actions { margin: 0 auto }
   .table-top { padding: 8px }
+  .table-top > .board { aspect-ratio: 38 / 28 }
+  .panel { border-left: 0 }
   .hint { font-size: 12px }
 }
 

@@ -1,7 +1,7 @@
 /* In the mask, white is full darkness and black is full light. */
 .unknown { fill: #fff }
 .remembered { fill: #7a7a7a }
-.remembered-walls { stroke: #a8a8a8; stroke-width: 7 }
+.remembered-rock { stroke: #a8a8a8; stroke-width: 7 }
 
 .lamplight { --margin-ink: #b9bfd9 }
 .darkness { fill: #0c1126; mix-blend-mode: multiply; shape-rendering: crispEdges }
