@@ -79,3 +79,9 @@ test "two quick dabs of paint don't zoom the map" {
   tab.double_click(css("#map"))
   expect cells_of(tab, "#map .ground") == "C3" and tab.is_disabled("Zoom out")
 }
+
+test "each kind of water, and a room's number, is drawn in its place" {
+  tab = open_with("~..\n...\n..=")
+  expect cells_of(tab, "#map .water") == "A1" and cells_of(tab, "#map .deep-water") == "C3"
+  expect tab.attribute(css(".room-number"), "transform") == "translate(60 60)"
+}

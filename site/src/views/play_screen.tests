@@ -90,3 +90,14 @@ test "a press just beside the party drags it, and one further off doesn't" {
   drag(tab, "B2 A4")
   expect marker(tab) == "A4"
 }
+
+test "the game master's map shows what the party has seen, opened and taken" {
+  tab = play("<g+...+r")
+  drag(tab, "A1 A6")
+  expect tab.is_enabled("Undo")
+  tab.click("Candle 10 ft")
+  expect cells_of(tab, ".remembered") == "A1 A2 A3 A4 A5 A6 A7"
+  expect cells_of(tab, ".glow") == "A4 A5 A6 A7"
+  used = ["A2", "A3", "A7", "A8"].map(label => tab.count(css("#map .used[data-cell={label}]")))
+  expect used == [1, 1, 0, 0]
+}
