@@ -24,35 +24,131 @@
 
 .app { --chosen: color-mix(in srgb, var(--primary) 18%, transparent) }
 
-.top-bar { display: flex; align-items: center; gap: 4px 16px; padding: 6px 16px; background: var(--card); border-bottom: 1px solid var(--border) }
-.top-bar h1 { margin: 0; display: flex; align-items: center; gap: 8px; color: var(--primary-text); font-size: 17px; white-space: nowrap }
-.top-bar [role="tablist"] { flex: none; gap: 2px; margin: 0; padding: 3px; border: 0; border-radius: 8px; background: var(--background); box-shadow: none }
-.top-bar [role="tab"] { min-height: 30px; margin: 0; padding: 0 20px; border: 0; border-radius: 6px; box-shadow: none; font-weight: 600 }
-.top-bar [role="tab"][aria-selected="true"] { background: var(--primary); color: var(--primary-foreground) }
+.top-bar {
+  display: flex;
+  align-items: center;
+  gap: 4px 16px;
+  padding: 6px 16px;
+  background: var(--card);
+  border-bottom: 1px solid var(--border);
+}
+
+.top-bar h1 {
+  margin: 0;
+  display: flex;
+  align-items: center;
+  gap: 8px;
+  color: var(--primary-text);
+  font-size: 17px;
+  white-space: nowrap;
+}
+
+.top-bar [role="tablist"] {
+  flex: none;
+  gap: 2px;
+  margin: 0;
+  padding: 3px;
+  border: 0;
+  border-radius: 8px;
+  background: var(--background);
+  box-shadow: none;
+}
+
+.top-bar [role="tab"] {
+  min-height: 30px;
+  margin: 0;
+  padding: 0 20px;
+  border: 0;
+  border-radius: 6px;
+  box-shadow: none;
+  font-weight: 600;
+}
+
+.top-bar [role="tab"][aria-selected="true"] {
+  background: var(--primary);
+  color: var(--primary-foreground);
+}
+
 [role="tabpanel"] { height: 100%; margin: 0; padding: 0 }
-.title { flex: 1 1 120px; width: 0; border-color: transparent; background: none; box-shadow: none; font: 700 20px var(--font-heading); text-align: center; text-overflow: ellipsis }
+
+.title {
+  flex: 1 1 120px;
+  width: 0;
+  border-color: transparent;
+  background: none;
+  box-shadow: none;
+  font: 700 20px var(--font-heading);
+  text-align: center;
+  text-overflow: ellipsis;
+}
+
 .title:hover, .title:focus { border-color: var(--border); background: var(--background) }
 .actions { display: flex; gap: 2px; margin-left: auto }
 
-.table-top { display: grid; grid-template: minmax(0, 1fr) auto / minmax(0, 1fr); gap: 8px; padding: 14px 14px 10px }
+.table-top {
+  display: grid;
+  grid-template: minmax(0, 1fr) auto / minmax(0, 1fr);
+  gap: 8px;
+  padding: 14px 14px 10px;
+}
+
 /* The zoom buttons sit beside the hint, where they cover none of the map. */
 .table-top .zoomable { overflow: visible }
 .table-top .zoomable-buttons { inset: calc(100% + 8px) 0 auto auto }
-.hint { height: 34px; padding-right: 120px; line-height: 1.2; display: flex; align-items: center; justify-content: space-between; gap: 16px; color: var(--muted-foreground) }
+
+.hint {
+  height: 34px;
+  padding-right: 120px;
+  line-height: 1.2;
+  display: flex;
+  align-items: center;
+  justify-content: space-between;
+  gap: 16px;
+  color: var(--muted-foreground);
+}
+
 .hint b { color: var(--foreground) }
 .hint .news { color: var(--primary-text) }
 .place { white-space: nowrap; font-variant-numeric: tabular-nums }
-.ripples { fill: none; stroke: #27607d; stroke-opacity: 0.6; stroke-width: 1.8; stroke-linecap: round }
+
+.ripples {
+  fill: none;
+  stroke: #27607d;
+  stroke-opacity: 0.6;
+  stroke-width: 1.8;
+  stroke-linecap: round;
+}
+
 .cursor { fill: #e0a63c33; stroke: #b9770e; stroke-width: 3 }
 .chosen { fill: #e0a63c; fill-opacity: 0.35 }
 .stranded { fill: #b5281e22; stroke: var(--red-ink); stroke-width: 5 }
 
-.panel { display: grid; grid-template-columns: minmax(0, 1fr); align-content: start; gap: 22px; padding: 16px; overflow: auto; background: var(--card); border-left: 1px solid var(--border) }
+.panel {
+  display: grid;
+  grid-template-columns: minmax(0, 1fr);
+  align-content: start;
+  gap: 22px;
+  padding: 16px;
+  overflow: auto;
+  background: var(--card);
+  border-left: 1px solid var(--border);
+}
+
 .panel section { display: grid; grid-template-columns: minmax(0, 1fr); gap: 10px }
 .panel h2 { margin: 0; font: 700 18px var(--font-heading) }
 .panel .segmented { display: flex; width: auto }
 .panel .segmented button { flex: 1 }
-.number-chip { display: inline-grid; place-items: center; min-width: 20px; height: 20px; border-radius: 10px; background: var(--paper); color: var(--ink); font-size: 11px }
+
+.number-chip {
+  display: inline-grid;
+  place-items: center;
+  min-width: 20px;
+  height: 20px;
+  border-radius: 10px;
+  background: var(--paper);
+  color: var(--ink);
+  font-size: 11px;
+}
 
 .help { width: min(640px, 94vw); max-width: none }
 .help h2 { font: 700 22px var(--font-heading) }
@@ -62,7 +158,13 @@
 /* A wide window is filled, and its panels scroll. A narrow one scrolls as a whole. */
 @media screen and (width >= 900px) {
   .app { display: grid; grid-template: auto minmax(0, 1fr) / minmax(0, 1fr); height: 100dvh }
-  .screen { display: grid; grid-template: minmax(0, 1fr) / minmax(0, 1fr) clamp(270px, 23vw, 360px); height: 100% }
+
+  .screen {
+    display: grid;
+    grid-template: minmax(0, 1fr) / minmax(0, 1fr) clamp(270px, 23vw, 360px);
+    height: 100%;
+  }
+
   .screen.with-tools { grid-template-columns: auto minmax(0, 1fr) clamp(270px, 23vw, 360px) }
 }
 

@@ -12,5 +12,12 @@ text { text-anchor: middle; dominant-baseline: central; user-select: none }
 
 .room-number circle { fill: var(--ink) }
 .room-number text { fill: var(--ground); font: 700 22px var(--font-sans) }
-.room-number.unreached circle { fill: var(--ground); stroke: var(--red-ink); stroke-width: 3; stroke-dasharray: 6 3 }
+
+.room-number.unreached circle {
+  fill: var(--ground);
+  stroke: var(--red-ink);
+  stroke-width: 3;
+  stroke-dasharray: 6 3;
+}
+
 .room-number.unreached text { fill: var(--red-ink) }

@@ -3,7 +3,17 @@ li { margin: 0; border-radius: 6px }
 li:hover { background: var(--muted) }
 li.open { background: var(--chosen) }
 
-button { display: grid; grid-template-columns: auto minmax(0, 1fr) auto; align-items: center; gap: 0 8px; width: 100%; padding: 7px 8px; text-align: left; white-space: normal }
+button {
+  display: grid;
+  grid-template-columns: auto minmax(0, 1fr) auto;
+  align-items: center;
+  gap: 0 8px;
+  width: 100%;
+  padding: 7px 8px;
+  text-align: left;
+  white-space: normal;
+}
+
 strong { overflow-wrap: anywhere }
 small { color: var(--muted-foreground) }
 .facts { grid-column: 2 / -1 }

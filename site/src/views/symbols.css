@@ -1,5 +1,18 @@
-.symbol { fill: none; stroke: var(--ink); stroke-width: 2.5; stroke-linecap: round; stroke-linejoin: round }
-text { fill: var(--ink); stroke: none; font: 700 17px var(--font-sans); text-anchor: middle; dominant-baseline: central }
+.symbol {
+  fill: none;
+  stroke: var(--ink);
+  stroke-width: 2.5;
+  stroke-linecap: round;
+  stroke-linejoin: round;
+}
+
+text {
+  fill: var(--ink);
+  stroke: none;
+  font: 700 17px var(--font-sans);
+  text-anchor: middle;
+  dominant-baseline: central;
+}
 
 circle { fill: var(--lock); stroke-width: 2 }
 .jambs { stroke-width: 5; stroke-linecap: butt }
@@ -8,7 +21,14 @@ circle { fill: var(--lock); stroke-width: 2 }
 .stairs { stroke-width: 3 }
 .treasure { fill: #e2b768 }
 .trap { fill: var(--ground); stroke: var(--red-ink) }
-.secret-door text { fill: var(--red-ink); stroke: var(--ground); stroke-width: 6; paint-order: stroke; font: 700 32px var(--font-heading) }
+
+.secret-door text {
+  fill: var(--red-ink);
+  stroke: var(--ground);
+  stroke-width: 6;
+  paint-order: stroke;
+  font: 700 32px var(--font-heading);
+}
 
 .used .door rect { fill: none; stroke-width: 1.5; stroke-dasharray: 2 4 }
 .used .key, .used .locked > :is(circle, text) { opacity: 0.3 }
