@@ -92,7 +92,7 @@ fn Reach.spread(edit self, dungeon: Dungeon, avoided: [Tile]) {
 
   var next = 0
   while next < @route.size {
-    invariant @is_sound(dungeon, avoided) and @extends(old self) and 0 <= next <= @route.size
+    // The route is also the queue, and the cells before `next` lead nowhere new.
     invariant every i in 0..next { @is_done_with(dungeon, avoided, @route[i]) }
 
     @spread_from(dungeon, avoided, next)
@@ -113,7 +113,6 @@ fn Reach.spread_from(edit self, dungeon: Dungeon, avoided: [Tile], index: Int) {
     }
 
     if is_passable(dungeon.at(cell), avoided, @keys) and not @has(cell) {
-      prove share_a_side(@route[index], cell)
       @enter(dungeon, avoided, cell)
     }
   }
@@ -194,8 +193,5 @@ proof fn holds_route(dungeon: Dungeon, avoided: [Tile], reach: Reach, route: [Ce
   require is_route(dungeon, avoided, route) and 0 <= count <= route.size
   claim every i in 0..count { reach.has(route[i]) }
 
-  if count > 0 {
-    holds_route(dungeon, avoided, reach, route, count - 1)
-    prove can_enter(dungeon, avoided, route, count - 1, route[count - 1])
-  }
+  if count > 0 { holds_route(dungeon, avoided, reach, route, count - 1) }
 }

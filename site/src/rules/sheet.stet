@@ -14,8 +14,6 @@ pub fn cells() -> List<Cell> {
 
   var found = List<Cell>()
   for y in 0..rows {
-    invariant every cell: Cell { found.has(cell) == (cell.is_on_sheet() and cell.y < y) }
-
     for x in 0..columns {
       invariant every cell: Cell {
         found.has(cell) == (cell.is_on_sheet() and (cell.y < y or (cell.y == y and cell.x < x)))

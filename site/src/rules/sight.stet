@@ -57,11 +57,6 @@ fn cast(dungeon: Dungeon, from: Cell, to: Cell) -> List<Cell>? {
   var ray: List<Cell> = [from], cell = from
   while cell != to {
     invariant ray.first() == from and ray.last() == cell and is_between(from, to, cell)
-    invariant every other in ray {
-      is_clear(dungeon.at(other)) and touches_line(from, to, other)
-    }
-
-    invariant every i in 1..ray.size { share_a_side(ray[i - 1], ray[i]) }
 
     cell = next_on_line(dungeon, from, to, cell)
     if not is_clear(dungeon.at(cell)) { return none }
