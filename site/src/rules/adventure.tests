@@ -76,3 +76,28 @@ test "an adventure reads back from its file" {
   expect adventure.party.step(adventure.dungeon, at("A5"))
   expect json.try_decode<Adventure>(json.encode(adventure)) == adventure
 }
+
+test "a room that the party has just seen stays on its map when rock falls in front of it, or on it" {
+  var adventure = Adventure { dungeon: drawn("<+....") }
+  expect adventure.party.step(adventure.dungeon, at("A2"))
+  adventure.paint([at(each("A3", "A2"))], :rock)
+  seen = adventure.party.seen(adventure.dungeon)
+  expect ["A4", "A5", "A6"].all(label => seen.has(at(label)))
+}
+
+test "what a brighter lamp has shown stays on the map when rock falls" {
+  var adventure = Adventure { dungeon: drawn("<......."), party: Party { lamp: :candle } }
+  expect adventure.party.step(adventure.dungeon, at("A2"))
+  adventure.party.change_lamp(adventure.dungeon, :lantern)
+  adventure.paint([at("A3")], :rock)
+  expect adventure.party.seen(adventure.dungeon).has(at("A8"))
+}
+
+test "a room that's dug beside the party, and then given a secret door, isn't on its map" {
+  var adventure = Adventure { dungeon: drawn("<.") }
+  expect adventure.party.step(adventure.dungeon, at("A2"))
+  before = players_map(adventure.dungeon, adventure.party)
+  adventure.paint([at("A3"), at("A4"), at("A5")], :floor)
+  adventure.paint([at("A3")], :secret_door)
+  expect players_map(adventure.dungeon, adventure.party) == before
+}

@@ -91,18 +91,21 @@ pub fn Party.take_stairs(edit self, dungeon: Dungeon, stairs: Cell) {
   @move_to(dungeon, stairs)
 }
 
-// A view is remembered as it's left. So a party that hasn't moved has no memories of a dungeon
-// that was still being drawn around it.
+// The view is remembered on arrival, so that painting can't take it away, and again on leaving, in
+// case painting has changed it. Painting itself leaves no memories of work that was half done.
 fn Party.move_to(edit self, dungeon: Dungeon, cell: Cell) {
   @remembered = @seen(dungeon)
   @marker = cell
   @trodden.add(cell)
   if dungeon.at(cell) == :trap { @found.add(cell) }
+  @remembered = @seen(dungeon)
 }
 
+// Until the party has moved, lamps can be tried out without revealing anything for good.
 pub fn Party.change_lamp(edit self, dungeon: Dungeon, lamp: Lamp) {
   if @marker is not none { @remembered = @seen(dungeon) }
   @lamp = lamp
+  if @marker is not none { @remembered = @seen(dungeon) }
 }
 
 // A secret door in a wall that the party has seen goes on its map at once, in place of that wall.

@@ -12,11 +12,23 @@ pub Cell is Json
 pub fn cells() -> List<Cell> {
   claim every cell: Cell { result.has(cell) == cell.is_on_sheet() }
 
+  rectangle(Cell { x: 0, y: 0 }, Cell { x: columns - 1, y: rows - 1 })
+}
+
+// The part of the sheet that lies between two opposite corners, in reading order.
+pub fn rectangle(a: Cell, b: Cell) -> List<Cell> {
+  claim every cell: Cell {
+    result.has(cell) == (cell.is_on_sheet() and is_between(a, b, cell))
+  }
+
   var found = List<Cell>()
-  for y in 0..rows {
-    for x in 0..columns {
+  for y in max(min(a.y, b.y), 0)..min(max(a.y, b.y) + 1, rows) {
+    for x in max(min(a.x, b.x), 0)..min(max(a.x, b.x) + 1, columns) {
       invariant every cell: Cell {
-        found.has(cell) == (cell.is_on_sheet() and (cell.y < y or (cell.y == y and cell.x < x)))
+        found.has(cell)
+          == (cell.is_on_sheet()
+            and is_between(a, b, cell)
+            and (cell.y < y or (cell.y == y and cell.x < x)))
       }
 
       found.push(Cell { x, y })
@@ -26,10 +38,8 @@ pub fn cells() -> List<Cell> {
   found
 }
 
-// The part of the sheet that lies between two opposite corners.
-pub fn rectangle(a: Cell, b: Cell) -> List<Cell> {
-  (left, right, top, bottom) = (min(a.x, b.x), max(a.x, b.x), min(a.y, b.y), max(a.y, b.y))
-  cells().filter(cell => left <= cell.x <= right and top <= cell.y <= bottom)
+pub spec fn is_between(a: Cell, b: Cell, cell: Cell) -> Bool {
+  min(a.x, b.x) <= cell.x <= max(a.x, b.x) and min(a.y, b.y) <= cell.y <= max(a.y, b.y)
 }
 
 pub fn Cell.is_on_sheet(self) -> Bool { 0 <= @x < columns and 0 <= @y < rows }

@@ -1,6 +1,6 @@
 // What a lamp lights. Light goes in straight lines, from the middle of one cell to that of another.
 import ./dungeon { Dungeon }
-import ./sheet { Cell, share_a_side }
+import ./sheet { Cell, is_between, share_a_side }
 import ./tiles { Tile }
 
 pub fn is_clear(tile: Tile) -> Bool {
@@ -15,7 +15,8 @@ pub fn lit(dungeon: Dungeon, lamp: Cell, range: Int) -> List<Cell> {
     is_in_range(lamp, cell, range) and has_ray(dungeon, lamp, cell)
   }
 
-  sheet.cells().filter(cell => is_in_range(lamp, cell, range) and can_see(dungeon, lamp, cell))
+  nearby = sheet.rectangle(lamp.moved(-range, -range), lamp.moved(range, range))
+  nearby.filter(cell => is_in_range(lamp, cell, range) and can_see(dungeon, lamp, cell))
 }
 
 // The distance is rounded to whole cells, which gives a pool of light with no spikes.
@@ -64,11 +65,6 @@ fn cast(dungeon: Dungeon, from: Cell, to: Cell) -> List<Cell>? {
   }
 
   ray
-}
-
-spec fn is_between(from: Cell, to: Cell, cell: Cell) -> Bool {
-  min(from.x, to.x) <= cell.x <= max(from.x, to.x)
-    and min(from.y, to.y) <= cell.y <= max(from.y, to.y)
 }
 
 fn next_on_line(dungeon: Dungeon, from: Cell, to: Cell, cell: Cell) -> Cell {
