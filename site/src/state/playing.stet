@@ -1,6 +1,7 @@
 // The game master's moves for the party, and the latest news of them.
+import ../rules/dungeon { Dungeon }
+import ../rules/moves
 import ../rules/party { Lamp, Party }
-import ../rules/secrets
 import ../rules/sheet { Cell }
 import ../rules/travel
 import ./session
@@ -17,9 +18,9 @@ pub live news: Text? = if @latest is some((party, text)) and party == session.pa
 pub fn drag_to(target: Cell) {
   before = session.before_drag else return
   var next = copy session.current
-  travel.walk_toward(edit next.party, next.dungeon, target)
+  remark = moves.drag(edit next.party, next.dungeon, target)
   session.drag_to(next)
-  tell(before.party, travel.obstacle(next.party, next.dungeon, target))
+  tell(before.party, remark)
 }
 
 pub fn step(across: Int, down: Int) {
@@ -29,29 +30,15 @@ pub fn step(across: Int, down: Int) {
   session.end_step()
 }
 
-// On the game master's map, a tap can also reveal a secret, or bring the party in by other stairs.
 pub fn tap(cell: Cell, by_game_master: Bool) {
-  (before, tile) = (copy session.party, session.dungeon.at(cell))
-  session.change(it => {
-    if by_game_master and secrets.is_secret(tile) and not it.party.found.has(cell) {
-      return it.party.discover(it.dungeon, cell)
-    }
-
-    travel.walk_known_way(edit it.party, it.dungeon, cell)
-    if by_game_master and tile == :stairs and it.party.place(it.dungeon) != cell {
-      it.party.take_stairs(it.dungeon, cell)
-    }
-  })
-
-  is_stuck = session.party == before and before.place(session.dungeon) != cell
-  tell(before, if is_stuck { "The party knows no way there." } else { none })
+  if by_game_master {
+    make_move((party, dungeon) => moves.masters_tap(edit party, dungeon, cell))
+  } else {
+    make_move((party, dungeon) => moves.tap(edit party, dungeon, cell))
+  }
 }
 
-pub fn search() {
-  before = copy session.party
-  session.change(it => it.party.search(it.dungeon))
-  tell(before, if session.party == before { "The search turns up nothing." } else { none })
-}
+pub fn search() { make_move(moves.search) }
 
 pub fn set_found(cell: Cell, is_found: Bool) {
   session.change(it => {
@@ -63,6 +50,14 @@ pub fn change_lamp(lamp: Lamp) { session.change(it => it.party.change_lamp(it.du
 
 pub fn start_over() {
   session.change(it => it.party = Party { lamp: it.party.lamp })
+}
+
+fn make_move(move: fn(edit Party, Dungeon) -> Text?) {
+  before = copy session.party
+  var after = copy before
+  remark = move(edit after, session.dungeon)
+  session.change(it => it.party = copy after)
+  tell(before, remark)
 }
 
 fn tell(before: Party, ending: Text?) {
