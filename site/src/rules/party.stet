@@ -116,12 +116,6 @@ pub fn Party.discover(edit self, dungeon: Dungeon, cell: Cell) {
   @found.add(cell)
 }
 
-// A secret door that's hidden again is also shut.
-pub fn Party.hide_again(edit self, cell: Cell) {
-  @found.swap_remove(cell)
-  @trodden.swap_remove(cell)
-}
-
 // Finds the secrets in the eight cells around the party, but none through a wall's corner.
 pub fn Party.search(edit self, dungeon: Dungeon) {
   place = @place(dungeon) else return
@@ -131,10 +125,11 @@ pub fn Party.search(edit self, dungeon: Dungeon) {
   }
 }
 
-// Call this once a cell has been repainted, so that a new secret there is hidden and a new door is
-// shut. Open ground stays remembered, or a gap in the players' map would show where a trap was put.
+// Hides a secret and shuts a door, in a cell that has been repainted or whose secret is taken back.
+// Open ground stays remembered, or a gap in the players' map would show where a trap was put.
 pub fn Party.reset_cell(edit self, dungeon: Dungeon, cell: Cell) {
-  @hide_again(cell)
+  @found.swap_remove(cell)
+  @trodden.swap_remove(cell)
   if secrets.cover_for(dungeon.at(cell)) == :rock { @remembered.swap_remove(cell) }
   if @marker != cell { return }
   if @can_enter(dungeon, cell) { @trodden.add(cell) } else { @marker = none }

@@ -42,7 +42,11 @@ pub fn search() { make_move(moves.search) }
 
 pub fn set_found(cell: Cell, is_found: Bool) {
   session.change(it => {
-    if is_found { it.party.discover(it.dungeon, cell) } else { it.party.hide_again(cell) }
+    if is_found {
+      it.party.discover(it.dungeon, cell)
+    } else {
+      it.party.reset_cell(it.dungeon, cell)
+    }
   })
 }
 

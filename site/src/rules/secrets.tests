@@ -1,0 +1,103 @@
+import random
+import ./adventure { Adventure }
+import ./drawing { floor_plan, players_scene }
+import ./helpers { a_bit_of_everything, at, drawn, scattered }
+import ./moves
+import ./party { Lamp }
+import ./travel
+
+type Event =
+  | drag(Cell)
+  | tap(Cell)
+  | search
+  | change_lamp(Lamp)
+  | masters_tap(Cell)
+  | hide_again(Cell)
+  | paint(Cell, Tile)
+
+// Returns all that the players are told.
+fn play(edit world: Adventure, event: Event) -> (List<Text>, Text?) {
+  before = copy world.party
+  var remark: Text? = none
+  match event {
+    :drag(cell) => remark = moves.drag(edit world.party, world.dungeon, cell)
+    :tap(cell) => remark = moves.tap(edit world.party, world.dungeon, cell)
+    :search => remark = moves.search(edit world.party, world.dungeon)
+    :change_lamp(lamp) => world.party.change_lamp(world.dungeon, lamp)
+    :masters_tap(cell) => remark = moves.masters_tap(edit world.party, world.dungeon, cell)
+    :hide_again(cell) => world.party.reset_cell(world.dungeon, cell)
+    :paint(cell, tile) => world.paint([cell], tile)
+  }
+
+  (travel.news(world.dungeon, before, world.party), remark)
+}
+
+// A dungeon, and a twin that has rock in place of each secret door for as long as that's hidden.
+data Twins { real: Adventure, plain: Adventure }
+
+fn Twins.new(dungeon: Dungeon) -> Twins {
+  plain = dungeon.repainted((_, tile) => if tile == :secret_door { :rock } else { tile })
+  Twins { real: Adventure { dungeon }, plain: Adventure { dungeon: plain } }
+}
+
+fn Twins.expect_alike_after(edit self, event: Event) {
+  told = play(edit @real, event)
+  doors = @real.dungeon.find(:secret_door)
+  for cell in doors {
+    if @real.party.found.has(cell) { @plain.dungeon.paint(cell, :secret_door) }
+  }
+
+  expect play(edit @plain, event) == told
+  to_fill =
+    doors.filter(cell => not @real.party.found.has(cell) and @plain.dungeon.at(cell) != :rock)
+  if not to_fill.is_empty() { @plain.paint(to_fill, :rock) }
+  expect players_scene(@real.dungeon, @real.party) == players_scene(@plain.dungeon, @plain.party)
+  expect floor_plan(@real.dungeon, @real.party) == floor_plan(@plain.dungeon, @plain.party)
+  expect @real.party == @plain.party
+}
+
+const side = 5
+const mix: List<Tile> = a_bit_of_everything + List.filled(5, Tile.secret_door)
+
+// The game master's events are aimed at secret doors, which a random cell would seldom be.
+fn random_event(world: Adventure, seed: Int) -> Event {
+  var dice = random.new(seed)
+  cell = Cell { x: dice.below(side), y: dice.below(side) }
+  (doors, found) = (world.dungeon.find(:secret_door) + [cell], world.party.found.keys() + [cell])
+  match dice.below(12) {
+    0..=3 => :drag(cell)
+    4 | 5 => :tap(cell)
+    6 => :search
+    7 => :change_lamp(Lamp.all[dice.below(Lamp.all.size)])
+    8 => :masters_tap(doors[dice.below(doors.size)])
+    9 => :hide_again(found[dice.below(found.size)])
+    else => :paint(cell, mix[dice.below(mix.size)])
+  }
+}
+
+test "whatever happens in play, the players can't tell a hidden door from rock" (seed: Int) {
+  set_time_limit(120s)
+  var dungeon = scattered(seed, side, mix), dice = random.new(seed)
+  dungeon.paint(at("C3"), :stairs)
+  var twins = Twins(dungeon)
+  for _ in 0..30 {
+    twins.expect_alike_after(random_event(twins.real, dice.below(1 << 30)))
+  }
+}
+
+test "a door that's hidden again is like any other wall, even once it's dug out of sight" {
+  var twins = Twins(drawn("S<........."))
+  door = at("A1")
+  for event in [Event.search, :hide_again(door), :drag(at("A11")), :paint(door, :floor)] {
+    twins.expect_alike_after(event)
+  }
+}
+
+test "a party whose doorway is hidden again doesn't jump back when the door is found" {
+  var twins = Twins(drawn("<S"))
+  for event in [Event.search, :drag(at("A2")), :hide_again(at("A2")), :search] {
+    twins.expect_alike_after(event)
+  }
+
+  expect twins.real.party.place(twins.real.dungeon) == at("A1")
+}
