@@ -21,6 +21,10 @@ pub fn Dungeon.paint(edit self, cell: Cell, tile: Tile) {
 
 // A copy in which each cell has the tile that `choose` gives for it.
 pub fn Dungeon.repainted(self, choose: pure fn(Cell, Tile) -> Tile) -> Dungeon {
+  claim every cell: Cell {
+    if cell.is_on_sheet() { result.at(cell) == choose(cell, @at(cell)) }
+  }
+
   Dungeon {
     tiles: List.filled_by(
       columns * rows,

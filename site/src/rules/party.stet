@@ -1,6 +1,7 @@
 // The party: where it stands, what it has found, and what it remembers.
 import json { Json }
 import ./dungeon { Dungeon }
+import ./outlook { Outlook, seems_solid }
 import ./secrets
 import ./sheet { Cell, share_a_side }
 import ./sight
@@ -30,6 +31,11 @@ pub Party is Json
 
 // The party waits on the first stairs if it hasn't moved, or if its cell has been painted over.
 pub fn Party.place(self, dungeon: Dungeon) -> Cell? {
+  spec is_placed = @marker is some(cell)
+    and not seems_solid(dungeon, @found, cell)
+    and dungeon.at(cell) != :deep_water
+  claim result == if is_placed { @marker } else { dungeon.find(:stairs).first() }
+
   if @marker is some(cell) and @can_stand(dungeon, cell) { return cell }
   dungeon.find(:stairs).first()
 }
@@ -55,20 +61,67 @@ pub fn Party.can_enter(self, dungeon: Dungeon, cell: Cell) -> Bool {
   @can_stand(dungeon, cell)
 }
 
+pub spec fn Party.outlook_from(self, dungeon: Dungeon, place: Cell) -> Outlook {
+  Outlook { dungeon, found: @found, opened: @trodden, lamp: place, range: @lamp.range }
+}
+
+pub spec fn Party.sees(self, dungeon: Dungeon, cell: Cell) -> Bool {
+  @place(dungeon) is some(place) and @outlook_from(dungeon, place).shows(cell)
+}
+
+pub spec fn Party.has_seen(self, dungeon: Dungeon, cell: Cell) -> Bool {
+  @remembered.has(cell) or @sees(dungeon, cell)
+}
+
 // What the lamp shows now: the ground that it lights, and the shut doors that face it across that
 // ground.
 pub fn Party.in_view(self, dungeon: Dungeon) -> Set<Cell> {
+  claim every cell: Cell { result.has(cell) == @sees(dungeon, cell) }
+
   place = @place(dungeon) else return Set()
   scene = secrets.disguise(dungeon, @found)
     .repainted((cell, tile) => if tile.is_door() and @trodden.has(cell) { :floor } else { tile })
   ground = sight.lit(scene, place, @lamp.range)
-  doors = ground
-    .flat_map(cell => cell.neighbors().filter(next => next.distance(place) > cell.distance(place)))
+  doors = sheet.just_beyond(ground, place)
     .filter(cell => scene.at(cell).is_door() and sight.is_in_range(place, cell, @lamp.range))
+
+  spec expected = @outlook_from(dungeon, place)
+  prove every cell: Cell {
+    sight.is_clear(scene.at(cell)) == not expected.stops_light(cell)
+  }
+
+  prove every cell: Cell { scene.at(cell).is_door() == expected.is_shut_door(cell) }
+  prove every cell: Cell {
+    every ray: List<Cell> {
+      sight.is_ray(scene, place, cell, ray) == expected.is_ray(cell, ray)
+    }
+  }
+
+  prove every cell: Cell { ground.has(cell) == expected.is_lit(cell) }
+  prove every cell: Cell {
+    if doors.has(cell) {
+      expected.is_shut_door(cell)
+        and expected.faces_light(cell)
+        and sight.is_within(place, cell, @lamp.range)
+    }
+  }
+
+  prove every cell: Cell {
+    if expected.is_shut_door(cell)
+        and expected.faces_light(cell)
+        and sight.is_within(place, cell, @lamp.range) {
+      doors.has(cell)
+    }
+  }
+
   Set.of(ground + doors)
 }
 
-pub fn Party.seen(self, dungeon: Dungeon) -> Set<Cell> { @remembered.union(@in_view(dungeon)) }
+pub fn Party.seen(self, dungeon: Dungeon) -> Set<Cell> {
+  claim every cell: Cell { result.has(cell) == @has_seen(dungeon, cell) }
+
+  @remembered.union(@in_view(dungeon))
+}
 
 // Takes one step, and returns false if the party can't.
 pub fn Party.step(edit self, dungeon: Dungeon, to: Cell) -> Bool {

@@ -71,6 +71,36 @@ pub fn Cell.steps_toward(self, target: Cell) -> List<Cell> {
   @neighbors().filter(step => step.distance(target) < @distance(target))
 }
 
+// The neighbors of each of these cells that are further from the origin than it is.
+pub fn just_beyond(area: [Cell], origin: Cell) -> List<Cell> {
+  claim every next: Cell {
+    result.has(next) == any cell in area { leads_away(origin, cell, next) }
+  }
+
+  var found = List<Cell>()
+  for index, cell in area {
+    invariant every next: Cell {
+      found.has(next) == any i in 0..index { leads_away(origin, area[i], next) }
+    }
+
+    found.append(cell.steps_away_from(origin))
+  }
+
+  found
+}
+
+fn Cell.steps_away_from(self, origin: Cell) -> List<Cell> {
+  claim every next: Cell { result.has(next) == leads_away(origin, self, next) }
+
+  @neighbors().filter(step => step.distance(origin) > @distance(origin))
+}
+
+pub spec fn leads_away(origin: Cell, from: Cell, to: Cell) -> Bool {
+  share_a_side(from, to)
+    and (to.x - origin.x).abs() + (to.y - origin.y).abs()
+      > (from.x - origin.x).abs() + (from.y - origin.y).abs()
+}
+
 pub fn row_letter(row: Int) -> Text { "{Char(u8(65 + row))}" }
 
 // The cell as the sheet's margins name it, such as "C12".
