@@ -123,12 +123,33 @@ pub fn Party.seen(self, dungeon: Dungeon) -> Set<Cell> {
   @remembered.union(@in_view(dungeon))
 }
 
+// All that a move does. It opens or picks up only what's in the cell, and finds only a trap there.
+pub spec fn Party.has_arrived(self, before: Party, dungeon: Dungeon, to: Cell) -> Bool {
+  @marker == to
+    and @lamp == before.lamp
+    and (every cell: Cell {
+      @trodden.has(cell) == (before.trodden.has(cell) or cell == to)
+    })
+    and (every cell: Cell {
+      @found.has(cell) == (before.found.has(cell) or (cell == to and dungeon.at(to) == :trap))
+    })
+    and @remembers_both_views(before, dungeon)
+}
+
+// It remembers what it had seen before and what it sees now, and nothing else.
+pub spec fn Party.remembers_both_views(self, before: Party, dungeon: Dungeon) -> Bool {
+  every cell: Cell {
+    @remembered.has(cell) == (before.has_seen(dungeon, cell) or @sees(dungeon, cell))
+  }
+}
+
 // Takes one step, and returns false if the party can't.
 pub fn Party.step(edit self, dungeon: Dungeon, to: Cell) -> Bool {
   spec is_near = (old self).place(dungeon) is some(from) and share_a_side(from, to)
   claim result == (is_near and (old self).can_enter(dungeon, to))
   claim if result { @marker == to } else { identical(self, old self) }
   claim every cell in old @remembered { @remembered.has(cell) }
+  claim if result { @has_arrived(old self, dungeon, to) }
 
   place = @place(dungeon) else return false
   if not (place.neighbors().has(to) and @can_enter(dungeon, to)) { return false }
@@ -139,6 +160,7 @@ pub fn Party.step(edit self, dungeon: Dungeon, to: Cell) -> Bool {
 // Comes in by these stairs. If the party hasn't moved yet, it was never on the first ones.
 pub fn Party.take_stairs(edit self, dungeon: Dungeon, stairs: Cell) {
   require dungeon.at(stairs) == :stairs
+  claim @has_arrived(Party { ..old self, marker: old @marker else stairs }, dungeon, stairs)
 
   if @marker is none { @marker = stairs }
   @move_to(dungeon, stairs)
@@ -147,6 +169,8 @@ pub fn Party.take_stairs(edit self, dungeon: Dungeon, stairs: Cell) {
 // The view is remembered on arrival, so that painting can't take it away, and again on leaving, in
 // case painting has changed it. Painting itself leaves no memories of work that was half done.
 fn Party.move_to(edit self, dungeon: Dungeon, cell: Cell) {
+  claim @has_arrived(old self, dungeon, cell)
+
   @remembered = @seen(dungeon)
   @marker = cell
   @trodden.add(cell)
@@ -156,6 +180,13 @@ fn Party.move_to(edit self, dungeon: Dungeon, cell: Cell) {
 
 // Until the party has moved, lamps can be tried out without revealing anything for good.
 pub fn Party.change_lamp(edit self, dungeon: Dungeon, lamp: Lamp) {
+  claim identical(self, Party { ..old self, lamp, remembered: @remembered })
+  claim if @marker is none {
+    identical(@remembered, old @remembered)
+  } else {
+    @remembers_both_views(old self, dungeon)
+  }
+
   if @marker is not none { @remembered = @seen(dungeon) }
   @lamp = lamp
   if @marker is not none { @remembered = @seen(dungeon) }
@@ -163,6 +194,21 @@ pub fn Party.change_lamp(edit self, dungeon: Dungeon, lamp: Lamp) {
 
 // A secret door in a wall that the party has seen goes on its map at once, in place of that wall.
 pub fn Party.discover(edit self, dungeon: Dungeon, cell: Cell) {
+  spec is_in_known_wall = dungeon.at(cell) == :secret_door and any other: Cell {
+    share_a_side(cell, other)
+      and (old self).has_seen(dungeon, other)
+      and not seems_solid(dungeon, old @found, other)
+  }
+
+  claim identical(self, Party { ..old self, found: @found, remembered: @remembered })
+  claim every other: Cell {
+    @found.has(other) == ((old @found).has(other) or other == cell)
+  }
+
+  claim every other: Cell {
+    @remembered.has(other) == ((old @remembered).has(other) or (other == cell and is_in_known_wall))
+  }
+
   (seen, scene) = (@seen(dungeon), secrets.disguise(dungeon, @found))
   is_on_map = cell.neighbors().any(other => seen.has(other) and scene.at(other) != :rock)
   if dungeon.at(cell) == :secret_door and is_on_map { @remembered.add(cell) }
@@ -171,16 +217,85 @@ pub fn Party.discover(edit self, dungeon: Dungeon, cell: Cell) {
 
 // Finds the secrets in the eight cells around the party, but none through a wall's corner.
 pub fn Party.search(edit self, dungeon: Dungeon) {
-  place = @place(dungeon) else return
-  footholds = place.neighbors().filter(cell => sight.is_clear(dungeon.at(cell))) + [place]
-  for cell in footholds.flat_map(foothold => foothold.neighbors()) {
-    if place.ring().has(cell) and secrets.is_secret(dungeon.at(cell)) { @discover(dungeon, cell) }
+  claim identical(self, Party { ..old self, found: @found, remembered: @remembered })
+  claim every cell: Cell {
+    @found.has(cell) == ((old @found).has(cell) or (old self).can_find(dungeon, cell))
   }
+
+  // It forgets nothing, and puts nothing on the map but the doors that it finds.
+  claim every cell in old @remembered { @remembered.has(cell) }
+  claim every cell in @remembered {
+    (old @remembered).has(cell)
+      or (dungeon.at(cell) == :secret_door and (old self).can_find(dungeon, cell))
+  }
+
+  place = @place(dungeon) else return
+  nearby = cells_in_reach(dungeon, place).filter(cell => secrets.is_secret(dungeon.at(cell)))
+  for index, secret in nearby {
+    invariant identical(self, Party { ..old self, found: @found, remembered: @remembered })
+    invariant every cell: Cell {
+      @found.has(cell) == ((old @found).has(cell) or nearby[..index].has(cell))
+    }
+
+    invariant every cell in old @remembered { @remembered.has(cell) }
+    invariant every cell in @remembered {
+      (old @remembered).has(cell) or (dungeon.at(cell) == :secret_door and nearby.has(cell))
+    }
+
+    @discover(dungeon, secret)
+  }
+}
+
+pub spec fn Party.can_find(self, dungeon: Dungeon, cell: Cell) -> Bool {
+  @place(dungeon) is some(place)
+    and dungeon.at(cell) is :secret_door | :trap
+    and is_in_reach(dungeon, place, cell)
+}
+
+// A cell at a corner is in reach if there's a clear cell on either side of that corner.
+pub spec fn is_in_reach(dungeon: Dungeon, place: Cell, cell: Cell) -> Bool {
+  is_at_corner = (cell.x - place.x).abs() == 1 and (cell.y - place.y).abs() == 1
+  has_way_round = sight.is_clear(dungeon.at(Cell { x: cell.x, y: place.y }))
+    or sight.is_clear(dungeon.at(Cell { x: place.x, y: cell.y }))
+  share_a_side(place, cell) or (is_at_corner and has_way_round)
+}
+
+fn cells_in_reach(dungeon: Dungeon, place: Cell) -> List<Cell> {
+  claim every cell: Cell { result.has(cell) == is_in_reach(dungeon, place, cell) }
+
+  place.ring().filter(cell => {
+    (beside, beyond) = (Cell { x: cell.x, y: place.y }, Cell { x: place.x, y: cell.y })
+    place.distance(cell) == 1
+      or sight.is_clear(dungeon.at(beside))
+      or sight.is_clear(dungeon.at(beyond))
+  })
 }
 
 // Hides a secret and shuts a door, in a cell that has been repainted or whose secret is taken back.
 // Open ground stays remembered, or a gap in the players' map would show where a trap was put.
 pub fn Party.reset_cell(edit self, dungeon: Dungeon, cell: Cell) {
+  // A party that's in the cell stays if it could have walked in, and otherwise goes to the stairs.
+  spec stays = old @marker == cell and match dungeon.at(cell) {
+    :rock | :deep_water | :secret_door => false
+    :locked_door(lock) => any other in old @trodden { dungeon.at(other) == :key(lock) }
+    else => true
+  }
+
+  spec is_wall = dungeon.at(cell) is :rock | :secret_door
+  claim @lamp == old @lamp
+    and @marker == if old @marker == cell and not stays { none } else { old @marker }
+  claim every other: Cell {
+    @found.has(other) == ((old @found).has(other) and other != cell)
+  }
+
+  claim every other: Cell {
+    @trodden.has(other) == if other == cell { stays } else { (old @trodden).has(other) }
+  }
+
+  claim every other: Cell {
+    @remembered.has(other) == ((old @remembered).has(other) and not (other == cell and is_wall))
+  }
+
   @found.swap_remove(cell)
   @trodden.swap_remove(cell)
   if secrets.cover_for(dungeon.at(cell)) == :rock { @remembered.swap_remove(cell) }

@@ -60,6 +60,10 @@ pub fn Cell.neighbors(self) -> List<Cell> {
 
 // The eight cells that touch this one, at a side or a corner.
 pub fn Cell.ring(self) -> List<Cell> {
+  claim every other: Cell {
+    result.has(other) == (max((other.x - @x).abs(), (other.y - @y).abs()) == 1)
+  }
+
   @neighbors() + [@moved(-1, -1), @moved(1, -1), @moved(1, 1), @moved(-1, 1)]
 }
 
