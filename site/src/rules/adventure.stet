@@ -24,16 +24,55 @@ pub fn Adventure.heading(self) -> Text {
 
 // There's one key for each lock, so painting a key moves it.
 pub fn Adventure.paint(edit self, cells: [Cell], tile: Tile) {
+  claim @is_repainting_of(old self)
+  claim every cell in old @party.remembered {
+    if cell.is_on_sheet() {
+      @party.remembered.has(cell) or (cells.has(cell) and tile is :rock | :secret_door)
+    }
+  }
+
+  claim every cell in cells {
+    if cell.is_on_sheet() { @dungeon.at(cell) == tile }
+  }
+
   old_rooms = rooms.find(@dungeon)
   if tile is :key(_) {
     for cell in @dungeon.find(tile) {
+      invariant @is_repainting_of(old self)
+      invariant identical(@party.remembered, old @party.remembered)
+        or every other in old @party.remembered {
+          @party.remembered.has(other) or not other.is_on_sheet()
+        }
+
       if not cells.has(cell) { @paint_cell(cell, :floor) }
     }
   }
 
-  for cell in cells { @paint_cell(cell, tile) }
+  for index, cell in cells {
+    invariant @is_repainting_of(old self)
+    invariant every i in 0..index {
+      if cells[i].is_on_sheet() { @dungeon.at(cells[i]) == tile }
+    }
+
+    invariant every other in old @party.remembered {
+      @party.remembered.has(other)
+        or (tile is :rock | :secret_door and cells.has(other))
+        or not other.is_on_sheet()
+    }
+
+    @paint_cell(cell, tile)
+  }
+
   new_rooms = rooms.find(@dungeon)
   @notes = @notes.filter_map(note => note.repinned(old_rooms, new_rooms))
+}
+
+// Painting adds no memories and finds nothing. A secret that's painted anew is hidden.
+pub spec fn Adventure.is_repainting_of(self, before: Adventure) -> Bool {
+  (every cell in @party.remembered { before.party.remembered.has(cell) })
+    and every cell in @party.found {
+      before.party.found.has(cell) and @dungeon.at(cell) == before.dungeon.at(cell)
+    }
 }
 
 fn Adventure.paint_cell(edit self, cell: Cell, tile: Tile) {

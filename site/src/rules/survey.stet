@@ -16,6 +16,8 @@ pub type Survey {
 }
 
 pub fn Survey.new(dungeon: Dungeon) -> Survey {
+  claim identical(result.dungeon, dungeon)
+
   full_reach = explore(dungeon)
   Survey {
     dungeon,
