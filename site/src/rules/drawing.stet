@@ -1,10 +1,11 @@
 // A drawing is all the ink on a map. The view that shows one isn't given the dungeon, so two equal
 // drawings look the same.
-import ./dungeon { Dungeon }
-import ./outline { ground_path }
+import ./dungeon { Dungeon, same_tiles_are_found }
+import ./outline { Wall, ground_path }
+import ./outlook { seems_solid }
 import ./party { Party }
 import ./secrets { disguise }
-import ./sheet { Cell }
+import ./sheet { Cell, share_a_side }
 import ./tiles { Tile }
 
 pub data Drawing {
@@ -41,18 +42,25 @@ pub fn full_map(dungeon: Dungeon, party: Party) -> Drawing {
 
 // What the party has seen so far.
 pub fn players_map(dungeon: Dungeon, party: Party) -> Drawing {
-  disguised = disguise(dungeon, party.found)
-  draw(disguised, party.seen(disguised), party.trodden)
+  claim result == ink(seen_squares(dungeon, party), party.trodden)
+
+  ink(seen_squares(dungeon, party), party.trodden)
 }
 
 // The players' map in play, with the cells that are lit now.
 pub data Scene { map: Drawing, light: Text, marker: Cell?, range: Int }
 
 pub fn players_scene(dungeon: Dungeon, party: Party) -> Scene {
+  claim result.map == players_map(dungeon, party)
+  claim result.light == ground_path(sheet.cells().filter(cell => party.sees(dungeon, cell)))
+  claim result.marker == party.place(dungeon) and result.range == party.lamp.range
+
   disguised = disguise(dungeon, party.found)
+  proof disguise_keeps_the_view(dungeon, disguised, party)
+  lit = party.in_view(disguised)
   Scene {
     map: players_map(dungeon, party),
-    light: ground_path(party.in_view(disguised).keys()),
+    light: ground_path(sheet.cells().filter(cell => lit.has(cell))),
     marker: party.place(disguised),
     range: party.lamp.range,
   }
@@ -75,29 +83,105 @@ table unfurnished(tile: Tile) -> Tile {
   else                 => tile
 }
 
+// All that a map shows of one cell.
+data Square { cell: Cell, tile: Tile, walls: List<Wall> }
+
 fn draw(dungeon: Dungeon, shown: Set<Cell>, trodden: Set<Cell>) -> Drawing {
-  ground = sheet.cells().filter(cell => dungeon.at(cell) != :rock and shown.has(cell))
-  walls = outline.walls_around(dungeon, ground)
+  ink(squares(dungeon, open_cells(dungeon, shown)), trodden)
+}
+
+fn open_cells(dungeon: Dungeon, shown: Set<Cell>) -> List<Cell> {
+  claim every cell: Cell {
+    result.has(cell) == (shown.has(cell) and dungeon.at(cell) != :rock)
+  }
+
+  sheet.cells().filter(cell => dungeon.at(cell) != :rock and shown.has(cell))
+}
+
+fn squares(dungeon: Dungeon, cells: [Cell]) -> List<Square> {
+  claim result.size == cells.size
+  claim every i, square in result {
+    square.cell == cells[i]
+      and square.tile == dungeon.at(cells[i])
+      and square.walls == outline.walls_around(dungeon, cells[i])
+  }
+
+  cells.map(cell => Square {
+    cell,
+    tile: dungeon.at(cell),
+    walls: outline.walls_around(dungeon, cell),
+  })
+}
+
+// This isn't given the dungeon, so it can't draw anything but these squares.
+fn ink(ground: [Square], trodden: Set<Cell>) -> Drawing {
+  walls = ground.flat_map(square => square.walls)
   Drawing {
-    ground: ground_path(ground),
-    water: ground_path(ground.filter(cell => dungeon.at(cell) == :water)),
-    deep_water: ground_path(ground.filter(cell => dungeon.at(cell) == :deep_water)),
-    ripples: ground.map(cell => outline.ripple_path(cell, dungeon.at(cell))).join(""),
+    ground: path_of(ground),
+    water: path_of(ground.filter(square => square.tile == :water)),
+    deep_water: path_of(ground.filter(square => square.tile == :deep_water)),
+    ripples: ground.map(square => outline.ripple_path(square.cell, square.tile)).join(""),
     walls: outline.wall_path(walls),
     hatching: outline.hatching_path(walls),
-    marks: ground.filter_map(cell => mark_at(dungeon, cell, trodden)),
+    marks: ground.filter_map(square => mark_for(square, trodden)),
   }
 }
 
-fn mark_at(dungeon: Dungeon, cell: Cell, trodden: Set<Cell>) -> Mark? {
-  tile = dungeon.at(cell)
+fn path_of(ground: [Square]) -> Text { ground_path(ground.map(square => square.cell)) }
+
+fn mark_for(square: Square, trodden: Set<Cell>) -> Mark? {
+  Square { cell, tile, walls } = square
   if tile is :floor | :water | :deep_water { return none }
-  jambs = cell.neighbors().filter(other => dungeon.at(other) == :rock)
   Mark {
     cell,
     tile,
-    is_turned: tile.is_door() and 2 * jambs.count(jamb => jamb.x == cell.x) > jambs.size,
+    is_turned: tile.is_door() and 2 * walls.count(wall => wall.rock.x == cell.x) > walls.size,
     is_used: (tile.is_door() or tile is :key(_)) and trodden.has(cell),
+  }
+}
+
+// Whether a square is as it seems to the players, with a wall wherever there seems to be rock.
+spec fn Square.is_as_it_seems(self, dungeon: Dungeon, found: Set<Cell>) -> Bool {
+  is_hidden_trap = dungeon.at(@cell) == :trap and not found.has(@cell)
+  @tile == (if is_hidden_trap { Tile.floor } else { dungeon.at(@cell) }) and every wall: Wall {
+    @walls.has(wall)
+      == (wall.open == @cell
+        and share_a_side(@cell, wall.rock)
+        and seems_solid(dungeon, found, wall.rock))
+  }
+}
+
+fn seen_squares(dungeon: Dungeon, party: Party) -> List<Square> {
+  claim every cell: Cell {
+    (any square in result { square.cell == cell })
+      == (party.has_seen(dungeon, cell) and not seems_solid(dungeon, party.found, cell))
+  }
+
+  claim every square in result { square.is_as_it_seems(dungeon, party.found) }
+
+  disguised = disguise(dungeon, party.found)
+  proof disguise_keeps_the_view(dungeon, disguised, party)
+  squares(disguised, open_cells(disguised, party.seen(disguised)))
+}
+
+proof fn disguise_keeps_the_view(dungeon: Dungeon, disguised: Dungeon, party: Party) {
+  require every cell: Cell {
+    disguised.at(cell)
+      == if party.found.has(cell) { dungeon.at(cell) } else { secrets.cover_for(dungeon.at(cell)) }
+  }
+
+  claim party.place(disguised) == party.place(dungeon)
+  claim every cell: Cell { party.sees(disguised, cell) == party.sees(dungeon, cell) }
+
+  same_tiles_are_found(disguised, dungeon, :stairs)
+  prove party.place(disguised) == party.place(dungeon)
+
+  if party.place(dungeon) is some(place) {
+    spec a = party.outlook_from(dungeon, place)
+    spec b = party.outlook_from(disguised, place)
+    prove every cell: Cell { a.is_shut_door(cell) == b.is_shut_door(cell) }
+    prove every cell: Cell { a.stops_light(cell) == b.stops_light(cell) }
+    prove every cell: Cell { a.is_lit(cell) == b.is_lit(cell) }
   }
 }
 

@@ -10,6 +10,53 @@ test "each kind of water is drawn where it was painted" {
   expect (map.water, map.deep_water) == ("M0 0h40v40h-40z", "M0 40h40v40h-40z")
 }
 
+// The pieces of a path, in an order that doesn't depend on how it was drawn.
+fn pieces(path: Str) -> List<Text> { path.split('M').list()[1..].map(piece => "{piece}").sorted() }
+
+test "the players' map inks each square that was seen, with its walls and symbol, and no more" (
+  seed: Int,
+  turns: [u8; 12],
+) {
+  dungeon = scattered(seed, 6, a_bit_of_everything + [:secret_door, :trap, :stairs])
+  var party = wander(dungeon, turns)
+  party.search(dungeon)
+  var ground = "", water = "", deep_water = "", walls = "", symbols = List<(Cell, Tile)>()
+  for cell in party.seen(dungeon).keys().sorted_by(cell => (cell.y, cell.x)) {
+    (x, y, tile) = (cell.x * 40, cell.y * 40, seeming_tile(dungeon, party, cell))
+    square = "M{x} {y}h40v40h-40z"
+    ground.add(square)
+    match tile {
+      :floor => {}
+      :water => water.add(square)
+      :deep_water => deep_water.add(square)
+      else => symbols.push((cell, tile))
+    }
+
+    sides = [
+      (0, -1, "M{x} {y}h40"),
+      (0, 1, "M{x} {y + 40}h40"),
+      (-1, 0, "M{x} {y}v40"),
+      (1, 0, "M{x + 40} {y}v40"),
+    ]
+    for (across, down, side) in sides {
+      if seeming_tile(dungeon, party, cell.moved(across, down)) == :rock { walls.add(side) }
+    }
+  }
+
+  map = players_map(dungeon, party)
+  expect [map.ground, map.water, map.deep_water, map.walls].map(path => pieces(path))
+    == [ground, water, deep_water, walls].map(path => pieces(path))
+  expect map.marks.map(mark => (mark.cell, mark.tile)) == symbols
+}
+
+fn seeming_tile(dungeon: Dungeon, party: Party, cell: Cell) -> Tile {
+  match dungeon.at(cell) {
+    :secret_door if not party.found.has(cell) => :rock
+    :trap if not party.found.has(cell) => :floor
+    else => dungeon.at(cell)
+  }
+}
+
 test "a door lies across its passage, even as half of a pair" {
   expect full_map(drawn(".+."), Party {}).marks.map(mark => mark.is_turned) == [true]
   expect full_map(drawn("..\n++\n.."), Party {}).marks.map(mark => mark.is_turned) == [false, false]

@@ -42,6 +42,13 @@ pub fn Dungeon.find(self, tile: Tile) -> List<Cell> {
   sheet.cells().filter(cell => @at(cell) == tile)
 }
 
+pub proof fn same_tiles_are_found(a: Dungeon, b: Dungeon, tile: Tile) {
+  require every cell: Cell { (a.at(cell) == tile) == (b.at(cell) == tile) }
+  claim a.find(tile) == b.find(tile)
+
+  filter_same(sheet.cells(), cell => a.at(cell) == tile, cell => b.at(cell) == tile)
+}
+
 // As text, a dungeon has a line of symbols for each row. Whatever a text leaves out is rock.
 pub Dungeon is Shown {
   fn text(self) -> Text {

@@ -1,7 +1,7 @@
 // Turns cells into SVG paths: their ground, their walls, and the hatching behind the walls.
 import math { tau }
 import ./dungeon { Dungeon }
-import ./sheet { Cell }
+import ./sheet { Cell, share_a_side }
 import ./tiles { Tile }
 
 // The side of a cell, in the picture's units.
@@ -10,10 +10,13 @@ pub const unit = 40
 // A wall is the side that an open cell shares with rock.
 pub data Wall { open: Cell, rock: Cell }
 
-pub fn walls_around(dungeon: Dungeon, cells: [Cell]) -> List<Wall> {
-  cells.flat_map(open => {
-    open.neighbors().filter(other => dungeon.at(other) == :rock).map(rock => Wall { open, rock })
-  })
+pub fn walls_around(dungeon: Dungeon, open: Cell) -> List<Wall> {
+  claim every wall: Wall {
+    result.has(wall)
+      == (wall.open == open and share_a_side(open, wall.rock) and dungeon.at(wall.rock) == :rock)
+  }
+
+  open.neighbors().filter(other => dungeon.at(other) == :rock).map(rock => Wall { open, rock })
 }
 
 pub fn ground_path(cells: [Cell]) -> Text {
