@@ -2,7 +2,7 @@
 // drawings look the same.
 import ./dungeon { Dungeon, same_tiles_are_found }
 import ./outline { Wall, ground_path }
-import ./outlook { seems_solid }
+import ./outlook { is_sealed, seeming_tile, seems_solid }
 import ./party { Party }
 import ./secrets { disguise }
 import ./sheet { Cell, share_a_side }
@@ -69,12 +69,76 @@ pub fn players_scene(dungeon: Dungeon, party: Party) -> Scene {
 // A floor plan to hand out. It has all that's joined to the stairs without a hidden door, but no
 // keys or treasure, and doesn't say which doors are locked.
 pub fn floor_plan(dungeon: Dungeon, party: Party) -> Drawing {
-  bare_plan(disguise(dungeon, party.found))
+  claim result == ink(plan_squares(dungeon, party.found), Set())
+
+  ink(plan_squares(dungeon, party.found), Set())
 }
 
-fn bare_plan(dungeon: Dungeon) -> Drawing {
-  joined = sheet.flood(dungeon.find(:stairs), cell => dungeon.at(cell) != :rock)
-  draw(dungeon.repainted((_, tile) => unfurnished(tile)), joined, Set())
+fn plan_squares(dungeon: Dungeon, found: Set<Cell>) -> List<Square> {
+  // It has all the stairs, and whatever can be seen to lead on from them.
+  claim every cell: Cell {
+    if dungeon.at(cell) == :stairs { covers(result, cell) }
+  }
+
+  claim every square in result {
+    every cell: Cell {
+      if share_a_side(square.cell, cell) {
+        covers(result, cell) != seems_solid(dungeon, found, cell)
+      }
+    }
+  }
+
+  // It has no secret room.
+  claim every area: Set<Cell> {
+    if is_sealed(dungeon, found, area) and has_all_stairs(dungeon, area) {
+      every square in result { area.has(square.cell) }
+    }
+  }
+
+  claim every square in result {
+    square.tile == unfurnished(seeming_tile(dungeon, found, square.cell))
+      and square.has_seeming_walls(dungeon, found)
+  }
+
+  claim every square in result { square.tile is not :key(_) | :treasure | :locked_door(_) }
+
+  disguised = disguise(dungeon, found)
+  joined = joined_to_stairs(disguised)
+  prove every cell: Cell {
+    (disguised.at(cell) == :rock) == seems_solid(dungeon, found, cell)
+  }
+
+  bare = disguised.repainted((_, tile) => unfurnished(tile))
+  prove every cell: Cell {
+    bare.at(cell) == unfurnished(seeming_tile(dungeon, found, cell))
+  }
+
+  squares(bare, open_cells(disguised, joined))
+}
+
+fn joined_to_stairs(dungeon: Dungeon) -> Set<Cell> {
+  claim has_all_stairs(dungeon, result) and is_walled_in(dungeon, result)
+  claim every area: Set<Cell> {
+    if has_all_stairs(dungeon, area) and is_walled_in(dungeon, area) {
+      every cell in result { area.has(cell) }
+    }
+  }
+
+  sheet.flood(dungeon.find(:stairs), cell => dungeon.at(cell) != :rock)
+}
+
+spec fn is_walled_in(dungeon: Dungeon, area: Set<Cell>) -> Bool {
+  every cell in area {
+    every other: Cell {
+      if share_a_side(cell, other) { area.has(other) or dungeon.at(other) == :rock }
+    }
+  }
+}
+
+spec fn has_all_stairs(dungeon: Dungeon, area: Set<Cell>) -> Bool {
+  every cell: Cell {
+    if dungeon.at(cell) == :stairs { area.has(cell) }
+  }
 }
 
 table unfurnished(tile: Tile) -> Tile {
@@ -140,10 +204,13 @@ fn mark_for(square: Square, trodden: Set<Cell>) -> Mark? {
   }
 }
 
-// Whether a square is as it seems to the players, with a wall wherever there seems to be rock.
-spec fn Square.is_as_it_seems(self, dungeon: Dungeon, found: Set<Cell>) -> Bool {
-  is_hidden_trap = dungeon.at(@cell) == :trap and not found.has(@cell)
-  @tile == (if is_hidden_trap { Tile.floor } else { dungeon.at(@cell) }) and every wall: Wall {
+spec fn covers(ground: [Square], cell: Cell) -> Bool {
+  any square in ground { square.cell == cell }
+}
+
+// Whether it has a wall on just those sides where the players think that there's rock.
+spec fn Square.has_seeming_walls(self, dungeon: Dungeon, found: Set<Cell>) -> Bool {
+  every wall: Wall {
     @walls.has(wall)
       == (wall.open == @cell
         and share_a_side(@cell, wall.rock)
@@ -153,11 +220,14 @@ spec fn Square.is_as_it_seems(self, dungeon: Dungeon, found: Set<Cell>) -> Bool 
 
 fn seen_squares(dungeon: Dungeon, party: Party) -> List<Square> {
   claim every cell: Cell {
-    (any square in result { square.cell == cell })
+    covers(result, cell)
       == (party.has_seen(dungeon, cell) and not seems_solid(dungeon, party.found, cell))
   }
 
-  claim every square in result { square.is_as_it_seems(dungeon, party.found) }
+  claim every square in result {
+    square.tile == seeming_tile(dungeon, party.found, square.cell)
+      and square.has_seeming_walls(dungeon, party.found)
+  }
 
   disguised = disguise(dungeon, party.found)
   proof disguise_keeps_the_view(dungeon, disguised, party)

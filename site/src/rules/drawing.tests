@@ -22,7 +22,7 @@ test "the players' map inks each square that was seen, with its walls and symbol
   party.search(dungeon)
   var ground = "", water = "", deep_water = "", walls = "", symbols = List<(Cell, Tile)>()
   for cell in party.seen(dungeon).keys().sorted_by(cell => (cell.y, cell.x)) {
-    (x, y, tile) = (cell.x * 40, cell.y * 40, seeming_tile(dungeon, party, cell))
+    (x, y, tile) = (cell.x * 40, cell.y * 40, expected_tile(dungeon, party, cell))
     square = "M{x} {y}h40v40h-40z"
     ground.add(square)
     match tile {
@@ -39,7 +39,7 @@ test "the players' map inks each square that was seen, with its walls and symbol
       (1, 0, "M{x + 40} {y}v40"),
     ]
     for (across, down, side) in sides {
-      if seeming_tile(dungeon, party, cell.moved(across, down)) == :rock { walls.add(side) }
+      if expected_tile(dungeon, party, cell.moved(across, down)) == :rock { walls.add(side) }
     }
   }
 
@@ -49,7 +49,7 @@ test "the players' map inks each square that was seen, with its walls and symbol
   expect map.marks.map(mark => (mark.cell, mark.tile)) == symbols
 }
 
-fn seeming_tile(dungeon: Dungeon, party: Party, cell: Cell) -> Tile {
+fn expected_tile(dungeon: Dungeon, party: Party, cell: Cell) -> Tile {
   match dungeon.at(cell) {
     :secret_door if not party.found.has(cell) => :rock
     :trap if not party.found.has(cell) => :floor
@@ -73,6 +73,12 @@ test "an undiscovered secret door is a wall to the players, and a found one is a
 
 test "the floor plan leaves out secret rooms, traps, keys, treasure and locks" {
   expect floor_plan(drawn("<^gG$S..#.."), Party {}) == full_map(drawn("<..+."), Party {})
+}
+
+test "the floor plan has a secret room once its door is found, or if it has stairs of its own" {
+  expect floor_plan(drawn("<S."), Party { found: Set.of([at("A2")]) })
+    == full_map(drawn("<S."), Party {})
+  expect floor_plan(drawn("<S.<"), Party {}) == full_map(drawn("<#.<"), Party {})
 }
 
 test "a party that wanders draws the same map whether or not there are secret doors" (

@@ -2,10 +2,28 @@
 import ./dungeon { Dungeon }
 import ./sheet { Cell, leads_away, share_a_side }
 import ./sight { is_within, touches_line }
+import ./tiles { Tile }
 
 // Whether the players take this cell for rock.
 pub spec fn seems_solid(dungeon: Dungeon, found: Set<Cell>, cell: Cell) -> Bool {
   dungeon.at(cell) == :rock or (dungeon.at(cell) == :secret_door and not found.has(cell))
+}
+
+pub spec fn seeming_tile(dungeon: Dungeon, found: Set<Cell>, cell: Cell) -> Tile {
+  match dungeon.at(cell) {
+    :secret_door if not found.has(cell) => :rock
+    :trap if not found.has(cell) => :floor
+    else => dungeon.at(cell)
+  }
+}
+
+// Whether there's no way out of the area that the players know of. A secret room lies outside one.
+pub spec fn is_sealed(dungeon: Dungeon, found: Set<Cell>, area: Set<Cell>) -> Bool {
+  every cell in area {
+    every other: Cell {
+      if share_a_side(cell, other) { area.has(other) or seems_solid(dungeon, found, other) }
+    }
+  }
 }
 
 // All that decides a party's view.

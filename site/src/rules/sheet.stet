@@ -112,17 +112,43 @@ pub fn Cell.label(self) -> Text { "{row_letter(@y)}{@x + 1}" }
 
 // The cells that can be reached from `starts`, a side at a time, through those that `belongs`
 // accepts.
-pub fn flood(starts: [Cell], belongs: fn(Cell) -> Bool) -> Set<Cell> {
+pub fn flood(starts: [Cell], belongs: pure fn(Cell) -> Bool) -> Set<Cell> {
+  // It's the smallest area that has the starts, and from which there's nowhere left to spread.
+  claim (every cell in starts { result.has(cell) }) and is_closed(result, belongs)
+  claim every area: Set<Cell> {
+    if (every cell in starts { area.has(cell) }) and is_closed(area, belongs) {
+      every cell in result { area.has(cell) }
+    }
+  }
+
   var found = Set.of(starts), next = 0
   while next < found.size {
-    for neighbor in found.key_at(next).neighbors() {
-      if neighbor.is_on_sheet() and belongs(neighbor) { found.add(neighbor) }
+    invariant every cell in starts { found.has(cell) }
+    invariant 0 <= next <= found.size
+    invariant every i in 0..next { has_ways_on(found, found.key_at(i), belongs) }
+    invariant every area: Set<Cell> {
+      if (every cell in starts { area.has(cell) }) and is_closed(area, belongs) {
+        every cell in found { area.has(cell) }
+      }
     }
 
+    found.extend(
+      found.key_at(next).neighbors().filter(cell => cell.is_on_sheet() and belongs(cell))
+    )
     next += 1
   }
 
   found
+}
+
+pub spec fn is_closed(area: Set<Cell>, belongs: pure fn(Cell) -> Bool) -> Bool {
+  every cell in area { has_ways_on(area, cell, belongs) }
+}
+
+pub spec fn has_ways_on(area: Set<Cell>, cell: Cell, belongs: pure fn(Cell) -> Bool) -> Bool {
+  every other: Cell {
+    if share_a_side(cell, other) and other.is_on_sheet() and belongs(other) { area.has(other) }
+  }
 }
 
 expect Cell { x: 11, y: 2 }.label() == "C12"
