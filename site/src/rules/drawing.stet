@@ -3,7 +3,7 @@
 import ./dungeon { Dungeon, same_tiles_are_found }
 import ./outline { Wall, ground_path }
 import ./outlook { is_sealed, seeming_tile, seems_solid }
-import ./party { Party }
+import ./party { Party, has_seen_nothing_outside }
 import ./secrets { disguise }
 import ./sheet { Cell, share_a_side }
 import ./tiles { Tile }
@@ -272,4 +272,13 @@ pub proof fn secrets_leave_no_trace(dungeon: Dungeon, plain: Dungeon, party: Par
   claim floor_plan(dungeon, party) == floor_plan(plain, party)
 
   prove identical(disguise(dungeon, party.found), disguise(plain, party.found))
+}
+
+// Take any area that the party can't have left or seen out of, since it has found no way out. The
+// players' map has nothing outside it, and so no secret room.
+pub proof fn secret_rooms_stay_off_the_map(dungeon: Dungeon, party: Party, area: Set<Cell>) {
+  require party.is_confined(dungeon, area)
+  claim every square in seen_squares(dungeon, party) { area.has(square.cell) }
+
+  has_seen_nothing_outside(party, dungeon, area)
 }

@@ -1,7 +1,7 @@
 // The party: where it stands, what it has found, and what it remembers.
 import json { Json }
 import ./dungeon { Dungeon }
-import ./outlook { Outlook, seems_solid }
+import ./outlook { Outlook, is_sealed, seems_solid, view_stays_inside }
 import ./secrets
 import ./sheet { Cell, share_a_side }
 import ./sight
@@ -143,6 +143,71 @@ pub spec fn Party.remembers_both_views(self, before: Party, dungeon: Dungeon) ->
   }
 }
 
+// However far it has walked, it has forgotten nothing, found no secret but a trap that it trod on,
+// and neither entered nor seen a secret room.
+pub spec fn Party.has_only_walked(self, before: Party, dungeon: Dungeon) -> Bool {
+  (every cell in before.remembered { @remembered.has(cell) })
+    and (every cell in before.trodden { @trodden.has(cell) })
+    and (every cell in before.found { @found.has(cell) })
+    and (every cell in @found {
+      before.found.has(cell) or (dungeon.at(cell) == :trap and @trodden.has(cell))
+    })
+    and every area: Set<Cell> {
+      if before.is_confined(dungeon, area) { @is_confined(dungeon, area) }
+    }
+}
+
+// Whether the party and all that it remembers are in an area with no way out that it has found.
+pub spec fn Party.is_confined(self, dungeon: Dungeon, area: Set<Cell>) -> Bool {
+  is_sealed(dungeon, @found, area)
+    and (if @place(dungeon) is some(place) { area.has(place) } else { true })
+    and every cell in @remembered { area.has(cell) }
+}
+
+pub proof fn has_seen_nothing_outside(party: Party, dungeon: Dungeon, area: Set<Cell>) {
+  require party.is_confined(dungeon, area)
+  claim every cell: Cell {
+    if party.has_seen(dungeon, cell) { area.has(cell) }
+  }
+
+  if party.place(dungeon) is some(place) {
+    sees_nothing_outside(party.outlook_from(dungeon, place), area)
+  }
+}
+
+proof fn sees_nothing_outside(from_place: Outlook, area: Set<Cell>) {
+  require is_sealed(from_place.dungeon, from_place.found, area) and area.has(from_place.lamp)
+  claim every cell: Cell {
+    if from_place.shows(cell) { area.has(cell) }
+  }
+
+  prove every cell: Cell {
+    if from_place.shows(cell) { area.has(cell) }
+  } by {
+    view_stays_inside(from_place, area, cell)
+  }
+}
+
+proof fn step_stays_confined(
+  before: Party,
+  after: Party,
+  dungeon: Dungeon,
+  from: Cell,
+  to: Cell,
+  area: Set<Cell>,
+) {
+  require before.is_confined(dungeon, area) and before.place(dungeon) == from
+  require share_a_side(from, to)
+    and before.can_enter(dungeon, to)
+    and after.has_arrived(before, dungeon, to)
+  claim after.is_confined(dungeon, area)
+
+  has_seen_nothing_outside(before, dungeon, area)
+  prove after.place(dungeon) == to and area.has(to)
+  prove is_sealed(dungeon, after.found, area)
+  sees_nothing_outside(after.outlook_from(dungeon, to), area)
+}
+
 // Takes one step, and returns false if the party can't.
 pub fn Party.step(edit self, dungeon: Dungeon, to: Cell) -> Bool {
   spec is_near = (old self).place(dungeon) is some(from) and share_a_side(from, to)
@@ -150,10 +215,17 @@ pub fn Party.step(edit self, dungeon: Dungeon, to: Cell) -> Bool {
   claim if result { @marker == to } else { identical(self, old self) }
   claim every cell in old @remembered { @remembered.has(cell) }
   claim if result { @has_arrived(old self, dungeon, to) }
+  claim @has_only_walked(old self, dungeon)
 
   place = @place(dungeon) else return false
   if not (place.neighbors().has(to) and @can_enter(dungeon, to)) { return false }
   @move_to(dungeon, to)
+  prove every area: Set<Cell> {
+    if (old self).is_confined(dungeon, area) { @is_confined(dungeon, area) }
+  } by {
+    step_stays_confined(old self, self, dungeon, place, to, area)
+  }
+
   true
 }
 

@@ -6,7 +6,11 @@ import ./sheet { Cell }
 // Follows a drag. The party slides along walls, but never turns away from the target, so a slip of
 // the hand can't send it round the dungeon.
 pub fn walk_toward(edit party: Party, dungeon: Dungeon, target: Cell) {
+  claim party.has_only_walked(old party, dungeon)
+
   while party.place(dungeon) is some(place) {
+    invariant party.has_only_walked(old party, dungeon)
+
     next = place.steps_toward(target)
       .filter(step => party.can_enter(dungeon, step))
       .min_by(step => max((target.x - step.x).abs(), (target.y - step.y).abs()))
@@ -16,12 +20,16 @@ pub fn walk_toward(edit party: Party, dungeon: Dungeon, target: Cell) {
 
 // Follows a tap. The party takes the shortest way through what it has seen, if there is one.
 pub fn walk_known_way(edit party: Party, dungeon: Dungeon, target: Cell) {
+  claim party.has_only_walked(old party, dungeon)
+
   seen = party.seen(dungeon)
   if not (seen.has(target) and party.can_enter(dungeon, target)) { return }
 
   // A flood lists cells nearest first, so a cell's earliest neighbor is on a shortest way back.
   ways = sheet.flood([target], cell => seen.has(cell) and is_open(party, dungeon, cell))
   while party.place(dungeon) is some(place) and place != target {
+    invariant party.has_only_walked(old party, dungeon)
+
     nearest = place.neighbors().filter_map(cell => ways.position(cell)).min() else return
     if not party.step(dungeon, ways.key_at(nearest)) { return }
   }
