@@ -1,19 +1,28 @@
 // What a drag, a tap and a search do. Each returns what to say if it came to nothing or fell short.
-import ./dungeon { Dungeon }
+import ./dungeon { Dungeon, same_tiles_are_found }
+import ./outlook { seems_solid }
 import ./party { Party }
 import ./secrets
 import ./sheet { Cell }
 import ./travel
 
 pub fn drag(edit party: Party, dungeon: Dungeon, target: Cell) -> Text? {
-  travel.walk_toward(edit party, dungeon, target)
-  travel.obstacle(party, dungeon, target)
+  claim party.has_only_walked(old party, dungeon)
+
+  known = secrets.walled_up(dungeon, party.found)
+  travel.walk_toward(edit party, known, target)
+  proof walk_holds_in_the_real_dungeon(old party, party, dungeon, known)
+  travel.obstacle(party, known, target)
 }
 
 pub fn tap(edit party: Party, dungeon: Dungeon, target: Cell) -> Text? {
-  start = party.place(dungeon)
-  travel.walk_known_way(edit party, dungeon, target)
-  if start != target and party.place(dungeon) == start { return "The party knows no way there." }
+  claim party.has_only_walked(old party, dungeon)
+
+  known = secrets.walled_up(dungeon, party.found)
+  start = party.place(known)
+  travel.walk_known_way(edit party, known, target)
+  proof walk_holds_in_the_real_dungeon(old party, party, dungeon, known)
+  if start != target and party.place(known) == start { return "The party knows no way there." }
   none
 }
 
@@ -34,4 +43,64 @@ pub fn search(edit party: Party, dungeon: Dungeon) -> Text? {
   found_before = party.found.size
   party.search(dungeon)
   if party.found.size == found_before { "The search turns up nothing." } else { none }
+}
+
+// Take any dungeon, and a plain one that has rock where its undiscovered secret doors are. A drag
+// or a tap does the same to the party in both, and gets the same remark. Nothing has to call this.
+pub fn hidden_doors_act_like_rock(
+  dungeon: Dungeon,
+  plain: Dungeon,
+  party: Party,
+  target: Cell,
+  is_tap: Bool,
+) -> ProofOnly<Bool> {
+  claim result
+
+  var one = copy party, other = copy party
+  remarks = if is_tap {
+    (tap(edit one, dungeon, target), tap(edit other, plain, target))
+  } else {
+    (drag(edit one, dungeon, target), drag(edit other, plain, target))
+  }
+
+  prove if is_plain_twin(dungeon, plain, party.found) {
+    identical(secrets.walled_up(dungeon, party.found), secrets.walled_up(plain, party.found))
+  }
+
+  proof_only(
+    not is_plain_twin(dungeon, plain, party.found)
+      or (identical(one, other) and remarks.0 == remarks.1)
+  )
+}
+
+spec fn is_plain_twin(dungeon: Dungeon, plain: Dungeon, found: Set<Cell>) -> Bool {
+  every cell: Cell {
+    plain.at(cell) == dungeon.at(cell)
+      or (seems_solid(dungeon, found, cell) and plain.at(cell) == :rock)
+  }
+}
+
+proof fn walk_holds_in_the_real_dungeon(
+  before: Party,
+  after: Party,
+  dungeon: Dungeon,
+  known: Dungeon,
+) {
+  require every cell: Cell {
+    known.at(cell)
+      == if seems_solid(dungeon, before.found, cell) { :rock } else { dungeon.at(cell) }
+  }
+
+  require after.has_only_walked(before, known)
+  claim after.has_only_walked(before, dungeon)
+
+  same_tiles_are_found(known, dungeon, :stairs)
+  prove before.place(known) == before.place(dungeon) and after.place(known) == after.place(dungeon)
+  prove every area: Set<Cell> {
+    if before.is_confined(dungeon, area) { before.is_confined(known, area) }
+  }
+
+  prove every area: Set<Cell> {
+    if after.is_confined(known, area) { after.is_confined(dungeon, area) }
+  }
 }

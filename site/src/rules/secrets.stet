@@ -1,6 +1,7 @@
 // Hides a dungeon's secrets. Whatever the players see or do is worked out from the disguised
 // dungeon, so it can't give a secret away.
 import ./dungeon { Dungeon }
+import ./outlook { seems_solid }
 import ./sheet { Cell }
 import ./tiles { Tile }
 
@@ -19,4 +20,18 @@ pub fn disguise(dungeon: Dungeon, found: Set<Cell>) -> Dungeon {
   }
 
   dungeon.repainted((cell, tile) => if found.has(cell) { tile } else { cover_for(tile) })
+}
+
+// The dungeon that the party walks in. Its hidden doors are rock, but its traps can still be
+// sprung.
+pub fn walled_up(dungeon: Dungeon, found: Set<Cell>) -> Dungeon {
+  claim every cell: Cell {
+    result.at(cell) == if seems_solid(dungeon, found, cell) { Tile.rock } else { dungeon.at(cell) }
+  }
+
+  dungeon.repainted((cell, tile) => if tile == :secret_door and not found.has(cell) {
+    :rock
+  } else {
+    tile
+  })
 }
