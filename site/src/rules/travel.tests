@@ -16,6 +16,11 @@ test "a drag across a wall stops at it, though there's a way round" {
   expect dragged(dungeon, "A4").place(dungeon) == at("A2")
 }
 
+test "a drag slides along a wall" {
+  dungeon = drawn("<##\n...")
+  expect dragged(dungeon, "B3").place(dungeon) == at("B3")
+}
+
 test "a tap goes round by a known way, but not to a place that hasn't been seen" {
   dungeon = drawn("<.#.\n#.#.\n#...")
   var party = Party {}
@@ -24,6 +29,13 @@ test "a tap goes round by a known way, but not to a place that hasn't been seen"
   party = dragged(dungeon, "C2 C4 A4")
   walk_known_way(edit party, dungeon, at("A1"))
   expect party.place(dungeon) == at("A1")
+}
+
+test "a tap doesn't take a way that hasn't been seen, though its end is in sight" {
+  dungeon = drawn("<=.\n.#.\n...")
+  var party = Party {}
+  walk_known_way(edit party, dungeon, at("A3"))
+  expect party.seen(dungeon).has(at("A3")) and party == Party {}
 }
 
 test "a tap opens no door on its way" {

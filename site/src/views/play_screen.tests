@@ -59,6 +59,42 @@ test "the game master reveals a secret by clicking it, and can hide it again" {
   expect cells_of(tab, "#map .ground") == "A1 A2"
 }
 
+test "a secret door that's ticked goes on the players' map, though its wall is out of sight" {
+  tab = play("S<.....")
+  tab.click("Candle 10 ft")
+  drag(tab, "A2 A7")
+  tab.click("The secret door at A1")
+  tab.click("Players")
+  expect cells_of(tab, "#map .ground") == "A1 A2 A3 A4 A5 A6 A7"
+}
+
+test "a secret door that's hidden again is shut when it's next found" {
+  tab = play("<.S.")
+  tab.click("The secret door at A3")
+  drag(tab, "A1 A3 A1")
+  expect cells_of(tab, ".glow") == "A1 A2 A3 A4"
+  for _ in 0..2 { tab.click("The secret door at A3") }
+  expect cells_of(tab, ".glow") == "A1 A2 A3"
+}
+
+test "starting over hides the secrets again" {
+  tab = play("<S.")
+  tab.click("Search here")
+  tab.click("Start over")
+  tab.click("Players")
+  expect cells_of(tab, "#map .ground") == "A1"
+}
+
+test "what a bright lamp showed is remembered under a dim one" {
+  tab = play("<.........")
+  tab.click("Players")
+  drag(tab, "A1 A2")
+  tab.click("Spell 60 ft")
+  tab.click("Candle 10 ft")
+  expect cells_of(tab, ".glow") == "A1 A2 A3 A4"
+  expect cells_of(tab, "#map .ground") == "A1 A2 A3 A4 A5 A6 A7 A8 A9 A10"
+}
+
 test "the game master can bring the party in by other stairs" {
   tab = play("<.#<.")
   drag(tab, "A4")

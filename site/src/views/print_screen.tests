@@ -1,5 +1,5 @@
 import test_tabs { BrowserTab, css, open_tab }
-import ../steps { cells_of, open_with }
+import ../steps { cells_of, drag, open_with }
 
 with test_tabs
 
@@ -19,6 +19,16 @@ test "a stranded key is reported on paper too" {
     == ["The gold key at A11 can only be reached through its own door."]
 }
 
+test "each of two stranded keys is reported on paper" {
+  tab = open_with("gG<Rr")
+  tab.click("Print")
+  expect tab.texts(css(".problem")) == [
+    "The gold key in room 1 can only be reached through its own door.",
+    "The ruby key in room 2 can only be reached through its own door.",
+    "Rooms 1, 2 can't be reached.",
+  ]
+}
+
 test "the floor plan has the whole layout, and the map so far has only what was seen" {
   tab = open_with("<g^G.$S..")
   tab.click("Print")
@@ -28,6 +38,18 @@ test "the floor plan has the whole layout, and the map so far has only what was 
   tab.click("Players' map so far")
   expect cells_of(tab, ".ground") == "A1 A2 A3 A4"
   expect tab.texts(css(".legend span")) == ["stairs", "gold door", "gold key"]
+}
+
+test "the handouts have what the party has found and seen in play" {
+  tab = open_with("<S.+.")
+  tab.click("Play")
+  tab.click("Search here")
+  drag(tab, "A1 A3")
+  tab.click("Print")
+  tab.click("Players' floor plan")
+  expect cells_of(tab, ".ground") == "A1 A2 A3 A4 A5"
+  tab.click("Players' map so far")
+  expect cells_of(tab, ".ground") == "A1 A2 A3 A4"
 }
 
 // All the words, strokes and elements of a printout.

@@ -27,6 +27,16 @@ test "a key that's moved behind its own door is reported at once, and ringed on 
   expect tab.attribute(css(".stranded"), "transform") == "translate(1300 700)"
 }
 
+test "each of two stranded keys is reported and ringed" {
+  tab = open_with("gG<Rr")
+  expect tab.texts(css(".verdict")) == [
+    "The gold key in room 1 can only be reached through its own door.",
+    "The ruby key in room 2 can only be reached through its own door.",
+    "Rooms 1, 2 can't be reached.",
+  ]
+  expect tab.count(css(".stranded")) == 2
+}
+
 test "pressing a problem shows where it is" {
   tab = open_with("<.....R")
   tab.click("The ruby door at A7 has no key.")
