@@ -1,0 +1,190 @@
+# Mistakes for plant_mistakes.py. Each has what's wrong, its file in site/src, the text to take out
+# and to put in, and the command that has to catch it. The first five once got past the tests.
+
+Deep water is painted where the shallow water is
+views/paper.stet
+- d={drawing.deep_water}
++ d={drawing.water}
+test views/draw_screen.tests
+
+A room's number is off its middle
+views/paper.stet
+- room.middle(survey.dungeon)
++ room.cells.key_at(0)
+test views/draw_screen.tests
+
+Remembered ground goes dark
+views/lamplight.stet
+- d={scene.map.ground}
++ d={scene.light}
+test views/play_screen.tests
+
+The game master's map doesn't show what was opened or taken
+views/play_screen.stet
+- drawing.full_map(session.dungeon, session.party)
++ drawing.full_map(session.dungeon, party.Party {})
+- import ../rules/drawing
++ import ../rules/drawing\nimport ../rules/party
+test views/play_screen.tests
+
+Letting go of the party doesn't end the step
+views/play_screen.stet
+- on.release={session.end_step()}
++ on.release={}
+test views/play_screen.tests
+
+Light cuts through a corner
+rules/sight.stet
+- { beside } else { beyond }\n  }
++ { beside } else { Cell { x: beside.x, y: beyond.y } }\n  }
+prove rules/sight.stet next_on_line
+
+A shut door lets light through
+rules/party.stet
+- tile.is_door() and @trodden.has(cell)
++ tile.is_door() and (@trodden.has(cell) or @found.has(cell))
+prove rules/party.stet in_view
+
+A door is seen through a corner
+rules/party.stet
+- sheet.just_beyond(ground, place)
++ ground.flat_map(cell => cell.ring())
+prove rules/party.stet in_view
+
+A view isn't remembered on arrival
+rules/party.stet
+- { @found.add(cell) }\n  @remembered = @seen(dungeon)
++ { @found.add(cell) }
+prove rules/party.stet move_to
+
+A step opens the door beside it
+rules/party.stet
+- @marker = cell\n
++ @marker = cell\n  @trodden.add(cell.moved(0, -1))\n
+prove rules/party.stet move_to
+
+A search reaches through a corner
+rules/party.stet
+- cells_in_reach(dungeon, place).filter
++ place.ring().filter
+prove rules/party.stet search
+
+A door that's revealed far away goes on the map
+rules/party.stet
+- == :secret_door and is_on_map
++ == :secret_door or is_on_map
+prove rules/party.stet discover
+
+A secret that's painted over a found one is found too
+rules/adventure.stet
+- @party.reset_cell(@dungeon, cell)
++ if tile != :trap { @party.reset_cell(@dungeon, cell) }
+prove rules/adventure.stet paint
+
+The players' map has ground that they haven't seen
+rules/drawing.stet
+- party.seen(disguised)
++ joined_to_stairs(disguised)
+prove rules/drawing.stet seen_squares
+
+The floor plan has the secret rooms
+rules/drawing.stet
+- joined_to_stairs(disguised)
++ joined_to_stairs(dungeon)
+prove rules/drawing.stet plan_squares
+
+A tap on a hidden door gets no remark
+rules/moves.stet
+- if start != target and
++ if dungeon.at(target) != :secret_door and start != target and
+prove rules/moves.stet hidden_doors_act_like_rock
+
+The news hints at a hidden door
+rules/travel.stet
+- if tile is :key(_) {
++ if tile is :key(_) or dungeon.at(cell.moved(0, 1)) == :secret_door {
+test rules/secrets.tests
+
+A tap opens a door on its way
+rules/travel.stet
+- seen.has(cell) and is_open(party, dungeon, cell)
++ seen.has(cell) and (is_open(party, dungeon, cell) or party.can_enter(dungeon, cell))
+test rules/travel.tests
+
+A tap takes a way that the party hasn't seen
+rules/travel.stet
+- seen.has(cell) and is_open
++ is_open
+test rules/travel.tests
+
+A drag stops at a wall that it could slide along
+rules/travel.stet
+- .filter(step => party.can_enter(dungeon, step))
++ .filter(step => step.is_on_sheet())
+- _ = party.step(dungeon, next else return)
++ if not party.step(dungeon, next else return) { return }
+test rules/travel.tests
+
+The players' window draws the full map
+views/players_window.stet
+- scene={drawing.players_scene(session.dungeon, session.party)}
++ scene={drawing.Scene { ..drawing.players_scene(session.dungeon, session.party), map: drawing.full_map(session.dungeon, session.party) }}
+test views/players_window.tests
+
+The printed map so far forgets the play
+views/print_screen.stet
+- drawing.players_map(session.dungeon, session.party)
++ drawing.players_map(session.dungeon, party.Party {})
+- import ../rules/drawing
++ import ../rules/drawing\nimport ../rules/party
+test views/print_screen.tests
+
+The floor plan forgets the doors that were found
+views/print_screen.stet
+- drawing.floor_plan(session.dungeon, session.party)
++ drawing.floor_plan(session.dungeon, party.Party {})
+- import ../rules/drawing
++ import ../rules/drawing\nimport ../rules/party
+test views/print_screen.tests
+
+The players' tap is taken for the game master's
+views/play_screen.stet
+- by_game_master: shows_secrets
++ by_game_master: true
+test views/play_screen.tests
+
+Start over leaves the secrets found
+state/playing.stet
+- Party { lamp: it.party.lamp }
++ Party { lamp: it.party.lamp, found: it.party.found }
+test views/play_screen.tests
+
+Changing the lamp goes round the party's memory
+state/playing.stet
+- it.party.change_lamp(it.dungeon, lamp)
++ it.party.lamp = lamp
+test views/play_screen.tests
+
+Ticking a secret goes round the party's memory
+state/playing.stet
+- it.party.discover(it.dungeon, cell)
++ _ = it.party.found.add(cell)
+test views/play_screen.tests
+
+A door that's hidden again stays open
+state/playing.stet
+- it.party.reset_cell(it.dungeon, cell)
++ _ = it.party.found.swap_remove(cell)
+test views/play_screen.tests
+
+One of two stranded keys is left off the list
+views/report.stet
+- problems.find(survey)
++ problems.find(survey).filter(problem => not problem.text.starts_with("The ruby key"))
+test views/report.tests
+
+Only the first problem is printed
+views/printouts.stet
+- { <p class="problem">{problem.text}</p> }
++ { if index == 0 { <p class="problem">{problem.text}</p> } }
+test views/print_screen.tests
