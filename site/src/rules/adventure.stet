@@ -39,10 +39,9 @@ pub fn Adventure.paint(edit self, cells: [Cell], tile: Tile) {
   if tile is :key(_) {
     for cell in @dungeon.find(tile) {
       invariant @is_repainting_of(old self)
-      invariant identical(@party.remembered, old @party.remembered)
-        or every other in old @party.remembered {
-          @party.remembered.has(other) or not other.is_on_sheet()
-        }
+      invariant every other in old @party.remembered {
+        @party.remembered.has(other) or not other.is_on_sheet()
+      }
 
       if not cells.has(cell) { @paint_cell(cell, :floor) }
     }

@@ -8,6 +8,8 @@ import ./secrets { disguise }
 import ./sheet { Cell, share_a_side }
 import ./tiles { Tile }
 
+part lemmas/drawing
+
 pub data Drawing {
   ground: Text,
   water: Text,
@@ -40,7 +42,7 @@ pub fn full_map(dungeon: Dungeon, party: Party) -> Drawing {
   draw(dungeon, Set.of(sheet.cells()), party.trodden)
 }
 
-// What the party has seen so far.
+// What the party has seen so far. The claim ties it to what's proved of `seen_squares`.
 pub fn players_map(dungeon: Dungeon, party: Party) -> Drawing {
   claim result == ink(seen_squares(dungeon, party), party.trodden)
 
@@ -232,27 +234,6 @@ fn seen_squares(dungeon: Dungeon, party: Party) -> List<Square> {
   disguised = disguise(dungeon, party.found)
   proof disguise_keeps_the_view(dungeon, disguised, party)
   squares(disguised, open_cells(disguised, party.seen(disguised)))
-}
-
-proof fn disguise_keeps_the_view(dungeon: Dungeon, disguised: Dungeon, party: Party) {
-  require every cell: Cell {
-    disguised.at(cell)
-      == if party.found.has(cell) { dungeon.at(cell) } else { secrets.cover_for(dungeon.at(cell)) }
-  }
-
-  claim party.place(disguised) == party.place(dungeon)
-  claim every cell: Cell { party.sees(disguised, cell) == party.sees(dungeon, cell) }
-
-  same_tiles_are_found(disguised, dungeon, :stairs)
-  prove party.place(disguised) == party.place(dungeon)
-
-  if party.place(dungeon) is some(place) {
-    spec a = party.outlook_from(dungeon, place)
-    spec b = party.outlook_from(disguised, place)
-    prove every cell: Cell { a.is_shut_door(cell) == b.is_shut_door(cell) }
-    prove every cell: Cell { a.stops_light(cell) == b.stops_light(cell) }
-    prove every cell: Cell { a.is_lit(cell) == b.is_lit(cell) }
-  }
 }
 
 // Take any dungeon, and a plain one that has rock where its undiscovered secret doors are, and

@@ -6,6 +6,8 @@ import ./secrets
 import ./sheet { Cell }
 import ./travel
 
+part lemmas/moves
+
 pub fn drag(edit party: Party, dungeon: Dungeon, target: Cell) -> Text? {
   claim party.has_only_walked(old party, dungeon)
 
@@ -77,30 +79,5 @@ spec fn is_plain_twin(dungeon: Dungeon, plain: Dungeon, found: Set<Cell>) -> Boo
   every cell: Cell {
     plain.at(cell) == dungeon.at(cell)
       or (seems_solid(dungeon, found, cell) and plain.at(cell) == :rock)
-  }
-}
-
-proof fn walk_holds_in_the_real_dungeon(
-  before: Party,
-  after: Party,
-  dungeon: Dungeon,
-  known: Dungeon,
-) {
-  require every cell: Cell {
-    known.at(cell)
-      == if seems_solid(dungeon, before.found, cell) { :rock } else { dungeon.at(cell) }
-  }
-
-  require after.has_only_walked(before, known)
-  claim after.has_only_walked(before, dungeon)
-
-  same_tiles_are_found(known, dungeon, :stairs)
-  prove before.place(known) == before.place(dungeon) and after.place(known) == after.place(dungeon)
-  prove every area: Set<Cell> {
-    if before.is_confined(dungeon, area) { before.is_confined(known, area) }
-  }
-
-  prove every area: Set<Cell> {
-    if after.is_confined(known, area) { after.is_confined(dungeon, area) }
   }
 }

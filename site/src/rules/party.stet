@@ -7,6 +7,8 @@ import ./sheet { Cell, share_a_side }
 import ./sight
 import ./tiles { Lock }
 
+part lemmas/party
+
 pub const feet_per_cell = 5
 
 pub table Lamp | label: Str | range: Int {
@@ -173,39 +175,6 @@ pub proof fn has_seen_nothing_outside(party: Party, dungeon: Dungeon, area: Set<
   if party.place(dungeon) is some(place) {
     sees_nothing_outside(party.outlook_from(dungeon, place), area)
   }
-}
-
-proof fn sees_nothing_outside(from_place: Outlook, area: Set<Cell>) {
-  require is_sealed(from_place.dungeon, from_place.found, area) and area.has(from_place.lamp)
-  claim every cell: Cell {
-    if from_place.shows(cell) { area.has(cell) }
-  }
-
-  prove every cell: Cell {
-    if from_place.shows(cell) { area.has(cell) }
-  } by {
-    view_stays_inside(from_place, area, cell)
-  }
-}
-
-proof fn step_stays_confined(
-  before: Party,
-  after: Party,
-  dungeon: Dungeon,
-  from: Cell,
-  to: Cell,
-  area: Set<Cell>,
-) {
-  require before.is_confined(dungeon, area) and before.place(dungeon) == from
-  require share_a_side(from, to)
-    and before.can_enter(dungeon, to)
-    and after.has_arrived(before, dungeon, to)
-  claim after.is_confined(dungeon, area)
-
-  has_seen_nothing_outside(before, dungeon, area)
-  prove after.place(dungeon) == to and area.has(to)
-  prove is_sealed(dungeon, after.found, area)
-  sees_nothing_outside(after.outlook_from(dungeon, to), area)
 }
 
 // Takes one step, and returns false if the party can't.

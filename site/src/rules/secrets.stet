@@ -1,5 +1,5 @@
-// Hides a dungeon's secrets. Whatever the players see or do is worked out from the disguised
-// dungeon, so it can't give a secret away.
+// Hides a dungeon's secrets. What the players see, and where they walk, is worked out from a
+// disguised dungeon, so it can't give a secret away.
 import ./dungeon { Dungeon }
 import ./outlook { seems_solid }
 import ./sheet { Cell }
