@@ -48,7 +48,6 @@ pub fn Adventure.paint(edit self, cells: [Cell], tile: Tile) {
   }
 
   for index, cell in cells {
-    invariant @is_repainting_of(old self)
     invariant every i in 0..index {
       if cells[i].is_on_sheet() { @dungeon.at(cells[i]) == tile }
     }

@@ -111,10 +111,6 @@ fn plan_squares(dungeon: Dungeon, found: Set<Cell>) -> List<Square> {
   }
 
   bare = disguised.repainted((_, tile) => unfurnished(tile))
-  prove every cell: Cell {
-    bare.at(cell) == unfurnished(seeming_tile(dungeon, found, cell))
-  }
-
   squares(bare, open_cells(disguised, joined))
 }
 

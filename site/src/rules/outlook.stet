@@ -74,10 +74,6 @@ pub proof fn view_stays_inside(outlook: Outlook, area: Set<Cell>, cell: Cell) {
   } by {
     ray_stays_inside(outlook, area, to, ray, ray.size - 1)
   }
-
-  prove every to: Cell {
-    if outlook.is_lit(to) { area.has(to) }
-  }
 }
 
 pub spec fn Outlook.is_enclosed(self, area: Set<Cell>) -> Bool {

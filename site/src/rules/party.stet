@@ -273,14 +273,8 @@ pub fn Party.search(edit self, dungeon: Dungeon) {
   place = @place(dungeon) else return
   nearby = cells_in_reach(dungeon, place).filter(cell => secrets.is_secret(dungeon.at(cell)))
   for index, secret in nearby {
-    invariant identical(self, Party { ..old self, found: @found, remembered: @remembered })
     invariant every cell: Cell {
       @found.has(cell) == ((old @found).has(cell) or nearby[..index].has(cell))
-    }
-
-    invariant every cell in old @remembered { @remembered.has(cell) }
-    invariant every cell in @remembered {
-      (old @remembered).has(cell) or (dungeon.at(cell) == :secret_door and nearby.has(cell))
     }
 
     @discover(dungeon, secret)

@@ -82,14 +82,7 @@ pub fn just_beyond(area: [Cell], origin: Cell) -> List<Cell> {
   }
 
   var found = List<Cell>()
-  for index, cell in area {
-    invariant every next: Cell {
-      found.has(next) == any i in 0..index { leads_away(origin, area[i], next) }
-    }
-
-    found.append(cell.steps_away_from(origin))
-  }
-
+  for cell in area { found.append(cell.steps_away_from(origin)) }
   found
 }
 

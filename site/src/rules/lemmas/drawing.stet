@@ -11,12 +11,10 @@ proof fn disguise_keeps_the_view(dungeon: Dungeon, disguised: Dungeon, party: Pa
   claim every cell: Cell { party.sees(disguised, cell) == party.sees(dungeon, cell) }
 
   same_tiles_are_found(disguised, dungeon, :stairs)
-  prove party.place(disguised) == party.place(dungeon)
 
   if party.place(dungeon) is some(place) {
     spec a = party.outlook_from(dungeon, place)
     spec b = party.outlook_from(disguised, place)
-    prove every cell: Cell { a.is_shut_door(cell) == b.is_shut_door(cell) }
     prove every cell: Cell { a.stops_light(cell) == b.stops_light(cell) }
     prove every cell: Cell { a.is_lit(cell) == b.is_lit(cell) }
   }

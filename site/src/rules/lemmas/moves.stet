@@ -20,8 +20,4 @@ proof fn walk_holds_in_the_real_dungeon(
   prove every area: Set<Cell> {
     if before.is_confined(dungeon, area) { before.is_confined(known, area) }
   }
-
-  prove every area: Set<Cell> {
-    if after.is_confined(known, area) { after.is_confined(dungeon, area) }
-  }
 }

@@ -30,6 +30,5 @@ proof fn step_stays_confined(
 
   has_seen_nothing_outside(before, dungeon, area)
   prove after.place(dungeon) == to and area.has(to)
-  prove is_sealed(dungeon, after.found, area)
   sees_nothing_outside(after.outlook_from(dungeon, to), area)
 }

@@ -34,6 +34,8 @@ proof fn forward_line_goes_on(across: Int, down: Int, x: Int, y: Int, next_x: In
   claim (next_y == y and (2 * x + 1) * down <= (2 * y + 1) * across)
     or (next_x == x and (2 * x + 1) * down >= (2 * y + 1) * across)
 
+  // Of the cells that are one step further on, each is `across + down` further to one side of the
+  // line than the last. So only the two beside this cell can touch it.
   prove next_x * down - next_y * across
     == x * down - y * across - across + (next_x - x) * (across + down)
   prove 0 <= next_x - x <= 1
