@@ -55,3 +55,7 @@ test "a useless key and a well hidden one are only warnings" {
   ]
   expect find(Survey(drawn("G<jSg"))).all(problem => problem.severity == :warning)
 }
+
+test "a room can't be reached if there's deep water in the short passage to it" {
+  expect said("<.+.=..\n..###..") == ["Room 2 can't be reached."]
+}
