@@ -1,4 +1,5 @@
 import ./helpers { drawn }
+import ./survey { Stage }
 
 fn facts(text: Str) -> List<Text> {
   entries(Adventure { dungeon: drawn(text) }, Survey(drawn(text))).map(entry => entry.facts)
@@ -11,4 +12,22 @@ test "a room names each key that it needs, and no other" {
 test "a room with two locked doors needs neither key in particular" {
   expect facts("<gG..\nr.R..")[1]
     == "Gold door, ruby door. Needs a key, and there's a choice of them."
+}
+
+// All that's said about getting to two rooms that are joined by this passage.
+fn access_through(passage: Str) -> (List<Stage>, List<Int>, List<List<Text>>) {
+  findings = Survey(drawn("..{passage}..\ng<{"#".repeat(passage.size)}.."))
+  (
+    findings.stages(),
+    findings.unreached_rooms(),
+    findings.rooms.map(room => access(findings, room)),
+  )
+}
+
+test "what it takes to reach a room doesn't depend on the length of the passage to it" (
+  picks: [u8; 4],
+) {
+  symbols = [".", "=", "=", "+", "S", "G", "R", "r", "<"]
+  passage = picks.map(pick => symbols[Int(pick) % symbols.size]).join("")
+  expect access_through(passage) == access_through("....{passage}....")
 }
