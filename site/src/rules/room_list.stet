@@ -49,9 +49,7 @@ fn access(survey: Survey, room: Room) -> List<Text> {
   var sentences = List<Text>()
   if stage > 0 { sentences.push(needs(survey.keys_needed(room))) }
 
-  if not room.cells.any(cell => survey.plain_reach.has(cell)) {
-    sentences.push("A secret door has to be found first.")
-  }
+  if not survey.has_plain_way_to(room) { sentences.push("A secret door has to be found first.") }
 
   sentences
 }

@@ -6,8 +6,8 @@ import ./sheet { Cell }
 // Narrow ground of up to this many cells may be an alcove or a closet. Any more is a passage.
 const largest_nook = 3
 
-// `across` and `down` count cells where the room is widest and longest, leaving out its alcoves.
-pub data Room { key number: Int, cells: Set<Cell>, across: Int, down: Int }
+// `body` is the room without its alcoves. `across` and `down` count the columns and rows of that.
+pub data Room { key number: Int, cells: Set<Cell>, body: Set<Cell>, across: Int, down: Int }
 
 // The rooms, numbered from 1 in reading order.
 pub fn find(dungeon: Dungeon) -> List<Room> {
@@ -25,7 +25,7 @@ pub fn find(dungeon: Dungeon) -> List<Room> {
 fn measured(number: Int, cells: Set<Cell>, wide: Set<Cell>) -> Room {
   body = if cells.has_any(wide) { cells.intersection(wide) } else { copy cells }
   (xs, ys) = (Set.of(body.map(cell => cell.x)), Set.of(body.map(cell => cell.y)))
-  Room { number, cells, across: xs.size, down: ys.size }
+  Room { number, cells, body, across: xs.size, down: ys.size }
 }
 
 fn is_ground(dungeon: Dungeon, cell: Cell) -> Bool {

@@ -32,14 +32,21 @@ pub fn Survey.room_at(self, cell: Cell) -> Room? {
   @rooms.first_where(room => room.cells.has(cell))
 }
 
-// How many keys have been collected when the room is first entered, or none if it never is.
-pub fn Survey.stage_of(self, room: Room) -> Int? {
-  room.cells.filter_map(cell => @reach.stages.get(cell)).min()
+// How many keys have been collected when the room is first entered, or none if it never is. An
+// alcove doesn't count, since there may be deep water between it and the room.
+fn entry_stage(within: Reach, room: Room) -> Int? {
+  room.body.filter_map(cell => within.stages.get(cell)).min()
+}
+
+pub fn Survey.stage_of(self, room: Room) -> Int? { entry_stage(@reach, room) }
+
+pub fn Survey.has_plain_way_to(self, room: Room) -> Bool {
+  entry_stage(@plain_reach, room) is not none
 }
 
 // The keys without which the room can't be reached, in the order that they're collected.
 pub fn Survey.keys_needed(self, room: Room) -> List<Lock> {
-  @reach.keys.filter(lock => not room.cells.any(cell => @reach_without[lock].has(cell)))
+  @reach.keys.filter(lock => entry_stage(@reach_without[lock], room) is none)
 }
 
 // The rooms that open up when a key is collected. The first stage needs no key.
