@@ -7,7 +7,13 @@ pub fn drawn(text: Str) -> Dungeon { Dungeon.read(text) else panic("That isn't a
 
 // The cell that the margins call `label`, such as "B3".
 pub fn at(label: Str) -> Cell {
-  Cell { x: (label[1..].to_int() else panic("That isn't a cell.")) - 1, y: Int(label[0]) - 65 }
+  cell = Cell {
+    x: (label[1..].to_int() else panic("That isn't a cell.")) - 1,
+    y: Int(label[0]) - 65,
+  }
+
+  if not cell.is_on_sheet() { panic("The margins have no such label.") }
+  cell
 }
 
 // Fills a square in the sheet's corner with tiles that are picked at random from `mix`.

@@ -1,5 +1,5 @@
 import test_tabs { css, open_tab }
-import ../steps { cells_of, open_with }
+import ../steps { cells_of, drag, open_with }
 
 with test_tabs
 
@@ -52,4 +52,18 @@ test "dungeons can be rolled one after another" {
     expect layouts.add(cells_of(tab, "#map .ground"))
     expect tab.is_visible("Every room and key can be reached.")
   }
+}
+
+test "a file whose party and notes are far off the sheet can still be painted and played" {
+  far = `{"x":9223372036854775807,"y":-9223372036854775807}`
+  text = `{"dungeon":"<S.","notes":[{"cell":X}],"party":{"marker":X,"trodden":[X],"found":[X],"remembered":[X]}}`
+  tab = open_tab("/")
+  tab.add_file("far.json", "application/json", text.replace("X", far).bytes)
+  tab.type(css("input[type=file]"), "far.json")
+  drag(tab, "A4")
+  tab.click("Play")
+  tab.click("Search here")
+  drag(tab, "A1 A3")
+  tab.click("Players")
+  expect cells_of(tab, "#map .ground") == "A1 A2 A3 A4"
 }
