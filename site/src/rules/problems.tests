@@ -59,3 +59,8 @@ test "a useless key and a well hidden one are only warnings" {
 test "a room can't be reached if there's deep water in the short passage to it" {
   expect said("<.+.=..\n..###..") == ["Room 2 can't be reached."]
 }
+
+test "a key's own door is named if the only other way is through a lock that never opens" {
+  expect said("<.G.g\n..#..\n..R..")[0]
+    == "The gold key in room 2 can only be reached through its own door."
+}
