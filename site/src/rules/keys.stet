@@ -30,17 +30,22 @@ fn is_fetchable(dungeon: Dungeon, cell: Cell, lock: Lock) -> Bool {
 
 pub type Cause =
   | walled_off  // It couldn't be reached even if every door were open.
-  | own_door    // Every way to it goes through its own door.
+  | own_door    // Every way to it that could ever open goes through its own door.
   | circle      // It's behind another lock, whose key can't be had without this one.
   | other_lock  // It's behind another lock, which never opens.
 
 // Why a stranded key can't be had.
 pub fn cause(dungeon: Dungeon, cell: Cell, lock: Lock) -> Cause {
-  all_open = unlocked(dungeon, Lock.all)
-  others_open = unlocked(dungeon, Lock.all.filter(other => other != lock))
-  if not explore(all_open).has(cell) { return :walled_off }
-  if not explore(others_open, avoided: [:locked_door(lock)]).has(cell) { return :own_door }
-  if explore(unlocked(dungeon, [lock])).has(cell) { :circle } else { :other_lock }
+  if not explore(unlocked(dungeon, Lock.all)).has(cell) { return :walled_off }
+  if not has_way_round(dungeon, cell, lock, Lock.all) { return :own_door }
+  with_key = explore(unlocked(dungeon, [lock]))
+  if not with_key.has(cell) { return :other_lock }
+  if has_way_round(dungeon, cell, lock, with_key.keys) { :circle } else { :own_door }
+}
+
+// Whether a party that held these keys could get to the cell without opening this lock.
+fn has_way_round(dungeon: Dungeon, cell: Cell, lock: Lock, held: [Lock]) -> Bool {
+  is_fetchable(unlocked(dungeon, held.filter(other => other != lock)), cell, lock)
 }
 
 fn unlocked(take dungeon: Dungeon, locks: [Lock]) -> Dungeon {
