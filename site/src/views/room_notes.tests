@@ -42,3 +42,15 @@ test "the Select tool opens a room's notes from the map, and paints nothing" {
   expect tab.value("Room name") == "The Abbot's rest" and tab.is_disabled("Undo")
   expect tab.bounding_box("Room name").y < 800.0
 }
+
+test "a closet keeps its notes while its door is changed" {
+  tab = open_with("<.+$\n..")
+  tab.click("Notes for room 2")
+  tab.type("Room name", "Hoard")
+  for tool in ["Rock", "Secret door"] {
+    tab.click(tool)
+    drag(tab, "A3")
+  }
+
+  expect tab.texts(css(".rooms strong")) == ["Room 1", "Hoard"]
+}
