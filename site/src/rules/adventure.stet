@@ -35,6 +35,13 @@ pub fn Adventure.paint(edit self, cells: [Cell], tile: Tile) {
     if cell.is_on_sheet() { @dungeon.at(cell) == tile }
   }
 
+  // A note isn't lost while there's open ground under it, even if that's no longer a room.
+  claim every note in old @notes {
+    if @dungeon.at(note.cell) != :rock {
+      any kept in @notes { kept.name == note.name and kept.text == note.text }
+    }
+  }
+
   old_rooms = rooms.find(@dungeon)
   if tile is :key(_) {
     for cell in @dungeon.find(tile) {

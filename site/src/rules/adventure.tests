@@ -1,5 +1,5 @@
 import ./drawing { players_map }
-import ./helpers { at, drawn }
+import ./helpers { at, drawn, scattered }
 
 fn room_names(adventure: Adventure) -> List<Text> {
   rooms.find(adventure.dungeon).map(room => adventure.note_for(room).name)
@@ -40,6 +40,32 @@ test "rooms that are knocked together keep both notes" {
   var adventure = two_rooms()
   adventure.paint([at("A6"), at("B6")], :floor)
   expect room_names(adventure) == ["Cell / Hall"]
+}
+
+const side = 7
+const mix: List<Tile> = List.filled(4, Tile.floor) + [:rock, :rock, :door]
+
+// A random dungeon in which each room is named by its number.
+fn named_rooms(seed: Int) -> Adventure {
+  var adventure = Adventure { dungeon: scattered(seed, side, mix) }
+  for room in rooms.find(adventure.dungeon) { adventure.write_note(room, "{room.number}", "") }
+  adventure
+}
+
+fn Adventure.paint_a_patch(edit self, picks: [u8; 5]) {
+  corner = Cell { x: picks[0] % side, y: picks[1] % side }
+  @paint(
+    sheet.rectangle(corner, corner.moved(picks[2] % 3, picks[3] % 3)),
+    mix[Int(picks[4]) % mix.size],
+  )
+}
+
+test "a note goes only if all of its room is filled with rock" (seed: Int, picks: [u8; 5]) {
+  var adventure = named_rooms(seed)
+  before = rooms.find(adventure.dungeon)
+  adventure.paint_a_patch(picks)
+  left = before.filter(room => room.cells.any(cell => adventure.dungeon.at(cell) != :rock))
+  expect adventure.notes.map(note => note.name) == left.map(room => "{room.number}")
 }
 
 test "a secret that's painted where the party has been is hidden like any other" {
