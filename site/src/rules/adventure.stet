@@ -69,7 +69,7 @@ pub fn Adventure.paint(edit self, cells: [Cell], tile: Tile) {
   }
 
   new_rooms = rooms.find(@dungeon)
-  @notes = @notes.filter_map(note => note.repinned(old_rooms, new_rooms))
+  @notes = @notes.filter_map(note => note.repinned(@dungeon, old_rooms, new_rooms))
 }
 
 // Painting adds no memories and finds nothing. A secret that's painted anew is hidden.
@@ -86,11 +86,30 @@ fn Adventure.paint_cell(edit self, cell: Cell, tile: Tile) {
   @party.reset_cell(@dungeon, cell)
 }
 
-// A note stays with the largest part that's left of its room, and goes only if no part is.
-fn Note.repinned(self, old_rooms: [Room], new_rooms: [Room]) -> Note? {
-  was = try old_rooms.first_where(room => room.cells.has(@cell))
-  left = try new_rooms.map(room => room.cells.intersection(was.cells)).max_by(cells => cells.size)
-  Note { ..self, cell: if left.has(@cell) { @cell } else { try left.keys().first() } }
+// A note stays with the largest part that's left of its room. If that's no longer a room, the note
+// waits there until it is one, and goes only if it's all rock.
+fn Note.repinned(self, dungeon: Dungeon, old_rooms: [Room], new_rooms: [Room]) -> Note? {
+  claim match result {
+    some(note) => note.name == @name and note.text == @text
+    none => dungeon.at(@cell) == :rock
+  }
+
+  was = old_rooms.first_where(room => room.cells.has(@cell))?.cells else Set.of([@cell])
+  ground = open_part(dungeon, was)
+  left = largest_part(new_rooms, ground) else ground
+  Note { ..self, cell: if left.has(@cell) { @cell } else { try left.first() } }
+}
+
+fn open_part(dungeon: Dungeon, area: Set<Cell>) -> List<Cell> {
+  area.keys().filter(cell => dungeon.at(cell) != :rock)
+}
+
+// The most of these cells that any one room has, or none if no room has any.
+fn largest_part(all_rooms: [Room], cells: [Cell]) -> List<Cell>? {
+  most = try all_rooms
+    .map(room => cells.filter(cell => room.cells.has(cell)))
+    .max_by(shared => shared.size)
+  if most.is_empty() { none } else { most }
 }
 
 // If rooms have been knocked together, this has all of their notes.
