@@ -54,3 +54,15 @@ test "a closet keeps its notes while its door is changed" {
 
   expect tab.texts(css(".rooms strong")) == ["Room 1", "Hoard"]
 }
+
+test "two rooms keep their own notes when the door between them is made a double one" {
+  tab = open_tab("/")
+  names = tab.texts(css(".rooms strong"))
+  tab.click("Floor")
+  drag(tab, "V31 V32")
+  expect tab.is_visible("Crypt / The Abbot's rest")
+  tab.reload()
+  tab.click("Door")
+  for label in ["V31", "V32"] { drag(tab, label) }
+  expect tab.texts(css(".rooms strong")) == names
+}
