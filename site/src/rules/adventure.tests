@@ -68,6 +68,23 @@ test "a note goes only if all of its room is filled with rock" (seed: Int, picks
   expect adventure.notes.map(note => note.name) == left.map(room => "{room.number}")
 }
 
+test "when a map is painted back to how it was, each note is in its own room" (
+  seed: Int,
+  picks: [u8; 5],
+) {
+  before = named_rooms(seed)
+  var adventure = copy before
+  adventure.paint_a_patch(picks)
+  kept = adventure.notes.map(note => note.name)
+  for cell in sheet.cells() {
+    tile = before.dungeon.at(cell)
+    if adventure.dungeon.at(cell) != tile { adventure.paint([cell], tile) }
+  }
+
+  expect room_names(adventure)
+    == room_names(before).map(name => if kept.has(name) { copy name } else { "" })
+}
+
 test "a secret that's painted where the party has been is hidden like any other" {
   (secret, cover) = each((Tile.secret_door, Tile.rock), (Tile.trap, Tile.floor))
   var adventure = Adventure { dungeon: drawn("<.+.......") }
