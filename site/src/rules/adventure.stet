@@ -16,7 +16,13 @@ pub data Adventure {
 pub Adventure is Json
 
 // Rooms are renumbered as the map changes, so a note is pinned to one of its room's cells.
-pub data Note { cell: Cell, name: Text = "", text: Text = "" }
+pub data Note {
+  cell: Cell,
+  name: Text = "",
+  text: Text = "",
+  // What's left of the room that it was written for. It's empty until that room changes shape.
+  home: List<Cell> = [],
+}
 
 pub fn Adventure.heading(self) -> Text {
   if @title.is_blank() { "Untitled dungeon" } else { @title.trim() }
@@ -86,8 +92,8 @@ fn Adventure.paint_cell(edit self, cell: Cell, tile: Tile) {
   @party.reset_cell(@dungeon, cell)
 }
 
-// A note stays with the largest part that's left of its room. If that's no longer a room, the note
-// waits there until it is one, and goes only if it's all rock.
+// A note goes to the room that has the most of its home, or failing that, of the room that it was
+// in. If there's none, it waits where it is until there is, and goes only if that's all rock.
 fn Note.repinned(self, dungeon: Dungeon, old_rooms: [Room], new_rooms: [Room]) -> Note? {
   claim match result {
     some(note) => note.name == @name and note.text == @text
@@ -95,13 +101,18 @@ fn Note.repinned(self, dungeon: Dungeon, old_rooms: [Room], new_rooms: [Room]) -
   }
 
   was = old_rooms.first_where(room => room.cells.has(@cell))?.cells else Set.of([@cell])
-  ground = open_part(dungeon, was)
-  left = largest_part(new_rooms, ground) else ground
-  Note { ..self, cell: if left.has(@cell) { @cell } else { try left.first() } }
+  if @home.is_empty() and new_rooms.any(room => room.cells.same_as(was)) { return self }
+
+  (own, ground) = (open_part(dungeon, @home), open_part(dungeon, was.keys()))
+  remains = if own.is_empty() { ground } else { own }
+  home = largest_part(new_rooms, remains)
+  left = home else largest_part(new_rooms, ground) else remains
+  cell = if left.has(@cell) { @cell } else { try left.first() }
+  Note { ..self, cell, home: home else remains }
 }
 
-fn open_part(dungeon: Dungeon, area: Set<Cell>) -> List<Cell> {
-  area.keys().filter(cell => dungeon.at(cell) != :rock)
+fn open_part(dungeon: Dungeon, cells: [Cell]) -> List<Cell> {
+  cells.filter(cell => dungeon.at(cell) != :rock)
 }
 
 // The most of these cells that any one room has, or none if no room has any.

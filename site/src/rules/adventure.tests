@@ -85,6 +85,25 @@ test "when a map is painted back to how it was, each note is in its own room" (
     == room_names(before).map(name => if kept.has(name) { copy name } else { "" })
 }
 
+test "a stroke that changes no square changes no note" (
+  seed: Int,
+  first: [u8; 5],
+  second: [u8; 5],
+) {
+  var adventure = named_rooms(seed)
+  for picks in [first, second] { adventure.paint_a_patch(picks) }
+  before = copy adventure
+  adventure.paint_a_patch(second)
+  expect adventure == before
+}
+
+test "a note follows a room that's moved right off the squares that it was written for" {
+  var adventure = two_rooms()
+  adventure.paint(sheet.rectangle(at("A1"), at("B3")), :floor)
+  adventure.paint(sheet.rectangle(at("A4"), at("B5")), :rock)
+  expect room_names(adventure) == ["Cell", "Hall"]
+}
+
 test "a secret that's painted where the party has been is hidden like any other" {
   (secret, cover) = each((Tile.secret_door, Tile.rock), (Tile.trap, Tile.floor))
   var adventure = Adventure { dungeon: drawn("<.+.......") }
