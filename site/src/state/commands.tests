@@ -54,3 +54,12 @@ test "help opens and closes" {
   tab.press("escape")
   expect not tab.is_visible("Cancel a drag")
 }
+
+test "the party can be brought in by other stairs with the keyboard alone" {
+  tab = open_with("<.#<.")
+  tab.click("Play")
+  tab.press_in("The stairs at A4", "enter")
+  tab.click("Players")
+  expect tab.texts(css(".place")) == ["A4"] and cells_of(tab, "#map .ground") == "A4 A5"
+  expect not tab.is_visible("The stairs at A4")
+}
