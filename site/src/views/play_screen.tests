@@ -137,3 +137,16 @@ test "the game master's map shows what the party has seen, opened and taken" {
   used = ["A2", "A3", "A7", "A8"].map(label => tab.count(css("#map .used[data-cell={label}]")))
   expect used == [1, 1, 0, 0]
 }
+
+test "whatever a click does on a square that can't be walked to, a control in the panel does too" {
+  dungeon = "<###{each(".", "~", "=", "+", "S", "G", "g", "<", "^", "$")}"
+  by_mouse = play(dungeon)
+  drag(by_mouse, "A5")
+  clicked = by_mouse.stored(:local, "adventure")
+  by_keys = play(dungeon)
+  for label in by_keys.texts(css(".panel label, .panel button")) {
+    if label.ends_with(" at A5") { by_keys.press_in(label, "space") }
+  }
+
+  expect by_keys.stored(:local, "adventure") == clicked
+}
