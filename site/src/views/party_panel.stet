@@ -73,6 +73,22 @@ pub view RoomHere() {
   </section>
 }
 
+pub view WaysIn() {
+  live stairs = session.dungeon.find(:stairs)
+
+  if @stairs.size > 1 {
+    <section>
+      <h2>"Ways in"</h2>
+      <small class="muted">"Press one, or click it on the map, to take the party there."</small>
+      for cell in @stairs key cell.label() {
+        <button on.click={playing.tap(cell, by_game_master: true)}>
+          "The stairs at {cell.label()}"
+        </button>
+      }
+    </section>
+  }
+}
+
 pub view Secrets() {
   live cells = session.dungeon.find(:secret_door) + session.dungeon.find(:trap)
 

@@ -6,7 +6,7 @@ import ../state/screens
 import ../state/session
 import ./board { Board }
 import ./lamplight { MastersView, PlayersView }
-import ./party_panel { Lamps, PartyStatus, RoomHere, Secrets }
+import ./party_panel { Lamps, PartyStatus, RoomHere, Secrets, WaysIn }
 
 pub view PlayScreen() {
   <div class="screen">
@@ -30,6 +30,7 @@ pub view PlayScreen() {
       if screens.shows_secrets {
         <RoomHere/>
         <Secrets/>
+        <WaysIn/>
       }
     </aside>
   </div>
