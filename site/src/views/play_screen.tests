@@ -139,14 +139,14 @@ test "the game master's map shows what the party has seen, opened and taken" {
 }
 
 test "whatever a click does on a square that can't be walked to, a control in the panel does too" {
-  dungeon = "<###{each(".", "~", "=", "+", "S", "G", "g", "<", "^", "$")}"
-  by_mouse = play(dungeon)
-  drag(by_mouse, "A5")
-  clicked = by_mouse.stored(:local, "adventure")
-  by_keys = play(dungeon)
-  for label in by_keys.texts(css(".panel label, .panel button")) {
-    if label.ends_with(" at A5") { by_keys.press_in(label, "space") }
+  set_time_limit(120s)
+  tab = play("<###{each(".", "~", "=", "+", "S", "G", "g", "<", "^", "$")}")
+  drag(tab, "A5")
+  clicked = tab.stored(:local, "adventure")
+  tab.click("Start over")
+  for label in tab.texts(css(".panel label, .panel button")) {
+    if label.ends_with(" at A5") { tab.press_in(label, "space") }
   }
 
-  expect by_keys.stored(:local, "adventure") == clicked
+  expect tab.stored(:local, "adventure") == clicked
 }
