@@ -11,7 +11,7 @@ pub table Tool | label: Str    | shortcut: Str | shape: Shape | hint: Str {
   rock         | "Rock"        | "e"           | :freehand    | "Drag to erase, or hold Shift for a rectangle."
   water        | "Water"       | "w"           | :freehand    | "The party can wade through it. Hold Shift for a rectangle."
   deep_water   | "Deep water"  | "q"           | :freehand    | "The party can see across it, but can't cross it."
-  stairs       | "Stairs"      | "a"           | :single_cell | "The party comes in by the stairs."
+  stairs       | "Stairs"      | "a"           | :single_cell | "Any stairs count as a way in. The party starts on the topmost."
   door         | "Door"        | "d"           | :single_cell | "Put it in a wall or a passage. It blocks sight until it's opened."
   secret_door  | "Secret door" | "s"           | :single_cell | "Put it in a wall. To the players it's rock until they find it."
   locked_door  | "Locked door" | "l"           | :single_cell | "It opens only to the key of its color."
