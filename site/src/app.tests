@@ -1,5 +1,5 @@
 import test_tabs { css, open_blank_tab, open_tab }
-import ./steps { drag }
+import ./steps { cells_of, drag }
 
 with test_tabs
 
@@ -29,6 +29,25 @@ test "the sample can be played to its last room" {
   drag(tab, "Q24 R24 R32 X32")
   expect tab.texts(css(".carried b")) == ["gold key", "ruby key", "jade key"]
   expect tab.texts(css(".here h2")) == ["10. The Abbot's rest"]
+}
+
+// This is in the form that was saved before there were stairs down, or things in water.
+const old_save: Text = `{"title":"Old mill","dungeon":"<g~~~G.<\n..~^~#$.\nS#~~~",`
+  + `"notes":[{"cell":{"x":6,"y":0},"name":"Loft","text":"Rats.","home":[]}],`
+  + `"party":{"lamp":"candle","marker":{"x":1,"y":0},"trodden":[{"x":1,"y":0}],`
+  + `"found":[{"x":0,"y":2}],"remembered":[{"x":4,"y":2}]}}`
+
+test "a dungeon that an earlier version saved opens as it was, with its notes and its party" {
+  tab = open_blank_tab()
+  tab.store(:local, "adventure", old_save)
+  tab.visit("/")
+  expect tab.value("Title") == "Old mill" and tab.texts(css(".rooms strong")) == ["Room 1", "Loft"]
+  expect cells_of(tab, "#map .water") == "A3 A4 A5 B3 B5 C3 C4 C5"
+  expect tab.texts(css(".stages li:first-child b")) == ["1", "2"]
+  tab.click("Play")
+  expect tab.texts(css(".place")) == ["A2"] and tab.texts(css(".carried b")) == ["gold key"]
+  expect tab.is_checked("The secret door at C1") and not tab.is_checked("The trap at B4")
+  expect cells_of(tab, ".remembered") == "A1 A2 A3 A4 B1 B2 B3 B4 C1 C3 C5"
 }
 
 test "a damaged save is reported" {
