@@ -64,3 +64,12 @@ test "a key's own door is named if the only other way is through a lock that nev
   expect said("<.G.g\n..#..\n..R..")[0]
     == "The gold key in room 2 can only be reached through its own door."
 }
+
+test "stairs down are no way in, and so don't hide a key that's behind its own door" {
+  expect said("<.#.g\n..G.>") == [
+    "The gold key in room 2 can only be reached through its own door.",
+    "Room 2 can't be reached.",
+  ]
+  expect said("<.#.g\n..G.<") == []
+  expect said(">.\n..")[0].starts_with("There's no way in.")
+}

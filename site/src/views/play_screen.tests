@@ -150,3 +150,16 @@ test "whatever a click does on a square that can't be walked to, a control in th
 
   expect tab.stored(:local, "adventure") == clicked
 }
+
+test "stairs down neither start the party in a secret room, nor bring it there, nor print it" {
+  tab = play("###.>\n<.S..\n..###")
+  expect marker(tab) == "B1" and not tab.has_text(css(".panel"), "A5")
+  drag(tab, "A5")
+  expect marker(tab) == "B1"
+  tab.click("Print")
+  for handout in ["Players' floor plan", "Players' map so far"] {
+    tab.click(handout)
+    expect cells_of(tab, ".ground") == "B1 B2 C1 C2"
+    expect tab.texts(css(".legend span")) == ["entrance"]
+  }
+}
