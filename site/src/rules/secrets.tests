@@ -1,9 +1,12 @@
 import random
 import ./adventure { Adventure }
-import ./drawing { floor_plan, players_scene }
+import ./drawing { Drawing, floor_plan, full_map, players_map, players_scene }
 import ./helpers { a_bit_of_everything, at, drawn, scattered }
+import ./keys
 import ./moves
+import ./outline { ground_path }
 import ./party { Lamp }
+import ./reach
 import ./travel
 
 type Event =
@@ -100,4 +103,36 @@ test "a party whose doorway is hidden again doesn't jump back when the door is f
   }
 
   expect twins.real.party.place(twins.real.dungeon) == at("A1")
+}
+
+fn maps_of(world: Adventure) -> List<Drawing> {
+  Adventure { dungeon, party, .. } = world
+  [players_map(dungeon, party), floor_plan(dungeon, party), full_map(dungeon, party)]
+}
+
+test "in the check, in play and on every map, stairs down are floor with a symbol" (seed: Int) {
+  set_time_limit(120s)
+  stairs = drawn(">").at(at("A1"))
+  dungeon = scattered(seed, side, mix + [:stairs] + List.filled(6, stairs))
+  var real = Adventure { dungeon }, dice = random.new(seed)
+  var plain = copy real
+  plain.paint(dungeon.find(stairs), :floor)
+  expect reach.explore(dungeon) == reach.explore(plain.dungeon)
+  expect keys.stranded(dungeon) == keys.stranded(plain.dungeon)
+  for cell in dungeon.find(stairs) {
+    flood = Event.paint(real.party.place(real.dungeon) else cell, :deep_water)
+    other = if dice.chance(0.2) { flood } else { random_event(real, dice.below(1 << 30)) }
+    for event in [Event.masters_tap(cell), other] {
+      expect play(edit real, event) == play(edit plain, event)
+      expect real.party.place(real.dungeon) == plain.party.place(plain.dungeon)
+    }
+  }
+
+  plain_maps = maps_of(plain)
+  for index, map in maps_of(real) {
+    expect Drawing { ..map, marks: map.marks.filter(mark => mark.tile != stairs) }
+      == plain_maps[index]
+    expect map.marks.filter(mark => mark.tile == stairs).map(mark => mark.cell)
+      == real.dungeon.find(stairs).filter(cell => map.ground.contains(ground_path([cell])))
+  }
 }
