@@ -84,13 +84,13 @@ prove rules/adventure.stet paint
 The players' map has ground that they haven't seen
 rules/drawing.stet
 - party.seen(disguised)
-+ joined_to_stairs(disguised)
++ joined_to_entrances(disguised)
 prove rules/drawing.stet seen_squares
 
 The floor plan has the secret rooms
 rules/drawing.stet
-- joined_to_stairs(disguised)
-+ joined_to_stairs(dungeon)
+- joined_to_entrances(disguised)
++ joined_to_entrances(dungeon)
 prove rules/drawing.stet plan_squares
 
 A tap on a hidden door gets no remark

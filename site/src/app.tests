@@ -13,7 +13,7 @@ test "a tunnel round the jade door opens the crypt from the start" {
   tab = open_tab("/")
   tab.click("Floor")
   drag(tab, "T24 T25 T26 T27 T28")
-  expect tab.texts(css(".stages p"))[0] == "From the stairs 1 2 4 6 7 8 10"
+  expect tab.texts(css(".stages p"))[0] == "From the entrance 1 2 4 6 7 8 10"
 }
 
 test "the sample can be played to its last room" {

@@ -124,7 +124,7 @@ test "a secret door that's erased and painted again is undiscovered again" {
   expect adventure.party.found.is_empty()
 }
 
-test "a party that's buried goes back to the stairs, and stays there" {
+test "a party that's buried goes back to the entrance, and stays there" {
   var adventure = Adventure { dungeon: drawn("<.") }
   expect adventure.party.step(adventure.dungeon, at("A2"))
   adventure.paint([at("A2")], :rock)
@@ -134,7 +134,7 @@ test "a party that's buried goes back to the stairs, and stays there" {
 
 test "an adventure reads back from its file" {
   var adventure = two_rooms()
-  adventure.paint([at("A4")], :stairs)
+  adventure.paint([at("A4")], :entrance)
   expect adventure.party.step(adventure.dungeon, at("A5"))
   expect json.try_decode<Adventure>(json.encode(adventure)) == adventure
 }

@@ -68,7 +68,7 @@ pub fn players_scene(dungeon: Dungeon, party: Party) -> Scene {
   }
 }
 
-// A floor plan to hand out. It has all that's joined to the stairs without a hidden door, but no
+// A floor plan to hand out. It has all that's joined to an entrance without a hidden door, but no
 // keys or treasure, and doesn't say which doors are locked.
 pub fn floor_plan(dungeon: Dungeon, party: Party) -> Drawing {
   claim result == ink(plan_squares(dungeon, party.found), Set())
@@ -77,9 +77,9 @@ pub fn floor_plan(dungeon: Dungeon, party: Party) -> Drawing {
 }
 
 fn plan_squares(dungeon: Dungeon, found: Set<Cell>) -> List<Square> {
-  // It has all the stairs, and whatever can be seen to lead on from them.
+  // It has all the entrances, and whatever can be seen to lead on from them.
   claim every cell: Cell {
-    if dungeon.at(cell) == :stairs { covers(result, cell) }
+    if dungeon.at(cell) == :entrance { covers(result, cell) }
   }
 
   claim every square in result {
@@ -92,7 +92,7 @@ fn plan_squares(dungeon: Dungeon, found: Set<Cell>) -> List<Square> {
 
   // It has no secret room.
   claim every area: Set<Cell> {
-    if is_sealed(dungeon, found, area) and has_all_stairs(dungeon, area) {
+    if is_sealed(dungeon, found, area) and has_all_entrances(dungeon, area) {
       every square in result { area.has(square.cell) }
     }
   }
@@ -105,7 +105,7 @@ fn plan_squares(dungeon: Dungeon, found: Set<Cell>) -> List<Square> {
   claim every square in result { square.tile is not :key(_) | :treasure | :locked_door(_) }
 
   disguised = disguise(dungeon, found)
-  joined = joined_to_stairs(disguised)
+  joined = joined_to_entrances(disguised)
   prove every cell: Cell {
     (disguised.at(cell) == :rock) == seems_solid(dungeon, found, cell)
   }
@@ -114,15 +114,15 @@ fn plan_squares(dungeon: Dungeon, found: Set<Cell>) -> List<Square> {
   squares(bare, open_cells(disguised, joined))
 }
 
-fn joined_to_stairs(dungeon: Dungeon) -> Set<Cell> {
-  claim has_all_stairs(dungeon, result) and is_walled_in(dungeon, result)
+fn joined_to_entrances(dungeon: Dungeon) -> Set<Cell> {
+  claim has_all_entrances(dungeon, result) and is_walled_in(dungeon, result)
   claim every area: Set<Cell> {
-    if has_all_stairs(dungeon, area) and is_walled_in(dungeon, area) {
+    if has_all_entrances(dungeon, area) and is_walled_in(dungeon, area) {
       every cell in result { area.has(cell) }
     }
   }
 
-  sheet.flood(dungeon.find(:stairs), cell => dungeon.at(cell) != :rock)
+  sheet.flood(dungeon.find(:entrance), cell => dungeon.at(cell) != :rock)
 }
 
 spec fn is_walled_in(dungeon: Dungeon, area: Set<Cell>) -> Bool {
@@ -133,9 +133,9 @@ spec fn is_walled_in(dungeon: Dungeon, area: Set<Cell>) -> Bool {
   }
 }
 
-spec fn has_all_stairs(dungeon: Dungeon, area: Set<Cell>) -> Bool {
+spec fn has_all_entrances(dungeon: Dungeon, area: Set<Cell>) -> Bool {
   every cell: Cell {
-    if dungeon.at(cell) == :stairs { area.has(cell) }
+    if dungeon.at(cell) == :entrance { area.has(cell) }
   }
 }
 

@@ -17,7 +17,7 @@ test "the players' map inks each square that was seen, with its walls and symbol
   seed: Int,
   turns: [u8; 12],
 ) {
-  dungeon = scattered(seed, 6, a_bit_of_everything + [:secret_door, :trap, :stairs])
+  dungeon = scattered(seed, 6, a_bit_of_everything + [:secret_door, :trap, :entrance])
   var party = wander(dungeon, turns)
   party.search(dungeon)
   var ground = "", water = "", deep_water = "", walls = "", symbols = List<(Cell, Tile)>()
@@ -68,14 +68,14 @@ test "an undiscovered secret door is a wall to the players, and a found one is a
   expect hidden.walls == "M0 0h40M40 0v40M0 40h40M0 0v40"
   expect hidden == players_map(drawn("<"), Party {})
   found = players_map(dungeon, Party { found: Set.of([at("A2")]) })
-  expect found.marks.map(mark => mark.tile) == [:stairs, :secret_door]
+  expect found.marks.map(mark => mark.tile) == [:entrance, :secret_door]
 }
 
 test "the floor plan leaves out secret rooms, traps, keys, treasure and locks" {
   expect floor_plan(drawn("<^gG$S..#.."), Party {}) == full_map(drawn("<..+."), Party {})
 }
 
-test "the floor plan has a secret room once its door is found, or if it has stairs of its own" {
+test "the floor plan has a secret room once its door is found, or if it has an entrance of its own" {
   expect floor_plan(drawn("<S."), Party { found: Set.of([at("A2")]) })
     == full_map(drawn("<S."), Party {})
   expect floor_plan(drawn("<S.<"), Party {}) == full_map(drawn("<#.<"), Party {})
@@ -85,7 +85,7 @@ test "a party that wanders draws the same map whether or not there are secret do
   seed: Int,
   turns: [u8; 12],
 ) {
-  dungeon = scattered(seed, 6, a_bit_of_everything + [:secret_door, :secret_door, :stairs])
+  dungeon = scattered(seed, 6, a_bit_of_everything + [:secret_door, :secret_door, :entrance])
   plain = dungeon.repainted((_, tile) => if tile == :secret_door { :rock } else { tile })
   expect players_map(dungeon, wander(dungeon, turns)) == players_map(plain, wander(plain, turns))
 }

@@ -29,7 +29,7 @@ pub fn roll(seed: Int) -> Adventure {
     connect(edit dungeon, chamber, chambers[parent], doors[index], edit dice)
   }
 
-  scatter(edit dungeon, :stairs, chambers[0], edit dice)
+  scatter(edit dungeon, :entrance, chambers[0], edit dice)
   for index, door in doors {
     if door is :locked_door(lock) {
       scatter(edit dungeon, :key(lock), chambers[index - 1 - dice.below(2)], edit dice)

@@ -10,14 +10,14 @@ fn lock_maze(seed: Int) -> Dungeon {
     dungeon.paint(Cell { x: dice.below(4), y: dice.below(4) }, :key(lock))
   }
 
-  dungeon.paint(at("A1"), :stairs)
+  dungeon.paint(at("A1"), :entrance)
   dungeon
 }
 
 // Whether there's a way to the cell if just these locks are open.
 fn has_way(dungeon: Dungeon, to: Cell, open: [Lock]) -> Bool {
   sheet
-    .flood(dungeon.find(:stairs), cell => match dungeon.at(cell) {
+    .flood(dungeon.find(:entrance), cell => match dungeon.at(cell) {
       :rock => false
       :locked_door(lock) => open.has(lock)
       else => true

@@ -28,7 +28,7 @@ pub fn tap(edit party: Party, dungeon: Dungeon, target: Cell) -> Text? {
   none
 }
 
-// On the game master's map, a tap can also reveal a secret, or bring the party in by other stairs.
+// The game master's tap can also reveal a secret, or bring the party in by another entrance.
 pub fn masters_tap(edit party: Party, dungeon: Dungeon, target: Cell) -> Text? {
   if secrets.is_secret(dungeon.at(target)) and not party.found.has(target) {
     party.discover(dungeon, target)
@@ -36,8 +36,8 @@ pub fn masters_tap(edit party: Party, dungeon: Dungeon, target: Cell) -> Text? {
   }
 
   remark = tap(edit party, dungeon, target)
-  if dungeon.at(target) != :stairs or party.place(dungeon) == target { return remark }
-  party.take_stairs(dungeon, target)
+  if dungeon.at(target) != :entrance or party.place(dungeon) == target { return remark }
+  party.come_in(dungeon, target)
   none
 }
 

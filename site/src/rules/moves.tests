@@ -10,7 +10,7 @@ test "a tap says so if there's no known way, but not if the party is there alrea
   expect party.place(dungeon) == at(place)
 }
 
-test "only the game master's tap reveals a secret, or takes the party to other stairs" {
+test "only the game master's tap reveals a secret, or takes the party to another entrance" {
   dungeon = drawn("<S<")
   var party = Party {}
   for label in ["A2", "A3"] { expect tap(edit party, dungeon, at(label)) == no_way }

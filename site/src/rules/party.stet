@@ -31,15 +31,15 @@ pub data Party {
 
 pub Party is Json
 
-// The party waits on the first stairs if it hasn't moved, or if its cell has been painted over.
+// The party waits at the first entrance if it hasn't moved, or if its cell has been painted over.
 pub fn Party.place(self, dungeon: Dungeon) -> Cell? {
   spec is_placed = @marker is some(cell)
     and not seems_solid(dungeon, @found, cell)
     and dungeon.at(cell) != :deep_water
-  claim result == if is_placed { @marker } else { dungeon.find(:stairs).first() }
+  claim result == if is_placed { @marker } else { dungeon.find(:entrance).first() }
 
   if @marker is some(cell) and @can_stand(dungeon, cell) { return cell }
-  dungeon.find(:stairs).first()
+  dungeon.find(:entrance).first()
 }
 
 fn Party.can_stand(self, dungeon: Dungeon, cell: Cell) -> Bool {
@@ -198,13 +198,13 @@ pub fn Party.step(edit self, dungeon: Dungeon, to: Cell) -> Bool {
   true
 }
 
-// Comes in by these stairs. If the party hasn't moved yet, it was never on the first ones.
-pub fn Party.take_stairs(edit self, dungeon: Dungeon, stairs: Cell) {
-  require dungeon.at(stairs) == :stairs
-  claim @has_arrived(Party { ..old self, marker: old @marker else stairs }, dungeon, stairs)
+// Comes in by this entrance. If the party hasn't moved yet, it was never at the first one.
+pub fn Party.come_in(edit self, dungeon: Dungeon, entrance: Cell) {
+  require dungeon.at(entrance) == :entrance
+  claim @has_arrived(Party { ..old self, marker: old @marker else entrance }, dungeon, entrance)
 
-  if @marker is none { @marker = stairs }
-  @move_to(dungeon, stairs)
+  if @marker is none { @marker = entrance }
+  @move_to(dungeon, entrance)
 }
 
 // The view is remembered on arrival, so that painting can't take it away, and again on leaving, in
@@ -309,7 +309,7 @@ fn cells_in_reach(dungeon: Dungeon, place: Cell) -> List<Cell> {
 // Hides a secret and shuts a door, in a cell that has been repainted or whose secret is taken back.
 // Open ground stays remembered, or a gap in the players' map would show where a trap was put.
 pub fn Party.reset_cell(edit self, dungeon: Dungeon, cell: Cell) {
-  // A party that's in the cell stays if it could have walked in, and otherwise goes to the stairs.
+  // A party that's in the cell stays if it could have walked in, or else goes to the entrance.
   spec stays = old @marker == cell and match dungeon.at(cell) {
     :rock | :deep_water | :secret_door => false
     :locked_door(lock) => any other in old @trodden { dungeon.at(other) == :key(lock) }

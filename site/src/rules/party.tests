@@ -9,7 +9,7 @@ fn after_steps(dungeon: Dungeon, labels: Str, lamp: Lamp = :lantern) -> Party {
 
 fn names(cells: Set<Cell>) -> Text { cells.map(cell => cell.label()).sorted().join(" ") }
 
-test "the party starts on the stairs, and sees nothing without any" {
+test "the party starts at the entrance, and sees nothing without one" {
   expect Party {}.place(drawn("..<")) == at("A3")
   expect Party {}.seen(drawn("...")).is_empty()
 }

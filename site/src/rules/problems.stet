@@ -15,20 +15,20 @@ pub fn find(survey: Survey) -> List<Problem> {
     any problem in result { problem.cell == cell and problem.severity == :error }
   }
 
-  missing_stairs(survey)
+  missing_entrance(survey)
     + keys.stranded(survey.dungeon).map(cell => stranded_key(survey, cell))
     + Lock.all.filter_map(lock => missing_key(survey, lock))
     + unreached_rooms(survey)
     + Lock.all.filter_map(lock => doubtful_key(survey, lock))
 }
 
-fn missing_stairs(survey: Survey) -> List<Problem> {
+fn missing_entrance(survey: Survey) -> List<Problem> {
   if not survey.reach.route.is_empty() { return [] }
-  [Problem { severity: :error, cell: none, text: "There's no way in. Paint some stairs." }]
+  [Problem { severity: :error, cell: none, text: "There's no way in. Paint an entrance." }]
 }
 
 table explain(cause: Cause) -> Str {
-  :walled_off => "has no way to it from the stairs"
+  :walled_off => "has no way to it from an entrance"
   :own_door   => "can only be reached through its own door"
   :circle     => "is behind a lock whose key can only be reached through this key's own door"
   :other_lock => "is behind another lock that never opens"

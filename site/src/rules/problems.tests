@@ -39,13 +39,13 @@ test "a key's own door is named even when another lock comes first" {
 }
 
 test "other stranded keys say why" {
-  expect said("G<#g") == ["The gold key at A4 has no way to it from the stairs."]
+  expect said("G<#g") == ["The gold key at A4 has no way to it from an entrance."]
   expect said("G<Rg")[0] == "The gold key in room 1 is behind another lock that never opens."
 }
 
-test "a dungeon needs stairs" {
+test "a dungeon needs an entrance" {
   expect said("..#..\n..#..")
-    == ["There's no way in. Paint some stairs.", "Rooms 1, 2 can't be reached."]
+    == ["There's no way in. Paint an entrance.", "Rooms 1, 2 can't be reached."]
 }
 
 test "a useless key and a well hidden one are only warnings" {

@@ -27,7 +27,7 @@ pub spec fn can_enter(
     else => true
   }
 
-  tile == :stairs or (is_near and has_key and tile.is_walkable() and not avoided.has(tile))
+  tile == :entrance or (is_near and has_key and tile.is_walkable() and not avoided.has(tile))
 }
 
 pub data Reach {
@@ -40,7 +40,7 @@ pub data Reach {
 
 pub fn Reach.has(self, cell: Cell) -> Bool { @stages.has(cell) }
 
-// Goes as far as it can from the stairs, picks up one key, and repeats.
+// Goes as far as it can from the entrances, picks up one key, and repeats.
 pub fn explore(dungeon: Dungeon, avoided: [Tile] = []) -> Reach {
   // A party really could get to each cell that's found.
   claim result.is_sound(dungeon, avoided)
@@ -53,7 +53,7 @@ pub fn explore(dungeon: Dungeon, avoided: [Tile] = []) -> Reach {
   }
 
   var reach = Reach {}
-  entrances = dungeon.find(:stairs)
+  entrances = dungeon.find(:entrance)
   for at, cell in entrances {
     invariant reach.is_sound(dungeon, avoided)
     invariant every i in 0..at { reach.has(entrances[i]) }
@@ -62,7 +62,7 @@ pub fn explore(dungeon: Dungeon, avoided: [Tile] = []) -> Reach {
   }
 
   loop {
-    invariant reach.is_sound(dungeon, avoided) and reach.has_all_stairs(dungeon)
+    invariant reach.is_sound(dungeon, avoided) and reach.has_all_entrances(dungeon)
 
     reach.spread(dungeon, avoided)
     reach.keys.push(reach.new_key(dungeon) else break)
@@ -167,9 +167,9 @@ spec fn Reach.extends(self, earlier: Reach) -> Bool {
     })
 }
 
-spec fn Reach.has_all_stairs(self, dungeon: Dungeon) -> Bool {
+spec fn Reach.has_all_entrances(self, dungeon: Dungeon) -> Bool {
   every cell: Cell {
-    if dungeon.at(cell) == :stairs { @has(cell) }
+    if dungeon.at(cell) == :entrance { @has(cell) }
   }
 }
 
@@ -188,7 +188,7 @@ spec fn Reach.is_done_with(self, dungeon: Dungeon, avoided: [Tile], cell: Cell) 
 // Once there's nothing left to enter or pick up, no route can lead anywhere new.
 proof fn holds_route(dungeon: Dungeon, avoided: [Tile], reach: Reach, route: [Cell], count: Int) {
   require every cell: Cell { reach.has(cell) == reach.route.has(cell) }
-  require reach.has_all_stairs(dungeon) and reach.has_all_keys(dungeon)
+  require reach.has_all_entrances(dungeon) and reach.has_all_keys(dungeon)
   require every i in 0..reach.route.size { reach.is_done_with(dungeon, avoided, reach.route[i]) }
   require is_route(dungeon, avoided, route) and 0 <= count <= route.size
   claim every i in 0..count { reach.has(route[i]) }

@@ -13,7 +13,7 @@ test "water can be waded, but deep water can't" {
 
 test "nobody squeezes between two corners" { expect explore(drawn("<#\n#.")).route == [at("A1")] }
 
-test "any stairs are a way in, and without stairs there's none" {
+test "any entrance is a way in, and without one there's none" {
   expect explore(drawn("<g#<G.")).has(at("A6"))
   expect explore(drawn("...")).route.is_empty()
 }

@@ -81,7 +81,7 @@ fn random_event(world: Adventure, seed: Int) -> Event {
 test "whatever happens in play, the players can't tell a hidden door from rock" (seed: Int) {
   set_time_limit(120s)
   var dungeon = scattered(seed, side, mix), dice = random.new(seed)
-  dungeon.paint(at("C3"), :stairs)
+  dungeon.paint(at("C3"), :entrance)
   var twins = Twins(dungeon)
   for _ in 0..30 {
     twins.expect_alike_after(random_event(twins.real, dice.below(1 << 30)))
@@ -113,7 +113,7 @@ fn maps_of(world: Adventure) -> List<Drawing> {
 test "in the check, in play and on every map, stairs down are floor with a symbol" (seed: Int) {
   set_time_limit(120s)
   stairs = drawn(">").at(at("A1"))
-  dungeon = scattered(seed, side, mix + [:stairs] + List.filled(6, stairs))
+  dungeon = scattered(seed, side, mix + [:entrance] + List.filled(6, stairs))
   var real = Adventure { dungeon }, dice = random.new(seed)
   var plain = copy real
   plain.paint(dungeon.find(stairs), :floor)

@@ -18,7 +18,7 @@ pub type Tile =
   | secret_door
   | locked_door(Lock)
   | key(Lock)
-  | stairs
+  | entrance
   | trap
   | treasure
 
@@ -37,7 +37,7 @@ pub fn Tile.noun(self) -> Text {
     :secret_door => "secret door"
     :locked_door(lock) => "{lock.name} door"
     :key(lock) => "{lock.name} key"
-    :stairs => "stairs"
+    :entrance => "entrance"
     :trap => "trap"
     :treasure => "treasure"
   }
@@ -54,14 +54,14 @@ pub fn Tile.symbol(self) -> Text {
     :secret_door => "S"
     :locked_door(lock) => lock.letter
     :key(lock) => lock.letter.lower_ascii()
-    :stairs => "<"
+    :entrance => "<"
     :trap => "^"
     :treasure => "$"
   }
 }
 
 const plain_tiles: List<Tile> = [
-  :rock, :floor, :water, :deep_water, :door, :secret_door, :stairs, :trap, :treasure,
+  :rock, :floor, :water, :deep_water, :door, :secret_door, :entrance, :trap, :treasure,
 ]
 
 const all_tiles: List<Tile> =

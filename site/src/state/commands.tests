@@ -10,14 +10,14 @@ test "a letter picks a tool, unless it's typed in a field" {
   expect tab.attribute("Water", "aria-pressed") == "true"
 }
 
-test "a room and its stairs can be painted with the keyboard alone" {
+test "a room and its entrance can be painted with the keyboard alone" {
   tab = open_with("")
   tab.focus(css("#map"))
   for key in "right space right down space right a left space".words() { tab.press(key) }
   expect cells_of(tab, "#map .ground") == "N20 N21 O20 O21"
-  expect tab.count(css("#map [data-cell=O21] .stairs")) == 1
+  expect tab.count(css("#map [data-cell=O21] .entrance")) == 1
   tab.press("ctrl+z")
-  expect tab.count(css("#map .stairs")) == 0 and tab.count(css(".room-number")) == 1
+  expect tab.count(css("#map .entrance")) == 0 and tab.count(css(".room-number")) == 1
 }
 
 test "Escape or Undo in the middle of a drag takes it back, and the rest of it paints nothing" {
@@ -55,11 +55,11 @@ test "help opens and closes" {
   expect not tab.is_visible("Cancel a drag")
 }
 
-test "the party can be brought in by other stairs with the keyboard alone" {
+test "the party can be brought in by another entrance with the keyboard alone" {
   tab = open_with("<.#<.")
   tab.click("Play")
-  tab.press_in("The stairs at A4", "enter")
+  tab.press_in("The entrance at A4", "enter")
   tab.click("Players")
   expect tab.texts(css(".place")) == ["A4"] and cells_of(tab, "#map .ground") == "A4 A5"
-  expect not tab.is_visible("The stairs at A4")
+  expect not tab.is_visible("The entrance at A4")
 }

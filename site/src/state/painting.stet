@@ -11,7 +11,7 @@ pub table Tool | label: Str    | shortcut: Str | shape: Shape | hint: Str {
   rock         | "Rock"        | "e"           | :freehand    | "Drag to erase, or hold Shift for a rectangle."
   water        | "Water"       | "w"           | :freehand    | "The party can wade through it. Hold Shift for a rectangle."
   deep_water   | "Deep water"  | "q"           | :freehand    | "The party can see across it, but can't cross it."
-  stairs       | "Stairs"      | "a"           | :single_cell | "Any stairs count as a way in. The party starts on the topmost."
+  entrance     | "Entrance"    | "a"           | :single_cell | "Each one is a way in. The party starts at the topmost."
   door         | "Door"        | "d"           | :single_cell | "Put it in a wall or a passage. It blocks sight until it's opened."
   secret_door  | "Secret door" | "s"           | :single_cell | "Put it in a wall. To the players it's rock until they find it."
   locked_door  | "Locked door" | "l"           | :single_cell | "It opens only to the key of its color."
@@ -25,7 +25,7 @@ pub table tile_for(tool: Tool, lock: Lock) -> Tile? {
   :rock           | _ => :rock
   :water          | _ => :water
   :deep_water     | _ => :deep_water
-  :stairs         | _ => :stairs
+  :entrance       | _ => :entrance
   :door           | _ => :door
   :secret_door    | _ => :secret_door
   :locked_door    | _ => :locked_door(lock)

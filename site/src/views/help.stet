@@ -7,7 +7,7 @@ pub view Help() {
     <h2>"How it works"</h2>
     <p>
       <b>"Draw. "</b>
-      "Drag out rooms, join them with floor and doors, and paint stairs for a way in. "
+      "Drag out rooms, join them with floor and doors, and paint an entrance for a way in. "
       "The right button erases, and the wheel zooms. "
       "On the map, the arrow keys move a cursor, and Space begins and ends a stroke."
     </p>

@@ -46,7 +46,7 @@ pub view PartyStatus() {
       </button>
       <button
         class="ghost"
-        data-tip="Back to the stairs, with nothing seen or found"
+        data-tip="Back to the entrance, with nothing seen or found"
         on.click={playing.start_over()}
       >
         <Icon name={icons.rotate_ccw}/>"Start over"
@@ -74,15 +74,15 @@ pub view RoomHere() {
 }
 
 pub view WaysIn() {
-  live stairs = session.dungeon.find(:stairs)
+  live entrances = session.dungeon.find(:entrance)
 
-  if @stairs.size > 1 {
+  if @entrances.size > 1 {
     <section>
       <h2>"Ways in"</h2>
       <small class="muted">"Press one, or click it on the map, to take the party there."</small>
-      for cell in @stairs key cell.label() {
+      for cell in @entrances key cell.label() {
         <button on.click={playing.tap(cell, by_game_master: true)}>
-          "The stairs at {cell.label()}"
+          "The entrance at {cell.label()}"
         </button>
       }
     </section>

@@ -64,7 +64,7 @@ view TableTop(shows_secrets: Bool) {
       if playing.news is some(text) {
         <b class="news">{text}</b>
       } else if @scene.marker is none {
-        <b>"The party has no way in. Go to Draw, and paint some stairs."</b>
+        <b>"The party has no way in. Go to Draw, and paint an entrance."</b>
       } else {
         <span><b>"Drag the flame"</b>" to explore, or click a place that the party has seen."</span>
       }

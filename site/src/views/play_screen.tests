@@ -95,7 +95,7 @@ test "what a bright lamp showed is remembered under a dim one" {
   expect cells_of(tab, "#map .ground") == "A1 A2 A3 A4 A5 A6 A7 A8 A9 A10"
 }
 
-test "the game master can bring the party in by other stairs" {
+test "the game master can bring the party in by another entrance" {
   tab = play("<.#<.")
   drag(tab, "A4")
   tab.click("Players")
@@ -113,9 +113,9 @@ test "the players' view has no notes, numbers or list of secrets, even after a r
   expect tab.count(private) == 0 and marker(tab) == "E3"
 }
 
-test "without stairs, the page says what to do" {
+test "without an entrance, the page says what to do" {
   tab = play("....")
-  expect tab.is_visible("The party has no way in. Go to Draw, and paint some stairs.")
+  expect tab.is_visible("The party has no way in. Go to Draw, and paint an entrance.")
   expect tab.is_disabled("Search here")
 }
 

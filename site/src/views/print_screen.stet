@@ -7,7 +7,7 @@ import ./printouts { FullPrintout, PlayersPrintout }
 
 table Choice | label: Str            | detail: Str {
   full       | "Full map"            | "Everything, with the room list and your notes."
-  floor_plan | "Players' floor plan" | "The whole layout, without keys, treasure or undiscovered secrets. A secret room is left out, unless it has stairs of its own."
+  floor_plan | "Players' floor plan" | "The whole layout, without keys, treasure or undiscovered secrets. A secret room is left out, unless it has an entrance of its own."
   explored   | "Players' map so far" | "Only what the party has seen in Play."
 }
 
@@ -33,10 +33,8 @@ pub view PrintScreen() {
           </label>
         }
       </section>
-      if @choice != :full and session.dungeon.find(:stairs).is_empty() {
-        <p class="alert warning">
-          "A players' map starts from the stairs, and there are none yet."
-        </p>
+      if @choice != :full and session.dungeon.find(:entrance).is_empty() {
+        <p class="alert warning">"A players' map starts from an entrance, and there's none yet."</p>
       }
       <button class="primary" on.click={Window.print()}>
         <Icon name={icons.printer}/>"Print this sheet"

@@ -34,10 +34,10 @@ test "the floor plan has the whole layout, and the map so far has only what was 
   tab.click("Print")
   tab.click("Players' floor plan")
   expect cells_of(tab, ".ground") == "A1 A2 A3 A4 A5 A6"
-  expect tab.texts(css(".legend span")) == ["door", "stairs"]
+  expect tab.texts(css(".legend span")) == ["door", "entrance"]
   tab.click("Players' map so far")
   expect cells_of(tab, ".ground") == "A1 A2 A3 A4"
-  expect tab.texts(css(".legend span")) == ["stairs", "gold door", "gold key"]
+  expect tab.texts(css(".legend span")) == ["entrance", "gold door", "gold key"]
 }
 
 test "the handouts have what the party has found and seen in play" {

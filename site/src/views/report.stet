@@ -38,8 +38,8 @@ view Stages(survey: Survey) {
           <Swatch tile={:key(lock)}/>
           <p><span>"With the {lock.name} key "</span><Numbers rooms={stage.rooms}/></p>
         } else {
-          <Swatch tile={:stairs}/>
-          <p><span>"From the stairs "</span><Numbers rooms={stage.rooms}/></p>
+          <Swatch tile={:entrance}/>
+          <p><span>"From the entrance "</span><Numbers rooms={stage.rooms}/></p>
         }
       </li>
     }

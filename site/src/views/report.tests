@@ -7,7 +7,7 @@ test "the sample's rooms are listed under the keys that open them" {
   tab = open_tab("/")
   expect tab.texts(css(".verdict")) == ["Every room and key can be reached."]
   expect tab.texts(css(".stages p")) == [
-    "From the stairs 1 2 4 6 8",
+    "From the entrance 1 2 4 6 8",
     "With the gold key 3 5",
     "With the ruby key 9",
     "With the jade key 7 10",

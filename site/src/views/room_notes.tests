@@ -5,7 +5,7 @@ with test_tabs
 
 test "each room is described from the map" {
   rooms = open_tab("/").texts(css(".rooms li"))
-  expect rooms[0] == "1 Gatehouse 25 × 35 ft Stairs, 2 doors."
+  expect rooms[0] == "1 Gatehouse 25 × 35 ft Entrance, 2 doors."
   expect rooms[1] == "2 Nave 45 × 35 ft 2 doors, gold door."
   expect rooms[4]
     == "5 Reliquary 20 × 15 ft Treasure, door. Needs the gold key. A secret door has to be found first."
@@ -14,7 +14,7 @@ test "each room is described from the map" {
 
 test "a name goes to the room that's open, and is one step to undo" {
   tab = open_with("<.#..\n..#..")
-  expect tab.texts(css(".facts")) == ["Stairs.", "Empty. Can't be reached."]
+  expect tab.texts(css(".facts")) == ["Entrance.", "Empty. Can't be reached."]
   tab.click("Notes for room 1")
   tab.type("Room name", "Great hall")
   tab.click("Notes for room 2")

@@ -18,7 +18,7 @@ circle { fill: var(--lock); stroke-width: 2 }
 .jambs { stroke-width: 5; stroke-linecap: butt }
 .door rect { fill: var(--lock, var(--ground)) }
 .key path { stroke-width: 4 }
-.stairs { stroke-width: 3 }
+.entrance { stroke-width: 3 }
 .treasure { fill: #e2b768 }
 .trap { fill: var(--ground); stroke: var(--red-ink) }
 

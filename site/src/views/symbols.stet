@@ -21,7 +21,7 @@ pub view Symbol(mark: Mark) {
       :locked_door(lock) => <LockedDoor lock={lock} is_turned={mark.is_turned}/>
       :secret_door => <SecretDoor is_turned={mark.is_turned}/>
       :key(lock) => <Key lock={lock}/>
-      :stairs => <path class="stairs" d="M-14 -15v30M-7 -12.5v25M0 -10v20M7 -7.5v15M14 -5v10"/>
+      :entrance => <path class="entrance" d="M-14 -15v30M-7 -12.5v25M0 -10v20M7 -7.5v15M14 -5v10"/>
       :trap => <path class="trap" d="M0 -14L15 12H-15zM0 -4v7M0 7.5v.1"/>
       :treasure => <path
         class="treasure"

@@ -10,7 +10,7 @@ proof fn disguise_keeps_the_view(dungeon: Dungeon, disguised: Dungeon, party: Pa
   claim party.place(disguised) == party.place(dungeon)
   claim every cell: Cell { party.sees(disguised, cell) == party.sees(dungeon, cell) }
 
-  same_tiles_are_found(disguised, dungeon, :stairs)
+  same_tiles_are_found(disguised, dungeon, :entrance)
 
   if party.place(dungeon) is some(place) {
     spec a = party.outlook_from(dungeon, place)

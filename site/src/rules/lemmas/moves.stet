@@ -15,7 +15,7 @@ proof fn walk_holds_in_the_real_dungeon(
   require after.has_only_walked(before, known)
   claim after.has_only_walked(before, dungeon)
 
-  same_tiles_are_found(known, dungeon, :stairs)
+  same_tiles_are_found(known, dungeon, :entrance)
   prove before.place(known) == before.place(dungeon) and after.place(known) == after.place(dungeon)
   prove every area: Set<Cell> {
     if before.is_confined(dungeon, area) { before.is_confined(known, area) }
