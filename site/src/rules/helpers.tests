@@ -28,5 +28,5 @@ pub fn scattered(seed: Int, side: Int, mix: [Tile]) -> Dungeon {
 
 pub const a_bit_of_everything: List<Tile> = List.filled(14, Tile.floor) + [
   :rock, :rock, :rock, :rock, :water, :deep_water, :door, :secret_door, :trap, :treasure, :entrance,
-  :locked_door(:gold), :locked_door(:ruby), :key(:gold), :key(:ruby),
+  :stairs_down, :locked_door(:gold), :locked_door(:ruby), :key(:gold), :key(:ruby),
 ]

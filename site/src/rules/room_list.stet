@@ -40,7 +40,7 @@ fn features(survey: Survey, room: Room) -> Text {
 }
 
 fn counted(tile: Tile, count: Int) -> Text {
-  if count == 1 or tile is :water | :deep_water { return tile.noun() }
+  if count == 1 or tile is :water | :deep_water | :stairs_down { return tile.noun() }
   "{count} {tile.noun()}s"
 }
 

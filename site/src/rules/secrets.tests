@@ -112,7 +112,7 @@ fn maps_of(world: Adventure) -> List<Drawing> {
 
 test "in the check, in play and on every map, stairs down are floor with a symbol" (seed: Int) {
   set_time_limit(120s)
-  stairs = drawn(">").at(at("A1"))
+  stairs = Tile.stairs_down
   dungeon = scattered(seed, side, mix + [:entrance] + List.filled(6, stairs))
   var real = Adventure { dungeon }, dice = random.new(seed)
   var plain = copy real
@@ -123,7 +123,8 @@ test "in the check, in play and on every map, stairs down are floor with a symbo
     flood = Event.paint(real.party.place(real.dungeon) else cell, :deep_water)
     other = if dice.chance(0.2) { flood } else { random_event(real, dice.below(1 << 30)) }
     for event in [Event.masters_tap(cell), other] {
-      expect play(edit real, event) == play(edit plain, event)
+      plain_event = if event is :paint(to, :stairs_down) { Event.paint(to, :floor) } else { event }
+      expect play(edit real, event) == play(edit plain, plain_event)
       expect real.party.place(real.dungeon) == plain.party.place(plain.dungeon)
     }
   }

@@ -19,6 +19,7 @@ pub type Tile =
   | locked_door(Lock)
   | key(Lock)
   | entrance
+  | stairs_down
   | trap
   | treasure
 
@@ -38,6 +39,7 @@ pub fn Tile.noun(self) -> Text {
     :locked_door(lock) => "{lock.name} door"
     :key(lock) => "{lock.name} key"
     :entrance => "entrance"
+    :stairs_down => "stairs down"
     :trap => "trap"
     :treasure => "treasure"
   }
@@ -55,13 +57,15 @@ pub fn Tile.symbol(self) -> Text {
     :locked_door(lock) => lock.letter
     :key(lock) => lock.letter.lower_ascii()
     :entrance => "<"
+    :stairs_down => ">"
     :trap => "^"
     :treasure => "$"
   }
 }
 
 const plain_tiles: List<Tile> = [
-  :rock, :floor, :water, :deep_water, :door, :secret_door, :entrance, :trap, :treasure,
+  :rock, :floor, :water, :deep_water, :door, :secret_door, :entrance, :stairs_down, :trap,
+  :treasure,
 ]
 
 const all_tiles: List<Tile> =

@@ -12,6 +12,7 @@ pub table Tool | label: Str    | shortcut: Str | shape: Shape | hint: Str {
   water        | "Water"       | "w"           | :freehand    | "The party can wade through it. Hold Shift for a rectangle."
   deep_water   | "Deep water"  | "q"           | :freehand    | "The party can see across it, but can't cross it."
   entrance     | "Entrance"    | "a"           | :single_cell | "Each one is a way in. The party starts at the topmost."
+  stairs_down  | "Stairs down" | "n"           | :single_cell | "They mark the way to the next level, and aren't a way in."
   door         | "Door"        | "d"           | :single_cell | "Put it in a wall or a passage. It blocks sight until it's opened."
   secret_door  | "Secret door" | "s"           | :single_cell | "Put it in a wall. To the players it's rock until they find it."
   locked_door  | "Locked door" | "l"           | :single_cell | "It opens only to the key of its color."
@@ -26,6 +27,7 @@ pub table tile_for(tool: Tool, lock: Lock) -> Tile? {
   :water          | _ => :water
   :deep_water     | _ => :deep_water
   :entrance       | _ => :entrance
+  :stairs_down    | _ => :stairs_down
   :door           | _ => :door
   :secret_door    | _ => :secret_door
   :locked_door    | _ => :locked_door(lock)

@@ -85,3 +85,17 @@ test "printing from the players' view begins with their own map" {
   tab.click("Print")
   expect tab.is_checked("Players' map so far") and tab.count(css(".secret-door")) == 0
 }
+
+test "each kind of stairs has its own tool, symbol, and name in the legend and the room list" {
+  tab = open_with("..\n..")
+  for (tool, labels) in [("Entrance", ["A1", "A2"]), ("Stairs down", ["B1", "B2"])] {
+    tab.click(tool)
+    for label in labels { drag(tab, label) }
+  }
+
+  tab.click("Print")
+  expect tab.count(css(".drawing [data-cell^=A] .entrance")) == 2
+  expect tab.count(css(".drawing [data-cell^=B] .stairs-down")) == 2
+  expect tab.texts(css(".legend span")) == ["entrance", "stairs down"]
+  expect tab.texts(css(".room-list p")) == ["2 entrances, stairs down."]
+}

@@ -19,6 +19,7 @@ circle { fill: var(--lock); stroke-width: 2 }
 .door rect { fill: var(--lock, var(--ground)) }
 .key path { stroke-width: 4 }
 .entrance { stroke-width: 3 }
+.stairs-down { fill: var(--ink) }
 .treasure { fill: #e2b768 }
 .trap { fill: var(--ground); stroke: var(--red-ink) }
 

@@ -22,6 +22,7 @@ pub view Symbol(mark: Mark) {
       :secret_door => <SecretDoor is_turned={mark.is_turned}/>
       :key(lock) => <Key lock={lock}/>
       :entrance => <path class="entrance" d="M-14 -15v30M-7 -12.5v25M0 -10v20M7 -7.5v15M14 -5v10"/>
+      :stairs_down => <path class="stairs-down" d="M-14 14v-24h7v8h7v8h7v8zM10 -14v9m-4 0h8l-4 6z"/>
       :trap => <path class="trap" d="M0 -14L15 12H-15zM0 -4v7M0 7.5v.1"/>
       :treasure => <path
         class="treasure"
