@@ -56,7 +56,9 @@ test "the handouts have what the party has found and seen in play" {
 fn ink(tab: BrowserTab, choice: Str) -> (List<Text>, List<Text?>, Int) {
   tab.click("Print")
   tab.click(choice)
-  paths = ["ground", "walls", "shade", "hatching"].map(layer => tab.attribute(css(".{layer}"), "d"))
+  paths = ["ground", "water", "ripples", "walls", "shade", "hatching"].map(
+    layer => tab.attribute(css(".drawing .{layer}"), "d")
+  )
   (tab.texts(css(".printout")), paths, tab.count(css(".printout *")))
 }
 
@@ -64,6 +66,43 @@ test "a handout is the same whether a wall has a secret door or not" {
   choice = each("Players' floor plan", "Players' map so far")
   with_secret = ink(open_with("<..S~$\n...#.."), choice)
   expect with_secret == ink(open_with("<..\n..."), choice)
+}
+
+test "a trap in a pool is water on the handouts, even from a file, and is in water once sprung" {
+  home = open_with("<~~~\n.~~~")
+  before = ["Players' floor plan", "Players' map so far"].map(choice => (choice, ink(home, choice)))
+  home.click("Draw")
+  home.click("Trap")
+  drag(home, "A3")
+  home.click("Save")
+  club = open_tab("/", browser: "club")
+  club.add_file("pool.json", "application/json", home.downloads()[0].body)
+  club.type(css("input[type=file]"), "pool.json")
+  for (choice, handout) in before {
+    expect ink(home, choice) == handout and ink(club, choice) == handout
+  }
+
+  club.click("Play")
+  club.click("Players")
+  drag(club, "A1 A3")
+  expect club.is_visible("Sprang a trap!") and club.count(css("#map [data-cell=A3] .trap")) == 1
+  expect cells_of(club, "#map .water") == "A2 A3 A4 B2 B3 B4"
+}
+
+test "a key and treasure stay in their water, and a key that's moved leaves it behind" {
+  tab = open_with("<~~~\n.~~~")
+  for (tool, label) in [("Treasure", "B4"), ("Key", "B3")] {
+    tab.click(tool)
+    drag(tab, label)
+  }
+
+  tab.click("Print")
+  tab.click("Players' floor plan")
+  expect cells_of(tab, ".drawing .water") == "A2 A3 A4 B2 B3 B4"
+  tab.click("Draw")
+  drag(tab, "B1")
+  expect cells_of(tab, "#map .water") == "A2 A3 A4 B2 B3 B4"
+  expect tab.count(css("#map [data-cell=B3]")) == 0 and tab.count(css("[data-cell=B1] .key")) == 1
 }
 
 test "only the sheet goes to the printer, and the sample fits one page" {
