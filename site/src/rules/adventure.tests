@@ -1,5 +1,6 @@
-import ./drawing { players_map }
-import ./helpers { at, drawn, scattered }
+import ./drawing { floor_plan, full_map, players_map, players_scene }
+import ./helpers { a_bit_of_everything, at, drawn, scattered }
+import ./outline { ground_path }
 
 fn room_names(adventure: Adventure) -> List<Text> {
   rooms.find(adventure.dungeon).map(room => adventure.note_for(room).name)
@@ -162,4 +163,40 @@ test "a room that's dug beside the party, and then given a secret door, isn't on
   adventure.paint([at("A3"), at("A4"), at("A5")], :floor)
   adventure.paint([at("A3")], :secret_door)
   expect players_map(adventure.dungeon, adventure.party) == before
+}
+
+fn tile_of(symbol: u8) -> Tile { Tile.from_symbol(symbol) else panic("That isn't a tile.") }
+
+test "traps that are painted on floor and shallow water change none of the players' maps" (
+  seed: Int,
+) {
+  var dungeon = scattered(seed, side, a_bit_of_everything + List.filled(8, Tile.water))
+  dungeon.paint(at("D4"), :entrance)
+  var after = Adventure { dungeon }
+  after.paint(dungeon.find(:floor) + dungeon.find(:water), tile_of('^'))
+  expect players_scene(after.dungeon, after.party) == players_scene(dungeon, Party {})
+  expect floor_plan(after.dungeon, after.party) == floor_plan(dungeon, Party {})
+}
+
+test "water stays on every map and in a file, whatever things are put in it or moved out" (
+  strokes: [(u8, u8); 16],
+) {
+  var adventure = Adventure { dungeon: drawn("<~~=\n#~.#") }
+  var wet = Set.of(adventure.dungeon.find(:water))
+  for (place, pick) in strokes {
+    (cell, symbol) = (Cell { x: 1 + place % 3, y: place % 2 }, "^$ggr~~.=#+>"[pick % 12])
+    adventure.paint([cell], tile_of(symbol))
+    match symbol {
+      '~' => _ = wet.add(cell)
+      '^' | '$' | 'g' | 'r' => {}
+      else => _ = wet.swap_remove(cell)
+    }
+  }
+
+  Adventure { dungeon, party, .. } = json.decode<Adventure>(json.encode(adventure))
+  for map in [full_map(dungeon, party), players_map(dungeon, party), floor_plan(dungeon, party)] {
+    shown = sheet.cells().filter(cell => wet.has(cell) and map.ground.contains(ground_path([cell])))
+    expect map.water == ground_path(shown)
+    expect map.marks.count(mark => mark.tile.noun() == "gold key") <= 1
+  }
 }
