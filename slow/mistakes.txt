@@ -78,7 +78,7 @@ prove rules/party.stet discover
 A secret that's painted over a found one is found too
 rules/adventure.stet
 - @party.reset_cell(@dungeon, cell)
-+ if tile != :trap { @party.reset_cell(@dungeon, cell) }
++ if tile is not :trap(_) { @party.reset_cell(@dungeon, cell) }
 prove rules/adventure.stet paint
 
 The players' map has ground that they haven't seen
@@ -101,8 +101,8 @@ prove rules/moves.stet hidden_doors_act_like_rock
 
 The news hints at a hidden door
 rules/travel.stet
-- if tile is :key(_) {
-+ if tile is :key(_) or dungeon.at(cell.moved(0, 1)) == :secret_door {
+- if tile is :key(_, _) {
++ if tile is :key(_, _) or dungeon.at(cell.moved(0, 1)) == :secret_door {
 test rules/secrets.tests
 
 A tap opens a door on its way

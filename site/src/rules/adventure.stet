@@ -38,7 +38,14 @@ pub fn Adventure.paint(edit self, cells: [Cell], tile: Tile) {
   }
 
   claim every cell in cells {
-    if cell.is_on_sheet() { @dungeon.at(cell) == tile }
+    if cell.is_on_sheet() {
+      @dungeon.at(cell) == tile.painted_on((old @dungeon).at(cell))
+    }
+  }
+
+  // Placing a thing, or moving a key, neither drains a square of shallow water nor floods one.
+  claim if tile is :key(_, _) | :trap(_) | :treasure(_) {
+    every cell: Cell { is_wet(@dungeon.at(cell)) == is_wet((old @dungeon).at(cell)) }
   }
 
   // A note isn't lost while there's open ground under it, even if that's no longer a room.
@@ -49,20 +56,22 @@ pub fn Adventure.paint(edit self, cells: [Cell], tile: Tile) {
   }
 
   old_rooms = rooms.find(@dungeon)
-  if tile is :key(_) {
-    for cell in @dungeon.find(tile) {
+  if tile is :key(lock, _) {
+    for cell in @dungeon.find_keys(lock) {
       invariant @is_repainting_of(old self)
       invariant every other in old @party.remembered {
         @party.remembered.has(other) or not other.is_on_sheet()
       }
 
-      if not cells.has(cell) { @paint_cell(cell, :floor) }
+      if not cells.has(cell) { @paint_cell(cell, @dungeon.at(cell).emptied()) }
     }
   }
 
   for index, cell in cells {
     invariant every i in 0..index {
-      if cells[i].is_on_sheet() { @dungeon.at(cells[i]) == tile }
+      if cells[i].is_on_sheet() {
+        @dungeon.at(cells[i]) == tile.painted_on((old @dungeon).at(cells[i]))
+      }
     }
 
     invariant every other in old @party.remembered {
@@ -71,11 +80,15 @@ pub fn Adventure.paint(edit self, cells: [Cell], tile: Tile) {
         or not other.is_on_sheet()
     }
 
-    @paint_cell(cell, tile)
+    @paint_cell(cell, tile.painted_on(@dungeon.at(cell)))
   }
 
   new_rooms = rooms.find(@dungeon)
   @notes = @notes.filter_map(note => note.repinned(@dungeon, old_rooms, new_rooms))
+}
+
+pub spec fn is_wet(tile: Tile) -> Bool {
+  tile is :water | :key(_, :wet) | :trap(:wet) | :treasure(:wet)
 }
 
 // Painting adds no memories and finds nothing. A secret that's painted anew is hidden.

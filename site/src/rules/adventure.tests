@@ -15,7 +15,7 @@ fn two_rooms() -> Adventure {
 
 test "painting a key moves it, and leaves the others" {
   var adventure = Adventure { dungeon: drawn("gr.") }
-  adventure.paint([at("A3")], :key(:gold))
+  adventure.paint([at("A3")], :key(:gold, :dry))
   expect adventure.dungeon == drawn(".rg")
 }
 
@@ -106,7 +106,7 @@ test "a note follows a room that's moved right off the squares that it was writt
 }
 
 test "a secret that's painted where the party has been is hidden like any other" {
-  (secret, cover) = each((Tile.secret_door, Tile.rock), (Tile.trap, Tile.floor))
+  (secret, cover) = each((Tile.secret_door, Tile.rock), (Tile.trap(:dry), Tile.floor))
   var adventure = Adventure { dungeon: drawn("<.+.......") }
   for x in 1..10 {
     expect adventure.party.step(adventure.dungeon, Cell { x, y: 0 })
@@ -165,15 +165,13 @@ test "a room that's dug beside the party, and then given a secret door, isn't on
   expect players_map(adventure.dungeon, adventure.party) == before
 }
 
-fn tile_of(symbol: u8) -> Tile { Tile.from_symbol(symbol) else panic("That isn't a tile.") }
-
 test "traps that are painted on floor and shallow water change none of the players' maps" (
   seed: Int,
 ) {
   var dungeon = scattered(seed, side, a_bit_of_everything + List.filled(8, Tile.water))
   dungeon.paint(at("D4"), :entrance)
   var after = Adventure { dungeon }
-  after.paint(dungeon.find(:floor) + dungeon.find(:water), tile_of('^'))
+  after.paint(dungeon.find(:floor) + dungeon.find(:water), :trap(:dry))
   expect players_scene(after.dungeon, after.party) == players_scene(dungeon, Party {})
   expect floor_plan(after.dungeon, after.party) == floor_plan(dungeon, Party {})
 }
@@ -185,7 +183,7 @@ test "water stays on every map and in a file, whatever things are put in it or m
   var wet = Set.of(adventure.dungeon.find(:water))
   for (place, pick) in strokes {
     (cell, symbol) = (Cell { x: 1 + place % 3, y: place % 2 }, "^$ggr~~.=#+>"[pick % 12])
-    adventure.paint([cell], tile_of(symbol))
+    adventure.paint([cell], Tile.from_symbol(symbol) else panic("That isn't a tile."))
     match symbol {
       '~' => _ = wet.add(cell)
       '^' | '$' | 'g' | 'r' => {}
@@ -199,4 +197,15 @@ test "water stays on every map and in a file, whatever things are put in it or m
     expect map.water == ground_path(shown)
     expect map.marks.count(mark => mark.tile.noun() == "gold key") <= 1
   }
+}
+
+test "a thing that's painted over one in water is in water too, and one on deep water is on floor" {
+  var adventure = Adventure { dungeon: drawn("~=.") }
+  for (tile, after) in [(Tile.trap(:dry), "*^^"), (Tile.treasure(:dry), "%$$")] {
+    adventure.paint([at("A1"), at("A2"), at("A3")], tile)
+    expect adventure.dungeon == drawn(after)
+  }
+
+  adventure.paint([at("A1")], :key(:ruby, :dry))
+  expect adventure.dungeon == drawn("2$$")
 }

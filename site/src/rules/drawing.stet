@@ -35,7 +35,7 @@ pub fn Drawing.legend(self) -> List<Tile> {
   var tiles = Set.of(@marks.map(mark => mark.tile))
   if not @water.is_empty() { tiles.add(:water) }
   if not @deep_water.is_empty() { tiles.add(:deep_water) }
-  tiles.keys().sorted_by(tile => (tile is :key(_) | :locked_door(_), tile.noun()))
+  tiles.keys().sorted_by(tile => (tile is :key(_, _) | :locked_door(_), tile.noun()))
 }
 
 pub fn full_map(dungeon: Dungeon, party: Party) -> Drawing {
@@ -102,7 +102,9 @@ fn plan_squares(dungeon: Dungeon, found: Set<Cell>) -> List<Square> {
       and square.has_seeming_walls(dungeon, found)
   }
 
-  claim every square in result { square.tile is not :key(_) | :treasure | :locked_door(_) }
+  claim every square in result {
+    square.tile is not :key(_, _) | :treasure(_) | :locked_door(_)
+  }
 
   disguised = disguise(dungeon, found)
   joined = joined_to_entrances(disguised)
@@ -140,9 +142,9 @@ spec fn has_all_entrances(dungeon: Dungeon, area: Set<Cell>) -> Bool {
 }
 
 table unfurnished(tile: Tile) -> Tile {
-  :key(_) or :treasure => :floor
-  :locked_door(_)      => :door
-  else                 => tile
+  :key(_, _) or :treasure(_) => tile.emptied()
+  :locked_door(_)            => :door
+  else                       => tile
 }
 
 // All that a map shows of one cell.
@@ -180,9 +182,9 @@ fn ink(ground: [Square], trodden: Set<Cell>) -> Drawing {
   walls = ground.flat_map(square => square.walls)
   Drawing {
     ground: path_of(ground),
-    water: path_of(ground.filter(square => square.tile == :water)),
+    water: path_of(ground.filter(square => square.tile.emptied() == :water)),
     deep_water: path_of(ground.filter(square => square.tile == :deep_water)),
-    ripples: ground.map(square => outline.ripple_path(square.cell, square.tile)).join(""),
+    ripples: ground.map(square => outline.ripple_path(square.cell, square.tile.emptied())).join(""),
     walls: outline.wall_path(walls),
     hatching: outline.hatching_path(walls),
     marks: ground.filter_map(square => mark_for(square, trodden)),
@@ -196,9 +198,9 @@ fn mark_for(square: Square, trodden: Set<Cell>) -> Mark? {
   if tile is :floor | :water | :deep_water { return none }
   Mark {
     cell,
-    tile,
+    tile: tile.on_floor(),
     is_turned: tile.is_door() and 2 * walls.count(wall => wall.rock.x == cell.x) > walls.size,
-    is_used: (tile.is_door() or tile is :key(_)) and trodden.has(cell),
+    is_used: (tile.is_door() or tile is :key(_, _)) and trodden.has(cell),
   }
 }
 
@@ -233,15 +235,20 @@ fn seen_squares(dungeon: Dungeon, party: Party) -> List<Square> {
 }
 
 // Take any dungeon, and a plain one that has rock where its undiscovered secret doors are, and
-// floor where its undiscovered traps are. The players' maps of the two are the same in every
-// stroke.
+// bare floor or water where its undiscovered traps are. The players' maps of the two are the same
+// in every stroke.
 pub proof fn secrets_leave_no_trace(dungeon: Dungeon, plain: Dungeon, party: Party) {
   require every cell: Cell {
     plain.at(cell) == dungeon.at(cell)
       or (not party.found.has(cell)
         and dungeon.at(cell) == :secret_door
         and plain.at(cell) == :rock)
-      or (not party.found.has(cell) and dungeon.at(cell) == :trap and plain.at(cell) == :floor)
+      or (not party.found.has(cell)
+        and dungeon.at(cell) == :trap(:dry)
+        and plain.at(cell) == :floor)
+      or (not party.found.has(cell)
+        and dungeon.at(cell) == :trap(:wet)
+        and plain.at(cell) == :water)
   }
 
   claim players_map(dungeon, party) == players_map(plain, party)

@@ -17,10 +17,10 @@ test "the players' map inks each square that was seen, with its walls and symbol
   seed: Int,
   turns: [u8; 12],
 ) {
-  dungeon = scattered(seed, 6, a_bit_of_everything + [:secret_door, :trap, :entrance])
+  dungeon = scattered(seed, 6, a_bit_of_everything + [:secret_door, :trap(:dry), :entrance])
   var party = wander(dungeon, turns)
   party.search(dungeon)
-  var ground = "", water = "", deep_water = "", walls = "", symbols = List<(Cell, Tile)>()
+  var ground = "", water = "", deep_water = "", walls = "", symbols = List<(Cell, Text)>()
   for cell in party.seen(dungeon).keys().sorted_by(cell => (cell.y, cell.x)) {
     (x, y, tile) = (cell.x * 40, cell.y * 40, expected_tile(dungeon, party, cell))
     square = "M{x} {y}h40v40h-40z"
@@ -29,8 +29,10 @@ test "the players' map inks each square that was seen, with its walls and symbol
       :floor => {}
       :water => water.add(square)
       :deep_water => deep_water.add(square)
-      else => symbols.push((cell, tile))
+      else => symbols.push((cell, tile.noun()))
     }
+
+    if tile is :key(_, :wet) | :trap(:wet) | :treasure(:wet) { water.add(square) }
 
     sides = [
       (0, -1, "M{x} {y}h40"),
@@ -46,13 +48,14 @@ test "the players' map inks each square that was seen, with its walls and symbol
   map = players_map(dungeon, party)
   expect [map.ground, map.water, map.deep_water, map.walls].map(path => pieces(path))
     == [ground, water, deep_water, walls].map(path => pieces(path))
-  expect map.marks.map(mark => (mark.cell, mark.tile)) == symbols
+  expect map.marks.map(mark => (mark.cell, mark.tile.noun())) == symbols
 }
 
 fn expected_tile(dungeon: Dungeon, party: Party, cell: Cell) -> Tile {
   match dungeon.at(cell) {
     :secret_door if not party.found.has(cell) => :rock
-    :trap if not party.found.has(cell) => :floor
+    :trap(:dry) if not party.found.has(cell) => :floor
+    :trap(:wet) if not party.found.has(cell) => :water
     else => dungeon.at(cell)
   }
 }
@@ -98,4 +101,9 @@ fn wander(dungeon: Dungeon, turns: [u8]) -> Party {
   }
 
   party
+}
+
+test "the legend has a thing once, in water or out of it, and has its water" {
+  expect full_map(drawn("^*$%g1"), Party {}).legend().map(tile => tile.noun())
+    == ["trap", "treasure", "water", "gold key"]
 }

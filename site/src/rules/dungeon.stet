@@ -1,6 +1,6 @@
 // A dungeon is a tile for each cell of the sheet.
 import ./sheet { Cell, columns, rows }
-import ./tiles { Tile }
+import ./tiles { Lock, Tile }
 
 pub type Dungeon { tiles: List<Tile> } where tiles.size == columns * rows
 
@@ -40,6 +40,17 @@ pub fn Dungeon.find(self, tile: Tile) -> List<Cell> {
   }
 
   sheet.cells().filter(cell => @at(cell) == tile)
+}
+
+// The cells that have a key to this lock, in water or out of it.
+pub fn Dungeon.find_keys(self, lock: Lock) -> List<Cell> {
+  claim every cell: Cell { result.has(cell) == @at(cell).is_key_to(lock) }
+
+  sheet.cells().filter(cell => @at(cell).is_key_to(lock))
+}
+
+pub fn Dungeon.find_traps(self) -> List<Cell> {
+  sheet.cells().filter(cell => @at(cell) is :trap(_))
 }
 
 pub proof fn same_tiles_are_found(a: Dungeon, b: Dungeon, tile: Tile) {

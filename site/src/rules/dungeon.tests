@@ -3,7 +3,7 @@ import ./helpers { a_bit_of_everything, at, drawn, scattered }
 test "a drawing is read cell by cell, and the rest is rock" {
   dungeon = drawn("<.G\n#g")
   expect dungeon.at(at("A3")) == :locked_door(:gold)
-  expect dungeon.find(:key(:gold)) == [at("B2")]
+  expect dungeon.find(:key(:gold, :dry)) == [at("B2")]
   expect dungeon.at(at("B3")) == :rock
   expect dungeon.at(Cell { x: -1, y: 1 }) == :rock
 }

@@ -32,12 +32,12 @@ pub fn roll(seed: Int) -> Adventure {
   scatter(edit dungeon, :entrance, chambers[0], edit dice)
   for index, door in doors {
     if door is :locked_door(lock) {
-      scatter(edit dungeon, :key(lock), chambers[index - 1 - dice.below(2)], edit dice)
+      scatter(edit dungeon, :key(lock, :dry), chambers[index - 1 - dice.below(2)], edit dice)
     }
   }
 
   for chamber in chambers[chamber_count - 2..] {
-    scatter(edit dungeon, :treasure, chamber, edit dice)
+    scatter(edit dungeon, :treasure(:dry), chamber, edit dice)
   }
 
   Adventure { title: "The {pick(moods, edit dice)} {pick(places, edit dice)}", dungeon }
@@ -107,7 +107,7 @@ fn connect(edit dungeon: Dungeon, chamber: Chamber, parent: Chamber, door: Tile,
     .filter(cell => not indoors.has(cell))
     .sorted_by(cell => cell.distance(parent.hub))
   fill(edit dungeon, passage, :floor)
-  if dice.chance(0.3) { dungeon.paint(pick(passage, edit dice), :trap) }
+  if dice.chance(0.3) { dungeon.paint(pick(passage, edit dice), :trap(:dry)) }
 
   // The door is in the parent's wall, since a dead end would give a secret one away.
   dungeon.paint(passage[0], door)

@@ -27,6 +27,7 @@ pub fn scattered(seed: Int, side: Int, mix: [Tile]) -> Dungeon {
 }
 
 pub const a_bit_of_everything: List<Tile> = List.filled(14, Tile.floor) + [
-  :rock, :rock, :rock, :rock, :water, :deep_water, :door, :secret_door, :trap, :treasure, :entrance,
-  :stairs_down, :locked_door(:gold), :locked_door(:ruby), :key(:gold), :key(:ruby),
+  :rock, :rock, :rock, :rock, :water, :deep_water, :door, :secret_door, :trap(:dry),
+  :treasure(:dry), :entrance, :stairs_down, :locked_door(:gold), :locked_door(:ruby),
+  :key(:gold, :dry), :key(:ruby, :dry), :trap(:wet), :treasure(:wet), :key(:gold, :wet),
 ]

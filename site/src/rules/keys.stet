@@ -8,11 +8,11 @@ import ./tiles { Lock, Tile }
 // A spare key is reported too, even if another one opens the door that it's behind.
 pub fn stranded(dungeon: Dungeon) -> List<Cell> {
   claim every cell: Cell {
-    result.has(cell) == (dungeon.at(cell) is :key(lock) and not can_fetch(dungeon, cell, lock))
+    result.has(cell) == (dungeon.at(cell) is :key(lock, _) and not can_fetch(dungeon, cell, lock))
   }
 
   sheet.cells()
-    .filter(cell => dungeon.at(cell) is :key(lock) and not is_fetchable(dungeon, cell, lock))
+    .filter(cell => dungeon.at(cell) is :key(lock, _) and not is_fetchable(dungeon, cell, lock))
 }
 
 // Whether any route at all leads to the cell without passing a door that has this lock.

@@ -7,7 +7,7 @@ fn lock_maze(seed: Int) -> Dungeon {
   mix = List.filled(3, Tile.floor) + [Tile.rock] + locks.map(lock => Tile.locked_door(lock))
   var dungeon = scattered(seed, 4, mix), dice = random.new(~seed)
   for lock in locks {
-    dungeon.paint(Cell { x: dice.below(4), y: dice.below(4) }, :key(lock))
+    dungeon.paint(Cell { x: dice.below(4), y: dice.below(4) }, :key(lock, :dry))
   }
 
   dungeon.paint(at("A1"), :entrance)
@@ -30,7 +30,7 @@ fn keys_freed_by(dungeon: Dungeon, lent: Lock) -> List<Lock> {
   var held: List<Lock> = [lent]
   for _ in Lock.all {
     held = Lock.all.filter(
-      lock => lock == lent or dungeon.find(:key(lock)).any(cell => has_way(dungeon, cell, held))
+      lock => lock == lent or dungeon.find_keys(lock).any(cell => has_way(dungeon, cell, held))
     )
   }
 
@@ -40,7 +40,7 @@ fn keys_freed_by(dungeon: Dungeon, lent: Lock) -> List<Lock> {
 test "the reason that's given for a stranded key is true" (seed: Int) {
   dungeon = lock_maze(seed)
   for lock in Lock.all {
-    cell = dungeon.find(:key(lock)).first() else continue
+    cell = dungeon.find_keys(lock).first() else continue
     if not stranded(dungeon).has(cell) { continue }
     freed = keys_freed_by(dungeon, lock)
     is_true = match cause(dungeon, cell, lock) {

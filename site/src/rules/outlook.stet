@@ -12,7 +12,8 @@ pub spec fn seems_solid(dungeon: Dungeon, found: Set<Cell>, cell: Cell) -> Bool 
 pub spec fn seeming_tile(dungeon: Dungeon, found: Set<Cell>, cell: Cell) -> Tile {
   match dungeon.at(cell) {
     :secret_door if not found.has(cell) => :rock
-    :trap if not found.has(cell) => :floor
+    :trap(:dry) if not found.has(cell) => :floor
+    :trap(:wet) if not found.has(cell) => :water
     else => dungeon.at(cell)
   }
 }

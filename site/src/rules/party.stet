@@ -47,7 +47,7 @@ fn Party.can_stand(self, dungeon: Dungeon, cell: Cell) -> Bool {
 }
 
 pub fn Party.has_key(self, dungeon: Dungeon, lock: Lock) -> Bool {
-  @trodden.any(cell => dungeon.at(cell) == :key(lock))
+  @trodden.any(cell => dungeon.at(cell).is_key_to(lock))
 }
 
 pub fn Party.can_enter(self, dungeon: Dungeon, cell: Cell) -> Bool {
@@ -55,7 +55,7 @@ pub fn Party.can_enter(self, dungeon: Dungeon, cell: Cell) -> Bool {
     :rock | :deep_water => false
     :secret_door => @found.has(cell)
     :locked_door(lock) => @trodden.has(cell)
-      or any other in @trodden { dungeon.at(other) == :key(lock) }
+      or any other in @trodden { dungeon.at(other).is_key_to(lock) }
     else => true
   }
 
@@ -133,7 +133,7 @@ pub spec fn Party.has_arrived(self, before: Party, dungeon: Dungeon, to: Cell) -
       @trodden.has(cell) == (before.trodden.has(cell) or cell == to)
     })
     and (every cell: Cell {
-      @found.has(cell) == (before.found.has(cell) or (cell == to and dungeon.at(to) == :trap))
+      @found.has(cell) == (before.found.has(cell) or (cell == to and dungeon.at(to) is :trap(_)))
     })
     and @remembers_both_views(before, dungeon)
 }
@@ -152,7 +152,7 @@ pub spec fn Party.has_only_walked(self, before: Party, dungeon: Dungeon) -> Bool
     and (every cell in before.trodden { @trodden.has(cell) })
     and (every cell in before.found { @found.has(cell) })
     and (every cell in @found {
-      before.found.has(cell) or (dungeon.at(cell) == :trap and @trodden.has(cell))
+      before.found.has(cell) or (dungeon.at(cell) is :trap(_) and @trodden.has(cell))
     })
     and every area: Set<Cell> {
       if before.is_confined(dungeon, area) { @is_confined(dungeon, area) }
@@ -215,7 +215,7 @@ fn Party.move_to(edit self, dungeon: Dungeon, cell: Cell) {
   @remembered = @seen(dungeon)
   @marker = cell
   @trodden.add(cell)
-  if dungeon.at(cell) == :trap { @found.add(cell) }
+  if dungeon.at(cell) is :trap(_) { @found.add(cell) }
   @remembered = @seen(dungeon)
 }
 
@@ -283,7 +283,7 @@ pub fn Party.search(edit self, dungeon: Dungeon) {
 
 pub spec fn Party.can_find(self, dungeon: Dungeon, cell: Cell) -> Bool {
   @place(dungeon) is some(place)
-    and dungeon.at(cell) is :secret_door | :trap
+    and dungeon.at(cell) is :secret_door | :trap(_)
     and is_in_reach(dungeon, place, cell)
 }
 
@@ -312,7 +312,7 @@ pub fn Party.reset_cell(edit self, dungeon: Dungeon, cell: Cell) {
   // A party that's in the cell stays if it could have walked in, or else goes to the entrance.
   spec stays = old @marker == cell and match dungeon.at(cell) {
     :rock | :deep_water | :secret_door => false
-    :locked_door(lock) => any other in old @trodden { dungeon.at(other) == :key(lock) }
+    :locked_door(lock) => any other in old @trodden { dungeon.at(other).is_key_to(lock) }
     else => true
   }
 

@@ -37,14 +37,14 @@ table explain(cause: Cause) -> Str {
 fn stranded_key(survey: Survey, cell: Cell) -> Problem {
   claim result.cell == cell and result.severity == :error
 
-  :key(lock) = survey.dungeon.at(cell) else panic("Only keys are stranded.")
+  :key(lock, _) = survey.dungeon.at(cell) else panic("Only keys are stranded.")
   reason = explain(keys.cause(survey.dungeon, cell, lock))
   Problem { severity: :error, cell, text: "{key_name(survey, lock, cell)} {reason}." }
 }
 
 fn missing_key(survey: Survey, lock: Lock) -> Problem? {
   cell = try survey.dungeon.find(:locked_door(lock)).first()
-  if not survey.dungeon.find(:key(lock)).is_empty() { return none }
+  if not survey.dungeon.find_keys(lock).is_empty() { return none }
   Problem { severity: :error, cell, text: "The {lock.name} door at {cell.label()} has no key." }
 }
 
@@ -57,7 +57,7 @@ fn unreached_rooms(survey: Survey) -> List<Problem> {
 }
 
 fn doubtful_key(survey: Survey, lock: Lock) -> Problem? {
-  cell = try survey.dungeon.find(:key(lock)).first()
+  cell = try survey.dungeon.find_keys(lock).first()
   doubt = if survey.dungeon.find(:locked_door(lock)).is_empty() {
     "opens no door"
   } else if survey.reach.keys.has(lock) and not survey.plain_reach.keys.has(lock) {

@@ -23,7 +23,7 @@ pub spec fn can_enter(
   tile = dungeon.at(cell)
   is_near = any j in 0..count { share_a_side(route[j], cell) }
   has_key = match tile {
-    :locked_door(lock) => any j in 0..count { dungeon.at(route[j]) == :key(lock) }
+    :locked_door(lock) => any j in 0..count { dungeon.at(route[j]).is_key_to(lock) }
     else => true
   }
 
@@ -130,13 +130,13 @@ fn Reach.enter(edit self, dungeon: Dungeon, avoided: [Tile], cell: Cell) {
 // A key on the route that hasn't been picked up. One whose door has been found comes first.
 fn Reach.new_key(self, dungeon: Dungeon) -> Lock? {
   claim match result {
-    some(lock) => any j in 0..@route.size { dungeon.at(@route[j]) == :key(lock) }
+    some(lock) => any j in 0..@route.size { dungeon.at(@route[j]).is_key_to(lock) }
     none => @has_all_keys(dungeon)
   }
 
   var spare: Lock? = none
   for cell in @route {
-    if dungeon.at(cell) is :key(lock) and not @keys.has(lock) {
+    if dungeon.at(cell) is :key(lock, _) and not @keys.has(lock) {
       if @is_at_door(dungeon, lock) { return lock }
       spare = lock
     }
@@ -154,7 +154,7 @@ pub spec fn Reach.is_sound(self, dungeon: Dungeon, avoided: [Tile]) -> Bool {
   is_route(dungeon, avoided, @route)
     and (every cell: Cell { @has(cell) == @route.has(cell) })
     and (every lock in @keys {
-      any j in 0..@route.size { dungeon.at(@route[j]) == :key(lock) }
+      any j in 0..@route.size { dungeon.at(@route[j]).is_key_to(lock) }
     })
 }
 
@@ -175,7 +175,7 @@ spec fn Reach.has_all_entrances(self, dungeon: Dungeon) -> Bool {
 
 spec fn Reach.has_all_keys(self, dungeon: Dungeon) -> Bool {
   every cell in @route {
-    if dungeon.at(cell) is :key(lock) { @keys.has(lock) }
+    if dungeon.at(cell) is :key(lock, _) { @keys.has(lock) }
   }
 }
 

@@ -27,7 +27,8 @@ fn features(survey: Survey, room: Room) -> Text {
   var counts = Map<Tile, Int>()
   for tile in room.cells.map(cell => survey.dungeon.at(cell))
       + doors.sorted_by(door => door.noun()) {
-    if tile != :floor { counts.get_or_insert(tile, 0) += 1 }
+    if tile.emptied() == :water { counts[:water] = 1 }
+    if tile is not :floor | :water { counts.get_or_insert(tile.on_floor(), 0) += 1 }
   }
 
   text = if counts.is_empty() {
@@ -40,7 +41,7 @@ fn features(survey: Survey, room: Room) -> Text {
 }
 
 fn counted(tile: Tile, count: Int) -> Text {
-  if count == 1 or tile is :water | :deep_water | :stairs_down { return tile.noun() }
+  if count == 1 or tile is :deep_water | :stairs_down { return tile.noun() }
   "{count} {tile.noun()}s"
 }
 

@@ -31,3 +31,7 @@ test "what it takes to reach a room doesn't depend on the length of the passage 
   passage = picks.map(pick => symbols[Int(pick) % symbols.size]).join("")
   expect access_through(passage) == access_through("....{passage}....")
 }
+
+test "things in water are counted with those on floor, and their water is listed" {
+  expect facts("<^*\n1..") == ["Entrance, 2 traps, water, gold key."]
+}

@@ -9,7 +9,7 @@ pub fn is_secret(tile: Tile) -> Bool { cover_for(tile) != tile }
 
 pub table cover_for(tile: Tile) -> Tile {
   :secret_door => :rock
-  :trap        => :floor
+  :trap(_)     => tile.emptied()
   else         => tile
 }
 

@@ -6,7 +6,9 @@ import ./keys
 import ./moves
 import ./outline { ground_path }
 import ./party { Lamp }
+import ./problems
 import ./reach
+import ./survey { Survey }
 import ./travel
 
 type Event =
@@ -135,5 +137,18 @@ test "in the check, in play and on every map, stairs down are floor with a symbo
       == plain_maps[index]
     expect map.marks.filter(mark => mark.tile == stairs).map(mark => mark.cell)
       == real.dungeon.find(stairs).filter(cell => map.ground.contains(ground_path([cell])))
+  }
+}
+
+test "a thing in water is checked, found, sprung and picked up like one on floor" (seed: Int) {
+  set_time_limit(120s)
+  var dungeon = scattered(seed, side, a_bit_of_everything), dice = random.new(seed)
+  dungeon.paint(at("C3"), :entrance)
+  var wet = Adventure { dungeon: dungeon.repainted((_, tile) => tile.painted_on(:water)) }
+  var dry = Adventure { dungeon: dungeon.repainted((_, tile) => tile.on_floor()) }
+  expect problems.find(Survey(wet.dungeon)) == problems.find(Survey(dry.dungeon))
+  for _ in 0..12 {
+    event = random_event(dry, dice.below(1 << 30))
+    expect play(edit wet, event) == play(edit dry, event) and wet.party == dry.party
   }
 }

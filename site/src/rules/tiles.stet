@@ -1,13 +1,17 @@
 // What can be painted in a cell.
 
 // A key opens every door that has its kind of lock. The letter tells them apart without color.
-pub table Lock | letter: Str {
-  gold         | "G"
-  ruby         | "R"
-  jade         | "J"
-  cobalt       | "C"
-  amethyst     | "A"
+// In a saved file, the digit stands for its key in water.
+pub table Lock | letter: Str | digit: Str {
+  gold         | "G"         | "1"
+  ruby         | "R"         | "2"
+  jade         | "J"         | "3"
+  cobalt       | "C"         | "4"
+  amethyst     | "A"         | "5"
 }
+
+// Keys, traps and treasure are things. A thing stands on floor, or in shallow water.
+pub type Footing = dry | wet
 
 pub type Tile =
   | rock
@@ -17,16 +21,45 @@ pub type Tile =
   | door
   | secret_door
   | locked_door(Lock)
-  | key(Lock)
+  | key(Lock, Footing)
   | entrance
   | stairs_down
-  | trap
-  | treasure
+  | trap(Footing)
+  | treasure(Footing)
 
 // Whether someone could stand here, given any key that it takes.
 pub fn Tile.is_walkable(self) -> Bool { self is not :rock | :deep_water }
 
 pub fn Tile.is_door(self) -> Bool { self is :door | :secret_door | :locked_door(_) }
+
+pub fn Tile.is_key_to(self, lock: Lock) -> Bool {
+  claim result == (self == :key(lock, :dry) or self == :key(lock, :wet))
+
+  self is :key(own, _) and own == lock
+}
+
+// What's left when any thing is taken away.
+pub fn Tile.emptied(self) -> Tile {
+  match self {
+    :key(_, :dry) | :trap(:dry) | :treasure(:dry) => :floor
+    :key(_, :wet) | :trap(:wet) | :treasure(:wet) => :water
+    else => self
+  }
+}
+
+// A thing keeps any shallow water that it's painted on. Other tiles replace all that was there.
+pub fn Tile.painted_on(self, under: Tile) -> Tile {
+  footing = if under.emptied() == :water { Footing.wet } else { Footing.dry }
+  match self {
+    :key(lock, _) => :key(lock, footing)
+    :trap(_) => :trap(footing)
+    :treasure(_) => :treasure(footing)
+    else => self
+  }
+}
+
+// A thing apart from its water, as it's counted and given a symbol.
+pub fn Tile.on_floor(self) -> Tile { @painted_on(:floor) }
 
 pub fn Tile.noun(self) -> Text {
   match self {
@@ -37,11 +70,11 @@ pub fn Tile.noun(self) -> Text {
     :door => "door"
     :secret_door => "secret door"
     :locked_door(lock) => "{lock.name} door"
-    :key(lock) => "{lock.name} key"
+    :key(lock, _) => "{lock.name} key"
     :entrance => "entrance"
     :stairs_down => "stairs down"
-    :trap => "trap"
-    :treasure => "treasure"
+    :trap(_) => "trap"
+    :treasure(_) => "treasure"
   }
 }
 
@@ -55,21 +88,26 @@ pub fn Tile.symbol(self) -> Text {
     :door => "+"
     :secret_door => "S"
     :locked_door(lock) => lock.letter
-    :key(lock) => lock.letter.lower_ascii()
+    :key(lock, :dry) => lock.letter.lower_ascii()
+    :key(lock, :wet) => lock.digit
     :entrance => "<"
     :stairs_down => ">"
-    :trap => "^"
-    :treasure => "$"
+    :trap(:dry) => "^"
+    :trap(:wet) => "*"
+    :treasure(:dry) => "$"
+    :treasure(:wet) => "%"
   }
 }
 
 const plain_tiles: List<Tile> = [
-  :rock, :floor, :water, :deep_water, :door, :secret_door, :entrance, :stairs_down, :trap,
-  :treasure,
+  :rock, :floor, :water, :deep_water, :door, :secret_door, :entrance, :stairs_down,
 ]
 
-const all_tiles: List<Tile> =
-  plain_tiles + Lock.all.map(lock => Tile.locked_door(lock)) + Lock.all.map(lock => Tile.key(lock))
+const things: List<Tile> = Footing.all.flat_map(
+  footing => Lock.all.map(lock => Tile.key(lock, footing)) + [:trap(footing), :treasure(footing)]
+)
+
+const all_tiles: List<Tile> = plain_tiles + Lock.all.map(lock => Tile.locked_door(lock)) + things
 
 pub fn Tile.from_symbol(symbol: u8) -> Tile? {
   all_tiles.first_where(tile => tile.symbol()[0] == symbol)

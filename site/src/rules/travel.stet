@@ -44,7 +44,7 @@ pub fn news(dungeon: Dungeon, before: Party, after: Party) -> List<Text> {
   var lines = List<Text>()
   for cell in after.trodden.difference(before.trodden) {
     tile = dungeon.at(cell)
-    if tile is :key(_) { lines.push("Picked up the {tile.noun()}.") }
+    if tile is :key(_, _) { lines.push("Picked up the {tile.noun()}.") }
     if tile is :locked_door(_) { lines.push("Unlocked the {tile.noun()}.") }
   }
 

@@ -17,7 +17,7 @@ pub table Tool | label: Str    | shortcut: Str | shape: Shape | hint: Str {
   secret_door  | "Secret door" | "s"           | :single_cell | "Put it in a wall. To the players it's rock until they find it."
   locked_door  | "Locked door" | "l"           | :single_cell | "It opens only to the key of its color."
   key          | "Key"         | "k"           | :single_cell | "There's one key of each color, so placing it again moves it."
-  trap         | "Trap"        | "t"           | :single_cell | "To the players it's floor until they find it."
+  trap         | "Trap"        | "t"           | :single_cell | "To the players it's floor, or shallow water, until they find it."
   treasure     | "Treasure"    | "x"           | :single_cell | "Give them a reason to come."
 }
 
@@ -31,9 +31,9 @@ pub table tile_for(tool: Tool, lock: Lock) -> Tile? {
   :door           | _ => :door
   :secret_door    | _ => :secret_door
   :locked_door    | _ => :locked_door(lock)
-  :key            | _ => :key(lock)
-  :trap           | _ => :trap
-  :treasure       | _ => :treasure
+  :key            | _ => :key(lock, :dry)
+  :trap           | _ => :trap(:dry)
+  :treasure       | _ => :treasure(:dry)
   :select         | _ => none
 }
 

@@ -33,7 +33,7 @@ pub view PartyStatus() {
     <p class="carried">
       if @carried.is_empty() { <span class="muted">"No keys yet."</span> }
       for lock in @carried {
-        <span><Swatch tile={:key(lock)}/><b>"{lock.name} key"</b></span>
+        <span><Swatch tile={:key(lock, :dry)}/><b>"{lock.name} key"</b></span>
       }
     </p>
     <div class="row">
@@ -90,7 +90,7 @@ pub view WaysIn() {
 }
 
 pub view Secrets() {
-  live cells = session.dungeon.find(:secret_door) + session.dungeon.find(:trap)
+  live cells = session.dungeon.find(:secret_door) + session.dungeon.find_traps()
 
   <section class="secrets">
     <h2>"Secrets found"</h2>

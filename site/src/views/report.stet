@@ -35,7 +35,7 @@ view Stages(survey: Survey) {
     for index, stage in survey.stages() key index {
       <li>
         if stage.lock is some(lock) {
-          <Swatch tile={:key(lock)}/>
+          <Swatch tile={:key(lock, :dry)}/>
           <p><span>"With the {lock.name} key "</span><Numbers rooms={stage.rooms}/></p>
         } else {
           <Swatch tile={:entrance}/>

@@ -20,11 +20,11 @@ pub view Symbol(mark: Mark) {
       :door => <Door is_turned={mark.is_turned}/>
       :locked_door(lock) => <LockedDoor lock={lock} is_turned={mark.is_turned}/>
       :secret_door => <SecretDoor is_turned={mark.is_turned}/>
-      :key(lock) => <Key lock={lock}/>
+      :key(lock, _) => <Key lock={lock}/>
       :entrance => <path class="entrance" d="M-14 -15v30M-7 -12.5v25M0 -10v20M7 -7.5v15M14 -5v10"/>
       :stairs_down => <path class="stairs-down" d="M-14 14v-24h7v8h7v8h7v8zM10 -14v9m-4 0h8l-4 6z"/>
-      :trap => <path class="trap" d="M0 -14L15 12H-15zM0 -4v7M0 7.5v.1"/>
-      :treasure => <path
+      :trap(_) => <path class="trap" d="M0 -14L15 12H-15zM0 -4v7M0 7.5v.1"/>
+      :treasure(_) => <path
         class="treasure"
         d="M-14 11v-14q0 -8 8 -8h12q8 0 8 8v14zM-14 -1h28M0 -4v8"
       />
