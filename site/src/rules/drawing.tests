@@ -107,3 +107,14 @@ test "the legend has a thing once, in water or out of it, and has its water" {
   expect full_map(drawn("^*$%g1"), Party {}).legend().map(tile => tile.noun())
     == ["trap", "treasure", "water", "gold key"]
 }
+
+test "a false door looks like a real one to the players, until they open it" {
+  (fake, real) = (drawn("<.+#\n..##"), drawn("<.+.\n..##"))
+  var party = Party {}
+  expect players_map(fake, party) == players_map(real, party)
+  back_wall = "M120 0v40"
+  expect full_map(fake, party).walls.contains(back_wall)
+  expect floor_plan(fake, party).walls.contains(back_wall)
+  expect party.step(fake, at("A2")) and party.step(fake, at("A3"))
+  expect players_map(fake, party).walls.contains(back_wall)
+}
