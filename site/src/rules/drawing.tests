@@ -118,3 +118,22 @@ test "a false door looks like a real one to the players, until they open it" {
   expect party.step(fake, at("A2")) and party.step(fake, at("A3"))
   expect players_map(fake, party).walls.contains(back_wall)
 }
+
+test "what's behind a shut door that's been seen from one side isn't on the players' map" (
+  seed: Int,
+  turns: [u8; 12],
+) {
+  dungeon = scattered(seed, 6, a_bit_of_everything + List.filled(12, Tile.door) + [:entrance])
+  var party = wander(dungeon, turns)
+  party.search(dungeon)
+  seen = party.seen(dungeon)
+  for door in seen {
+    if not dungeon.at(door).is_door() or party.trodden.has(door) { continue }
+    [front] = door.neighbors().filter(cell => seen.has(cell)) else continue
+    behind = door.moved(door.x - front.x, door.y - front.y)
+    if behind.neighbors().count(cell => seen.has(cell)) > 1 { continue }
+    var other = copy dungeon
+    other.paint(behind, if dungeon.at(behind) == :rock { :floor } else { :rock })
+    expect players_map(other, party) == players_map(dungeon, party)
+  }
+}
