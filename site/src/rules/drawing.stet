@@ -6,6 +6,7 @@ import ./outlook { is_sealed, seeming_tile, seems_solid }
 import ./party { Party, has_seen_nothing_outside }
 import ./secrets { disguise }
 import ./sheet { Cell, share_a_side }
+import ./sight { is_clear }
 import ./tiles { Tile }
 
 part lemmas/drawing
@@ -211,11 +212,38 @@ spec fn covers(ground: [Square], cell: Cell) -> Bool {
 // Whether it has a wall on just those sides where the players think that there's rock.
 spec fn Square.has_seeming_walls(self, dungeon: Dungeon, found: Set<Cell>) -> Bool {
   every wall: Wall {
-    @walls.has(wall)
-      == (wall.open == @cell
-        and share_a_side(@cell, wall.rock)
-        and seems_solid(dungeon, found, wall.rock))
+    @walls.has(wall) == is_seeming_wall(dungeon, found, @cell, wall)
   }
+}
+
+spec fn is_seeming_wall(dungeon: Dungeon, found: Set<Cell>, cell: Cell, wall: Wall) -> Bool {
+  wall.open == cell and share_a_side(cell, wall.rock) and seems_solid(dungeon, found, wall.rock)
+}
+
+// Whether it's the wall of a shut door, opposite ground that the party has seen. An open doorway
+// counts as that ground if the party has seen no other beside the door.
+spec fn is_behind_shut_door(dungeon: Dungeon, party: Party, wall: Wall) -> Bool {
+  door = wall.open
+  has_ground = any cell: Cell {
+    share_a_side(door, cell) and is_seen_ground(dungeon, party, cell)
+  }
+
+  dungeon.at(door).is_door() and not party.trodden.has(door) and any front: Cell {
+    front.x + wall.rock.x == 2 * door.x
+      and front.y + wall.rock.y == 2 * door.y
+      and (is_seen_ground(dungeon, party, front)
+        or (not has_ground and is_seen_doorway(dungeon, party, front)))
+  }
+}
+
+spec fn is_seen_ground(dungeon: Dungeon, party: Party, cell: Cell) -> Bool {
+  party.has_seen(dungeon, cell) and is_clear(dungeon.at(cell))
+}
+
+spec fn is_seen_doorway(dungeon: Dungeon, party: Party, cell: Cell) -> Bool {
+  party.has_seen(dungeon, cell)
+    and seeming_tile(dungeon, party.found, cell).is_door()
+    and party.trodden.has(cell)
 }
 
 fn seen_squares(dungeon: Dungeon, party: Party) -> List<Square> {
@@ -225,13 +253,35 @@ fn seen_squares(dungeon: Dungeon, party: Party) -> List<Square> {
   }
 
   claim every square in result {
-    square.tile == seeming_tile(dungeon, party.found, square.cell)
-      and square.has_seeming_walls(dungeon, party.found)
+    square.tile == seeming_tile(dungeon, party.found, square.cell) and every wall: Wall {
+      square.walls.has(wall)
+        == (is_seeming_wall(dungeon, party.found, square.cell, wall)
+          and not is_behind_shut_door(dungeon, party, wall))
+    }
   }
 
   disguised = disguise(dungeon, party.found)
   proof disguise_keeps_the_view(dungeon, disguised, party)
-  squares(disguised, open_cells(disguised, party.seen(disguised)))
+  seen = party.seen(disguised)
+  squares(disguised, open_cells(disguised, seen))
+    .map(square => square.without_back_walls(disguised, seen, party.trodden))
+}
+
+// A shut door hides what's behind it, or the players could tell a false one.
+fn Square.without_back_walls(
+  self,
+  dungeon: Dungeon,
+  seen: Set<Cell>,
+  trodden: Set<Cell>,
+) -> Square {
+  if not @tile.is_door() or trodden.has(@cell) { return self }
+  beside = @cell.neighbors().filter(cell => seen.has(cell))
+  ground = beside.filter(cell => is_clear(dungeon.at(cell)))
+  doorways = beside.filter(cell => dungeon.at(cell).is_door() and trodden.has(cell))
+
+  // Ground comes first, since the open half of a double door isn't in front of the other half.
+  fronts = if ground.is_empty() { doorways } else { ground }
+  Square { ..self, walls: @walls.filter(wall => not fronts.has(wall.opposite())) }
 }
 
 // Take any dungeon, and a plain one that has rock where its undiscovered secret doors are, and

@@ -41,6 +41,7 @@ test "the players' map inks each square that was seen, with its walls and symbol
       (1, 0, "M{x + 40} {y}v40"),
     ]
     for (across, down, side) in sides {
+      if is_seen_from(dungeon, party, cell, cell.moved(-across, -down)) { continue }
       if expected_tile(dungeon, party, cell.moved(across, down)) == :rock { walls.add(side) }
     }
   }
@@ -49,6 +50,15 @@ test "the players' map inks each square that was seen, with its walls and symbol
   expect [map.ground, map.water, map.deep_water, map.walls].map(path => pieces(path))
     == [ground, water, deep_water, walls].map(path => pieces(path))
   expect map.marks.map(mark => (mark.cell, mark.tile.noun())) == symbols
+}
+
+// Whether it's a shut door, and the party has seen ground at `front`, or failing any, a doorway.
+fn is_seen_from(dungeon: Dungeon, party: Party, door: Cell, front: Cell) -> Bool {
+  if not dungeon.at(door).is_door() or party.trodden.has(door) { return false }
+  known = party.seen(dungeon).keys().filter(cell => cell.distance(door) == 1)
+  if not known.has(front) { return false }
+  if not dungeon.at(front).is_door() { return true }
+  party.trodden.has(front) and known.all(cell => dungeon.at(cell).is_door())
 }
 
 fn expected_tile(dungeon: Dungeon, party: Party, cell: Cell) -> Tile {
@@ -135,5 +145,22 @@ test "what's behind a shut door that's been seen from one side isn't on the play
     var other = copy dungeon
     other.paint(behind, if dungeon.at(behind) == :rock { :floor } else { :rock })
     expect players_map(other, party) == players_map(dungeon, party)
+  }
+}
+
+test "a false door that's just past an open one isn't given away either" {
+  var party = Party {}
+  expect party.step(drawn("<++"), at("A2"))
+  expect players_map(drawn("<++"), party) == players_map(drawn("<++."), party)
+}
+
+test "a double door keeps the walls at its sides, shut or half open" {
+  dungeon = drawn("<+.\n.+.")
+  var party = Party {}
+  for label in ["B1", "B2"] {
+    expect party.step(dungeon, at(label))
+    map = players_map(dungeon, party)
+    expect map.walls.contains("M40 0h40") and map.walls.contains("M40 80h40")
+    expect map.marks.count(mark => mark.is_turned) == 2
   }
 }

@@ -10,6 +10,9 @@ pub const unit = 40
 // A wall is the side that an open cell shares with rock.
 pub data Wall { open: Cell, rock: Cell }
 
+// The cell on the other side of the open one.
+pub fn Wall.opposite(self) -> Cell { @open.moved(@open.x - @rock.x, @open.y - @rock.y) }
+
 pub fn walls_around(dungeon: Dungeon, open: Cell) -> List<Wall> {
   claim every wall: Wall {
     result.has(wall)

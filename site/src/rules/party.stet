@@ -233,7 +233,7 @@ pub fn Party.change_lamp(edit self, dungeon: Dungeon, lamp: Lamp) {
   if @marker is not none { @remembered = @seen(dungeon) }
 }
 
-// A secret door in a wall that the party has seen goes on its map at once, in place of that wall.
+// A secret door beside a square that the party has seen goes on its map at once.
 pub fn Party.discover(edit self, dungeon: Dungeon, cell: Cell) {
   spec is_in_known_wall = dungeon.at(cell) == :secret_door and any other: Cell {
     share_a_side(cell, other)
