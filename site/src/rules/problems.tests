@@ -73,3 +73,16 @@ test "stairs down are no way in, and so don't hide a key that's behind its own d
   expect said("<.#.g\n..G.<") == []
   expect said(">.\n..")[0].starts_with("There's no way in.")
 }
+
+test "part of a room, treasure and stairs down that are out of reach get warnings" {
+  expect find(Survey(drawn("<.==..\n..==.$"))).map(problem => (problem.severity, problem.text)) == [
+    (Severity.warning, "Part of room 1 can't be reached."),
+    (Severity.warning, "The treasure at B6 can't be reached."),
+  ]
+  expect said("<.#>\n..") == ["The stairs down at A4 can't be reached."]
+}
+
+test "there are no such warnings in a room that's reported whole, or without an entrance" {
+  expect said("<.#$.\n..#.>") == ["Room 2 can't be reached."]
+  expect said("$#>") == ["There's no way in. Paint an entrance."]
+}

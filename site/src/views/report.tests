@@ -42,3 +42,11 @@ test "pressing a problem shows where it is" {
   tab.click("The ruby door at A7 has no key.")
   expect cells_of(tab, ".chosen") == "A7"
 }
+
+test "pressing a warning about something out of reach shows where it is" {
+  tab = open_with("<=.#$\n.=.")
+  tab.click("The treasure at A5 can't be reached.")
+  expect cells_of(tab, ".chosen") == "A5"
+  tab.click("Part of room 1 can't be reached.")
+  expect tab.attribute("Notes for room 1", "aria-expanded") == "true"
+}
