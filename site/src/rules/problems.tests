@@ -1,4 +1,6 @@
-import ./helpers { drawn }
+import ./helpers { a_bit_of_everything, drawn, scattered }
+import ./reach { explore }
+import ./rooms
 
 fn said(text: Str) -> List<Text> { find(Survey(drawn(text))).map(problem => problem.text) }
 
@@ -85,4 +87,31 @@ test "part of a room, treasure and stairs down that are out of reach get warning
 test "there are no such warnings in a room that's reported whole, or without an entrance" {
   expect said("<.#$.\n..#.>") == ["Room 2 can't be reached."]
   expect said("$#>") == ["There's no way in. Paint an entrance."]
+}
+
+test "just what's out of reach is warned of, once, and at a place that's out of reach" (seed: Int) {
+  dungeon = scattered(seed, 7, a_bit_of_everything + List.filled(12, tiles.Tile.deep_water))
+  (reached, all_rooms) = (explore(dungeon), rooms.find(dungeon))
+  var expected = Map<Text, List<Cell>>()
+  for cell in sheet.cells() {
+    tile = dungeon.at(cell)
+    if reached.route.is_empty() or reached.has(cell) or tile is :rock | :deep_water { continue }
+    if all_rooms.first_where(room => room.cells.has(cell)) is some(room) {
+      if not room.body.any(other => reached.has(other)) { continue }
+      expected.get_or_insert("Part of room {room.number} can't be reached.", []).push(cell)
+    }
+
+    if tile is :treasure(_) {
+      expected["The treasure at {cell.label()} can't be reached."] = [cell]
+    }
+
+    if tile is :stairs_down {
+      expected["The stairs down at {cell.label()} can't be reached."] = [cell]
+    }
+  }
+
+  warnings = find(Survey(dungeon))
+    .filter(problem => problem.severity == :warning and not problem.text.contains(" key "))
+  expect warnings.map(warning => warning.text).sorted() == expected.keys().sorted()
+  expect warnings.all(warning => warning.cell is some(cell) and expected[warning.text].has(cell))
 }
