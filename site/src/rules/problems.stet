@@ -1,5 +1,6 @@
 // What's wrong with a dungeon, in words.
 import ./keys { Cause }
+import ./rooms { Room }
 import ./sheet { Cell }
 import ./survey { Survey }
 import ./tiles { Lock }
@@ -20,6 +21,7 @@ pub fn find(survey: Survey) -> List<Problem> {
     + Lock.all.filter_map(lock => missing_key(survey, lock))
     + unreached_rooms(survey)
     + Lock.all.filter_map(lock => doubtful_key(survey, lock))
+    + out_of_reach(survey)
 }
 
 fn missing_entrance(survey: Survey) -> List<Problem> {
@@ -67,6 +69,39 @@ fn doubtful_key(survey: Survey, lock: Lock) -> Problem? {
   }
 
   Problem { severity: :warning, cell, text: "{key_name(survey, lock, cell)} {doubt}." }
+}
+
+// A room that's reported whole needs no more said of it, and nor does a dungeon with no way in.
+fn out_of_reach(survey: Survey) -> List<Problem> {
+  if survey.reach.route.is_empty() { return [] }
+  var parts = List<Problem>(), reported = Set<Cell>()
+  for room in survey.rooms {
+    if survey.stage_of(room) is none {
+      reported.add_all(room.cells)
+    } else if unreached_part(survey, room) is some(problem) {
+      parts.push(problem)
+    }
+  }
+
+  parts + sheet.cells()
+    .filter(cell => not reported.has(cell))
+    .filter_map(cell => unreached_goal(survey, cell))
+}
+
+fn unreached_part(survey: Survey, room: Room) -> Problem? {
+  cell = try room.cells.keys()
+    .first_where(it => survey.dungeon.at(it).is_walkable() and not survey.reach.has(it))
+  Problem { severity: :warning, cell, text: "Part of room {room.number} can't be reached." }
+}
+
+fn unreached_goal(survey: Survey, cell: Cell) -> Problem? {
+  tile = survey.dungeon.at(cell)
+  if tile is not :treasure(_) | :stairs_down or survey.reach.has(cell) { return none }
+  Problem {
+    severity: :warning,
+    cell,
+    text: "The {tile.noun()} at {cell.label()} can't be reached.",
+  }
 }
 
 fn key_name(survey: Survey, lock: Lock, cell: Cell) -> Text {
