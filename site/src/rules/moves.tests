@@ -23,3 +23,18 @@ test "a search beside a secret door that has been found already turns up nothing
   var party = Party { found: Set.of([at("A2")]) }
   expect search(edit party, drawn("<S")) == "The search turns up nothing."
 }
+
+test "a tap goes round a trap that has been found, if there's a way round" {
+  (text, searches, way, news) = each(
+    ("<^.\n.g.", true, "B1 B2 B3 A3", "Picked up the gold key."),
+    ("<^.\n.g.", false, "A2 A3", "Sprang a trap!"),
+    ("<^.", true, "A2 A3", ""),
+  )
+  dungeon = drawn(text)
+  var party = Party {}
+  if searches { party.search(dungeon) }
+  before = copy party
+  expect tap(edit party, dungeon, at("A3")) is none
+  expect party.trodden.map(cell => cell.label()).join(" ") == way
+  expect travel.news(dungeon, before, party).join(" ") == news
+}
