@@ -18,7 +18,8 @@ pub fn walk_toward(edit party: Party, dungeon: Dungeon, target: Cell) {
   }
 }
 
-// Follows a tap. The party takes the shortest way through what it has seen, if there is one.
+// Follows a tap. The party takes the shortest way through what it has seen, if there is one. It
+// goes round the traps that it has found, if it can avoid them all.
 pub fn walk_known_way(edit party: Party, dungeon: Dungeon, target: Cell) {
   claim party.has_only_walked(old party, dungeon)
 
@@ -26,7 +27,10 @@ pub fn walk_known_way(edit party: Party, dungeon: Dungeon, target: Cell) {
   if not (seen.has(target) and party.can_enter(dungeon, target)) { return }
 
   // A flood lists cells nearest first, so a cell's earliest neighbor is on a shortest way back.
-  ways = sheet.flood([target], cell => seen.has(cell) and is_open(party, dungeon, cell))
+  known = sheet.flood([target], cell => seen.has(cell) and is_open(party, dungeon, cell))
+  safe = sheet.flood([target], cell => known.has(cell) and not is_found_trap(party, dungeon, cell))
+  start = party.place(dungeon) else return
+  ways = if start.neighbors().any(cell => safe.has(cell)) { safe } else { known }
   while party.place(dungeon) is some(place) and place != target {
     invariant party.has_only_walked(old party, dungeon)
 
@@ -37,6 +41,10 @@ pub fn walk_known_way(edit party: Party, dungeon: Dungeon, target: Cell) {
 
 fn is_open(party: Party, dungeon: Dungeon, cell: Cell) -> Bool {
   party.can_enter(dungeon, cell) and (not dungeon.at(cell).is_door() or party.trodden.has(cell))
+}
+
+fn is_found_trap(party: Party, dungeon: Dungeon, cell: Cell) -> Bool {
+  dungeon.at(cell) is :trap(_) and party.found.has(cell)
 }
 
 // What the party has picked up, unlocked and found between two moments.
