@@ -1,4 +1,5 @@
 import test_tabs { BrowserTab, css, open_tab, wait }
+import ../steps { open_with }
 
 with test_tabs
 
@@ -23,4 +24,33 @@ test "zoomed in, the map follows the keyboard's cursor to the edge of the sheet"
   for _ in 0..40 { tab.press("right") }
   expect tab.texts(css(".place")) == ["N36"] and is_in_sight(tab, ".cursor")
   expect tab.bounding_box(css("#map")).width.round() == width
+}
+
+// A sheet that's all floor, with an entrance at N19.
+fn open_hall() -> BrowserTab {
+  row = ".".repeat(36) + "\n"
+  open_with("{row.repeat(13)}{row[..18]}<{row[19..]}{row.repeat(12)}")
+}
+
+test "whatever the keys move is in sight after each press, in any direction and on any screen" {
+  set_time_limit(120s)
+  (screen, mover, keys, width, height) = each(
+    ("Draw", ".cursor", "up left down right", 1500, 600),
+    ("Play", ".party .token", "down right up left", 390, 800),
+    ("Play", ".party .token", "w d s a", 900, 1000),
+  )
+  tab = open_hall()
+  tab.resize(width, height)
+  tab.click(screen)
+  zoom_in(tab)
+  zoomed_width = tab.bounding_box(css("#map")).width.round()
+  for key in keys.words() {
+    for _ in 0..13 {
+      tab.press(key)
+      expect is_in_sight(tab, mover)
+    }
+  }
+
+  expect tab.texts(css(".place")) == ["N19"]
+  expect tab.bounding_box(css("#map")).width.round() == zoomed_width
 }
