@@ -9,6 +9,9 @@ import ./session
 // News is kept with the party that it's about, so that it goes away after an Undo.
 var latest: (Party, Text)? = none
 
+// How many times a key has been pressed to move the party.
+pub var steps_tried = 0
+
 pub live news: Text? = if @latest is some((party, text)) and party == session.party {
   text
 } else {
@@ -25,6 +28,7 @@ pub fn drag_to(target: Cell) {
 
 pub fn step(across: Int, down: Int) {
   place = session.party.place(session.dungeon) else return
+  @steps_tried += 1
   session.begin_drag()
   drag_to(place.moved(across, down))
   session.end_step()

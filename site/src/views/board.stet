@@ -1,5 +1,6 @@
 // The map on the table. It can be zoomed, and it turns the pointer's events into cells.
-import extra/zoomable { Zoomable }
+import page
+import extra/zoomable { Zoom, Zoomable }
 import ../rules/sheet { Cell, columns, rows }
 import ./paper
 
@@ -17,9 +18,13 @@ fn Grip.covers(self, cell: Cell) -> Bool {
   }
 }
 
+// Each time that `key_presses` changes, the paper moves as far as it takes to show `followed`. It
+// doesn't follow the pointer, which would have the paper slide away under it.
 pub view Board(
   grip: Grip,
   children: view(),
+  followed: Cell? = none,
+  key_presses: Int = 0,
   on.grab: Press,
   on.pull: Cell,
   on.release,
@@ -32,6 +37,15 @@ pub view Board(
   var dragging_pointer: Int? = none
   var tap_start: (F64, F64, Cell)? = none
   var last_cell: Cell? = none
+  var zoom = Zoom()
+
+  task follow {
+    restart on key_presses
+
+    if @zoom.scale > 1.0 and followed is some(cell) and page.rect(".board") is some(frame) {
+      @zoom = showing(@zoom, cell, frame)
+    }
+  }
 
   fn press(event: PointerEvent) {
     // A second finger is neither a stroke nor a tap.
@@ -74,7 +88,7 @@ pub view Board(
 
   // Zoomable captures a pointer that may pan, so only an element outside it hears every one lift.
   <div class="board" on.pointerup={lift(event)} on.pointercancel={interrupt()}>
-    <Zoomable label="Zoom and pan" fills={true} wheel_zooms={true} most={5.0}>
+    <Zoomable label="Zoom and pan" fills={true} wheel_zooms={true} most={5.0} zoom={edit @zoom}>
       <svg
         id="map"
         viewBox={paper.view_box}
@@ -105,9 +119,13 @@ pub view Board(
 const tap_slack = 8.0
 
 // The picture keeps its shape, and is centered in an element that may be wider or taller than it.
+fn cell_size(width: F64, height: F64) -> F64 {
+  min(width / F64(columns + 2), height / F64(rows + 2))
+}
+
 // Beyond the sheet, this gives the nearest cell of the margin.
 fn cell_under(event: PointerEvent) -> Cell {
-  cell_pixels = min(event.width / F64(columns + 2), event.height / F64(rows + 2))
+  cell_pixels = cell_size(event.width, event.height)
   Cell {
     x: index_at((event.x - event.width / 2.0) / cell_pixels, columns),
     y: index_at((event.y - event.height / 2.0) / cell_pixels, rows),
@@ -116,4 +134,21 @@ fn cell_under(event: PointerEvent) -> Cell {
 
 fn index_at(cells_from_middle: F64, count: Int) -> Int {
   (cells_from_middle + F64(count) / 2.0).floor().to_int_clamped(-1, count)
+}
+
+// The nearest view at the same scale that has the cell in the frame, with the eight around it.
+fn showing(zoom: Zoom, cell: Cell, frame: page.Rect) -> Zoom {
+  cell_pixels = cell_size(frame.width, frame.height)
+  Zoom(
+    scale: zoom.scale,
+    x: nearest_middle(zoom.x, zoom.scale, cell.x, columns, cell_pixels / frame.width),
+    y: nearest_middle(zoom.y, zoom.scale, cell.y, rows, cell_pixels / frame.height),
+  )
+}
+
+// `middle` and `cell_share` are shares of the element's width or height.
+fn nearest_middle(middle: F64, scale: F64, index: Int, count: Int, cell_share: F64) -> F64 {
+  place = 0.5 + (F64(index) + 0.5 - F64(count) / 2.0) * cell_share
+  leeway = 0.5 / scale - 1.5 * cell_share
+  middle.clamp(place - leeway, place + leeway)
 }

@@ -1,5 +1,5 @@
 import test_tabs { BrowserTab, css, open_tab, wait }
-import ../steps { open_with }
+import ../steps { cells_of, drag, open_with, point }
 
 with test_tabs
 
@@ -34,10 +34,10 @@ fn open_hall() -> BrowserTab {
 
 test "whatever the keys move is in sight after each press, in any direction and on any screen" {
   set_time_limit(120s)
-  (screen, mover, keys, width, height) = each(
-    ("Draw", ".cursor", "up left down right", 1500, 600),
-    ("Play", ".party .token", "down right up left", 390, 800),
-    ("Play", ".party .token", "w d s a", 900, 1000),
+  (screen, mover, keys, end, width, height) = each(
+    ("Draw", ".cursor", "up left down right", "N19", 1500, 600),
+    ("Play", ".party .token", "down right up left", "M19", 390, 800),
+    ("Play", ".party .token", "w d s a", "N19", 900, 1000),
   )
   tab = open_hall()
   tab.resize(width, height)
@@ -51,6 +51,33 @@ test "whatever the keys move is in sight after each press, in any direction and 
     }
   }
 
-  expect tab.texts(css(".place")) == ["N19"]
+  expect tab.texts(css(".place")) == [end]
   expect tab.bounding_box(css("#map")).width.round() == zoomed_width
+}
+
+test "a mouse that rests on the map doesn't take the cursor back when the map moves under it" {
+  set_time_limit(120s)
+  tab = open_with("")
+  tab.click("Floor")
+  zoom_in(tab)
+  point(tab, "N22")
+  tab.press("space")
+  for _ in 0..4 {
+    tab.press("right")
+    wait(1s)
+  }
+
+  expect tab.texts(css(".place")) == ["N26"] and is_in_sight(tab, ".cursor")
+  expect cells_of(tab, "#map .ground") == "N22 N23 N24 N25 N26"
+}
+
+test "the map stays still for the pointer, and for a step that's well in sight" {
+  set_time_limit(120s)
+  tab = open_hall()
+  tab.click(each("Draw", "Play"))
+  zoom_in(tab)
+  before = tab.bounding_box(css("#map"))
+  tab.press("right")
+  drag(tab, "N20 N23")
+  expect tab.texts(css(".place")) == ["N23"] and tab.bounding_box(css("#map")) == before
 }

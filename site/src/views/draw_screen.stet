@@ -37,6 +37,7 @@ pub view DrawScreen() {
 
 view Easel(chosen: List<Cell>, on.choose: Cell?) {
   var cursor: Cell? = none
+  var key_presses = 0
   live ink = drawing.full_map(session.dungeon, Party {})
   live stranded = keys.stranded(session.findings.dungeon)
 
@@ -46,6 +47,7 @@ view Easel(chosen: List<Cell>, on.choose: Cell?) {
   }
 
   fn move_cursor(across: Int, down: Int) {
+    @key_presses += 1
     next = (@cursor else Cell { x: sheet.columns / 2, y: sheet.rows / 2 }).moved(across, down)
     if not next.is_on_sheet() { return }
     @cursor = next
@@ -64,6 +66,8 @@ view Easel(chosen: List<Cell>, on.choose: Cell?) {
       aria-label="Map"
       style.cursor={if painting.tool == :select { "grab" } else { "crosshair" }}
       grip={if painting.tool == :select { :nowhere } else { :anywhere }}
+      followed={@cursor}
+      key_presses={@key_presses}
       on.grab={begin(value)}
       on.pull={painting.extend(value)}
       on.release={painting.finish()}

@@ -43,6 +43,8 @@ view TableTop(shows_secrets: Bool) {
     <Board
       aria-label="Map"
       grip={if @scene.marker is some(cell) { :near(cell) } else { :nowhere }}
+      followed={@scene.marker}
+      key_presses={playing.steps_tried}
       on.grab={session.begin_drag()}
       on.pull={playing.drag_to(value)}
       on.release={session.end_step()}
