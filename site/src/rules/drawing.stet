@@ -228,12 +228,14 @@ spec fn is_behind_shut_door(dungeon: Dungeon, party: Party, wall: Wall) -> Bool 
     share_a_side(door, cell) and is_seen_ground(dungeon, party, cell)
   }
 
-  dungeon.at(door).is_door() and not party.trodden.has(door) and any front: Cell {
-    front.x + wall.rock.x == 2 * door.x
-      and front.y + wall.rock.y == 2 * door.y
-      and (is_seen_ground(dungeon, party, front)
-        or (not has_ground and is_seen_doorway(dungeon, party, front)))
-  }
+  seeming_tile(dungeon, party.found, door).is_door()
+    and not party.trodden.has(door)
+    and any front: Cell {
+      front.x + wall.rock.x == 2 * door.x
+        and front.y + wall.rock.y == 2 * door.y
+        and (is_seen_ground(dungeon, party, front)
+          or (not has_ground and is_seen_doorway(dungeon, party, front)))
+    }
 }
 
 spec fn is_seen_ground(dungeon: Dungeon, party: Party, cell: Cell) -> Bool {
@@ -263,25 +265,49 @@ fn seen_squares(dungeon: Dungeon, party: Party) -> List<Square> {
   disguised = disguise(dungeon, party.found)
   proof disguise_keeps_the_view(dungeon, disguised, party)
   seen = party.seen(disguised)
-  squares(disguised, open_cells(disguised, seen))
-    .map(square => square.without_back_walls(disguised, seen, party.trodden))
+  prove every wall: Wall {
+    is_back_wall(disguised, seen, party.trodden, wall) == is_behind_shut_door(dungeon, party, wall)
+  } by {
+    disguise_keeps_back_walls(dungeon, disguised, party, seen, wall)
+  }
+
+  without_back_walls(
+    squares(disguised, open_cells(disguised, seen)),
+    disguised,
+    seen,
+    party.trodden,
+  )
 }
 
-// A shut door hides what's behind it, or the players could tell a false one.
-fn Square.without_back_walls(
-  self,
+fn without_back_walls(
+  ground: [Square],
   dungeon: Dungeon,
   seen: Set<Cell>,
   trodden: Set<Cell>,
-) -> Square {
-  if not @tile.is_door() or trodden.has(@cell) { return self }
-  beside = @cell.neighbors().filter(cell => seen.has(cell))
-  ground = beside.filter(cell => is_clear(dungeon.at(cell)))
-  doorways = beside.filter(cell => dungeon.at(cell).is_door() and trodden.has(cell))
+) -> List<Square> {
+  claim result.size == ground.size
+  claim every i, square in result {
+    square.cell == ground[i].cell and square.tile == ground[i].tile and every wall: Wall {
+      square.walls.has(wall)
+        == (ground[i].walls.has(wall) and not is_back_wall(dungeon, seen, trodden, wall))
+    }
+  }
+
+  ground.map(square => Square {
+    ..square,
+    walls: square.walls.filter(wall => not is_back_wall(dungeon, seen, trodden, wall)),
+  })
+}
+
+// A shut door hides the wall behind it, or the players could tell a false one.
+fn is_back_wall(dungeon: Dungeon, seen: Set<Cell>, trodden: Set<Cell>, wall: Wall) -> Bool {
+  (door, front) = (wall.open, wall.opposite())
+  if not dungeon.at(door).is_door() or trodden.has(door) or not seen.has(front) { return false }
+  if is_clear(dungeon.at(front)) { return true }
 
   // Ground comes first, since the open half of a double door isn't in front of the other half.
-  fronts = if ground.is_empty() { doorways } else { ground }
-  Square { ..self, walls: @walls.filter(wall => not fronts.has(wall.opposite())) }
+  has_ground = door.neighbors().any(cell => seen.has(cell) and is_clear(dungeon.at(cell)))
+  not has_ground and dungeon.at(front).is_door() and trodden.has(front)
 }
 
 // Take any dungeon, and a plain one that has rock where its undiscovered secret doors are, and

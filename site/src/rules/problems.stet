@@ -16,12 +16,17 @@ pub fn find(survey: Survey) -> List<Problem> {
     any problem in result { problem.cell == cell and problem.severity == :error }
   }
 
+  claim every cell in unreached_goals(survey) {
+    any problem in result { problem.cell == cell and problem.severity == :warning }
+  }
+
   missing_entrance(survey)
     + keys.stranded(survey.dungeon).map(cell => stranded_key(survey, cell))
     + Lock.all.filter_map(lock => missing_key(survey, lock))
     + unreached_rooms(survey)
     + Lock.all.filter_map(lock => doubtful_key(survey, lock))
-    + out_of_reach(survey)
+    + survey.rooms.filter_map(room => unreached_part(survey, room))
+    + unreached_goals(survey).map(cell => unreached_goal(survey, cell))
 }
 
 fn missing_entrance(survey: Survey) -> List<Problem> {
@@ -71,37 +76,38 @@ fn doubtful_key(survey: Survey, lock: Lock) -> Problem? {
   Problem { severity: :warning, cell, text: "{key_name(survey, lock, cell)} {doubt}." }
 }
 
-// A room that's reported whole needs no more said of it, and nor does a dungeon with no way in.
-fn out_of_reach(survey: Survey) -> List<Problem> {
-  if survey.reach.route.is_empty() { return [] }
-  var parts = List<Problem>(), reported = Set<Cell>()
-  for room in survey.rooms {
-    if survey.stage_of(room) is none {
-      reported.add_all(room.cells)
-    } else if unreached_part(survey, room) is some(problem) {
-      parts.push(problem)
-    }
-  }
-
-  parts + sheet.cells()
-    .filter(cell => not reported.has(cell))
-    .filter_map(cell => unreached_goal(survey, cell))
-}
-
 fn unreached_part(survey: Survey, room: Room) -> Problem? {
+  if survey.stage_of(room) is none { return none }
   cell = try room.cells.keys()
     .first_where(it => survey.dungeon.at(it).is_walkable() and not survey.reach.has(it))
   Problem { severity: :warning, cell, text: "Part of room {room.number} can't be reached." }
 }
 
-fn unreached_goal(survey: Survey, cell: Cell) -> Problem? {
-  tile = survey.dungeon.at(cell)
-  if tile is not :treasure(_) | :stairs_down or survey.reach.has(cell) { return none }
-  Problem {
-    severity: :warning,
-    cell,
-    text: "The {tile.noun()} at {cell.label()} can't be reached.",
+// The treasure and stairs down to warn of. A room that's reported whole needs no more said of it,
+// and nor does a dungeon with no way in.
+pub fn unreached_goals(survey: Survey) -> List<Cell> {
+  claim every cell: Cell {
+    result.has(cell)
+      == (survey.dungeon.at(cell) is :treasure(_) | :stairs_down
+        and not survey.reach.route.is_empty()
+        and not survey.reach.has(cell)
+        and every room in survey.rooms {
+          if room.cells.has(cell) { survey.stage_of(room) is not none }
+        })
   }
+
+  if survey.reach.route.is_empty() { return [] }
+  reported = survey.rooms.filter(room => survey.stage_of(room) is none)
+  sheet.cells()
+    .filter(cell => survey.dungeon.at(cell) is :treasure(_) | :stairs_down)
+    .filter(cell => not survey.reach.has(cell) and not reported.any(room => room.cells.has(cell)))
+}
+
+fn unreached_goal(survey: Survey, cell: Cell) -> Problem {
+  claim result.cell == cell and result.severity == :warning
+
+  text = "The {survey.dungeon.at(cell).noun()} at {cell.label()} can't be reached."
+  Problem { severity: :warning, cell, text }
 }
 
 fn key_name(survey: Survey, lock: Lock, cell: Cell) -> Text {

@@ -19,3 +19,23 @@ proof fn disguise_keeps_the_view(dungeon: Dungeon, disguised: Dungeon, party: Pa
     prove every cell: Cell { a.is_lit(cell) == b.is_lit(cell) }
   }
 }
+
+proof fn disguise_keeps_back_walls(
+  dungeon: Dungeon,
+  disguised: Dungeon,
+  party: Party,
+  seen: Set<Cell>,
+  wall: Wall,
+) {
+  require every cell: Cell {
+    disguised.at(cell) == seeming_tile(dungeon, party.found, cell)
+  }
+
+  require every cell: Cell { seen.has(cell) == party.has_seen(dungeon, cell) }
+  claim is_back_wall(disguised, seen, party.trodden, wall)
+    == is_behind_shut_door(dungeon, party, wall)
+
+  prove every cell: Cell {
+    is_seen_ground(dungeon, party, cell) == (seen.has(cell) and is_clear(disguised.at(cell)))
+  }
+}
