@@ -34,8 +34,4 @@ proof fn disguise_keeps_back_walls(
   require every cell: Cell { seen.has(cell) == party.has_seen(dungeon, cell) }
   claim is_back_wall(disguised, seen, party.trodden, wall)
     == is_behind_shut_door(dungeon, party, wall)
-
-  prove every cell: Cell {
-    is_seen_ground(dungeon, party, cell) == (seen.has(cell) and is_clear(disguised.at(cell)))
-  }
 }
