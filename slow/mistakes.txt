@@ -188,3 +188,21 @@ views/printouts.stet
 - { <p class="problem">{problem.text}</p> }
 + { if index == 0 { <p class="problem">{problem.text}</p> } }
 test views/print_screen.tests
+
+The check starts from stairs down
+rules/reach.stet
+- entrances = dungeon.find(:entrance)
++ entrances = dungeon.find(:entrance) + dungeon.find(:stairs_down)
+prove rules/reach.stet explore
+
+A key that's moved takes its water with it
+rules/adventure.stet
+- @dungeon.at(cell).emptied()
++ :floor
+test rules/adventure.tests
+
+A thing in water has no ripple
+rules/drawing.stet
+- square.cell, square.tile.emptied()
++ square.cell, square.tile
+test rules/drawing.tests

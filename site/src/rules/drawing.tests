@@ -113,6 +113,11 @@ fn wander(dungeon: Dungeon, turns: [u8]) -> Party {
   party
 }
 
+test "a thing in water is drawn over the same water, with its ripple" {
+  expect Drawing { ..full_map(drawn("*%1"), Party {}), marks: [] }
+    == full_map(drawn("~~~"), Party {})
+}
+
 test "the legend has a thing once, in water or out of it, and has its water" {
   expect full_map(drawn("^*$%g1"), Party {}).legend().map(tile => tile.noun())
     == ["trap", "treasure", "water", "gold key"]
