@@ -149,6 +149,9 @@ test "what's behind a shut door that's been seen from one side isn't on the play
     if behind.neighbors().count(cell => seen.has(cell)) > 1 { continue }
     var other = copy dungeon
     other.paint(behind, if dungeon.at(behind) == :rock { :floor } else { :rock })
+
+    // The lamp may reach that square by a line that misses the door.
+    if not party.seen(other).same_as(seen) { continue }
     expect players_map(other, party) == players_map(dungeon, party)
   }
 }

@@ -150,5 +150,8 @@ test "a thing in water is checked, found, sprung and picked up like one on floor
   for _ in 0..12 {
     event = random_event(dry, dice.below(1 << 30))
     expect play(edit wet, event) == play(edit dry, event) and wet.party == dry.party
+
+    // A key that's moved leaves water in one and floor in the other, so they're made twins again.
+    wet.dungeon = dry.dungeon.repainted((_, tile) => tile.painted_on(:water))
   }
 }
