@@ -30,4 +30,5 @@ pub const a_bit_of_everything: List<Tile> = List.filled(14, Tile.floor) + [
   :rock, :rock, :rock, :rock, :water, :deep_water, :door, :secret_door, :trap(:dry),
   :treasure(:dry), :entrance, :stairs_down, :locked_door(:gold), :locked_door(:ruby),
   :key(:gold, :dry), :key(:ruby, :dry), :trap(:wet), :treasure(:wet), :key(:gold, :wet),
+  :stairs_up,
 ]

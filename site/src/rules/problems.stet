@@ -83,12 +83,12 @@ fn unreached_part(survey: Survey, room: Room) -> Problem? {
   Problem { severity: :warning, cell, text: "Part of room {room.number} can't be reached." }
 }
 
-// The treasure and stairs down to warn of. A room that's reported whole needs no more said of it,
+// The treasure and stairs to warn of. A room that's reported whole needs no more said of it,
 // and nor does a dungeon with no way in.
 pub fn unreached_goals(survey: Survey) -> List<Cell> {
   claim every cell: Cell {
     result.has(cell)
-      == (survey.dungeon.at(cell) is :treasure(_) | :stairs_down
+      == (survey.dungeon.at(cell) is :treasure(_) | :stairs_down | :stairs_up
         and not survey.reach.route.is_empty()
         and not survey.reach.has(cell)
         and every room in survey.rooms {
@@ -99,7 +99,7 @@ pub fn unreached_goals(survey: Survey) -> List<Cell> {
   if survey.reach.route.is_empty() { return [] }
   reported = survey.rooms.filter(room => survey.stage_of(room) is none)
   sheet.cells()
-    .filter(cell => survey.dungeon.at(cell) is :treasure(_) | :stairs_down)
+    .filter(cell => survey.dungeon.at(cell) is :treasure(_) | :stairs_down | :stairs_up)
     .filter(cell => not survey.reach.has(cell) and not reported.any(room => room.cells.has(cell)))
 }
 

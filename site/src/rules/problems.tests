@@ -82,6 +82,7 @@ test "part of a room, treasure and stairs down that are out of reach get warning
     (Severity.warning, "The treasure at B6 can't be reached."),
   ]
   expect said("<.#>\n..") == ["The stairs down at A4 can't be reached."]
+  expect said("<.#U\n..")[0] == "The stairs up at A4 can't be reached."
 }
 
 test "there are no such warnings in a room that's reported whole, or without an entrance" {
@@ -107,6 +108,10 @@ test "just what's out of reach is warned of, once, and at a place that's out of 
 
     if tile is :stairs_down {
       expected["The stairs down at {cell.label()} can't be reached."] = [cell]
+    }
+
+    if tile is :stairs_up {
+      expected["The stairs up at {cell.label()} can't be reached."] = [cell]
     }
   }
 

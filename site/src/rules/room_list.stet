@@ -41,7 +41,7 @@ fn features(survey: Survey, room: Room) -> Text {
 }
 
 fn counted(tile: Tile, count: Int) -> Text {
-  if count == 1 or tile is :deep_water | :stairs_down { return tile.noun() }
+  if count == 1 or tile is :deep_water | :stairs_down | :stairs_up { return tile.noun() }
   "{count} {tile.noun()}s"
 }
 

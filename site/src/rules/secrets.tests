@@ -112,9 +112,11 @@ fn maps_of(world: Adventure) -> List<Drawing> {
   [players_map(dungeon, party), floor_plan(dungeon, party), full_map(dungeon, party)]
 }
 
-test "in the check, in play and on every map, stairs down are floor with a symbol" (seed: Int) {
+test "in the check, in play and on every map, stairs on one level are floor with a symbol" (
+  seed: Int,
+) {
   set_time_limit(120s)
-  stairs = Tile.stairs_down
+  stairs = each(Tile.stairs_down, Tile.stairs_up)
   dungeon = scattered(seed, side, mix + [:entrance] + List.filled(6, stairs))
   var real = Adventure { dungeon }, dice = random.new(seed)
   var plain = copy real
@@ -125,7 +127,11 @@ test "in the check, in play and on every map, stairs down are floor with a symbo
     flood = Event.paint(real.party.place(real.dungeon) else cell, :deep_water)
     other = if dice.chance(0.2) { flood } else { random_event(real, dice.below(1 << 30)) }
     for event in [Event.masters_tap(cell), other] {
-      plain_event = if event is :paint(to, :stairs_down) { Event.paint(to, :floor) } else { event }
+      plain_event = match event {
+        :paint(to, tile) if tile == stairs => Event.paint(to, :floor)
+        else => event
+      }
+
       expect play(edit real, event) == play(edit plain, plain_event)
       expect real.party.place(real.dungeon) == plain.party.place(plain.dungeon)
     }

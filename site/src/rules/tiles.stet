@@ -24,6 +24,7 @@ pub type Tile =
   | key(Lock, Footing)
   | entrance
   | stairs_down
+  | stairs_up
   | trap(Footing)
   | treasure(Footing)
 
@@ -73,6 +74,7 @@ pub fn Tile.noun(self) -> Text {
     :key(lock, _) => "{lock.name} key"
     :entrance => "entrance"
     :stairs_down => "stairs down"
+    :stairs_up => "stairs up"
     :trap(_) => "trap"
     :treasure(_) => "treasure"
   }
@@ -92,6 +94,7 @@ pub fn Tile.symbol(self) -> Text {
     :key(lock, :wet) => lock.digit
     :entrance => "<"
     :stairs_down => ">"
+    :stairs_up => "U"
     :trap(:dry) => "^"
     :trap(:wet) => "*"
     :treasure(:dry) => "$"
@@ -100,7 +103,7 @@ pub fn Tile.symbol(self) -> Text {
 }
 
 const plain_tiles: List<Tile> = [
-  :rock, :floor, :water, :deep_water, :door, :secret_door, :entrance, :stairs_down,
+  :rock, :floor, :water, :deep_water, :door, :secret_door, :entrance, :stairs_down, :stairs_up,
 ]
 
 const things: List<Tile> = Footing.all.flat_map(

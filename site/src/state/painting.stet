@@ -12,7 +12,8 @@ pub table Tool | label: Str    | shortcut: Str | shape: Shape | hint: Str {
   water        | "Water"       | "w"           | :freehand    | "The party can wade through it. Hold Shift for a rectangle."
   deep_water   | "Deep water"  | "q"           | :freehand    | "The party can see across it, but can't cross it."
   entrance     | "Entrance"    | "a"           | :single_cell | "Each one is a way in. The party starts at the topmost."
-  stairs_down  | "Stairs down" | "n"           | :single_cell | "They mark the way to the next level, and aren't a way in."
+  stairs_down  | "Stairs down" | "n"           | :single_cell | "They join stairs up on the same square of the level below."
+  stairs_up    | "Stairs up"   | "u"           | :single_cell | "They join stairs down on the same square of the level above."
   door         | "Door"        | "d"           | :single_cell | "Put it in a wall or a passage. It blocks sight until it's opened."
   secret_door  | "Secret door" | "s"           | :single_cell | "Put it in a wall. To the players it's rock until they find it."
   locked_door  | "Locked door" | "l"           | :single_cell | "It opens only to the key of its color."
@@ -28,6 +29,7 @@ pub table tile_for(tool: Tool, lock: Lock) -> Tile? {
   :deep_water     | _ => :deep_water
   :entrance       | _ => :entrance
   :stairs_down    | _ => :stairs_down
+  :stairs_up      | _ => :stairs_up
   :door           | _ => :door
   :secret_door    | _ => :secret_door
   :locked_door    | _ => :locked_door(lock)

@@ -140,7 +140,7 @@ test "the game master's map shows what the party has seen, opened and taken" {
 
 test "whatever a click does on a square that can't be walked to, a control in the panel does too" {
   set_time_limit(120s)
-  tab = play("<###{each(".", "~", "=", "+", "S", "G", "g", "<", ">", "^", "*", "$")}")
+  tab = play("<###{each(".", "~", "=", "+", "S", "G", "g", "<", ">", "U", "^", "*", "$")}")
   drag(tab, "A5")
   clicked = tab.stored(:local, "adventure")
   tab.click("Start over")

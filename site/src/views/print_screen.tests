@@ -138,3 +138,16 @@ test "each kind of stairs has its own tool, symbol, and name in the legend and t
   expect tab.texts(css(".legend span")) == ["entrance", "stairs down"]
   expect tab.texts(css(".room-list p")) == ["2 entrances, stairs down."]
 }
+
+test "stairs up have their own tool, key, symbol and name" {
+  tab = open_with("<>\n..")
+  tab.click("Stairs up")
+  drag(tab, "B1")
+  for key in ["f", "u"] { tab.press(key) }
+  drag(tab, "B2")
+  tab.reload()
+  tab.click("Print")
+  expect tab.count(css(".drawing [data-cell^=B] .stairs-up")) == 2
+  expect tab.texts(css(".legend span")) == ["entrance", "stairs down", "stairs up"]
+  expect tab.texts(css(".room-list p")) == ["Entrance, stairs down, stairs up."]
+}

@@ -20,6 +20,7 @@ circle { fill: var(--lock); stroke-width: 2 }
 .key path { stroke-width: 4 }
 .entrance { stroke-width: 3 }
 .stairs-down { fill: var(--ink) }
+.stairs-up { fill: var(--ground) }
 .treasure { fill: #e2b768 }
 .trap { fill: var(--ground); stroke: var(--red-ink) }
 

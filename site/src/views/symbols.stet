@@ -23,6 +23,7 @@ pub view Symbol(mark: Mark) {
       :key(lock, _) => <Key lock={lock}/>
       :entrance => <path class="entrance" d="M-14 -15v30M-7 -12.5v25M0 -10v20M7 -7.5v15M14 -5v10"/>
       :stairs_down => <path class="stairs-down" d="M-14 14v-24h7v8h7v8h7v8zM10 -14v9m-4 0h8l-4 6z"/>
+      :stairs_up => <path class="stairs-up" d="M14 14v-24h-7v8h-7v8h-7v8zM-10 0v-9m-4 0h8l-4 -6z"/>
       :trap(_) => <path class="trap" d="M0 -14L15 12H-15zM0 -4v7M0 7.5v.1"/>
       :treasure(_) => <path
         class="treasure"
