@@ -32,13 +32,13 @@ pub fn Adventure.heading(self) -> Text {
 pub fn Adventure.paint(edit self, cells: [Cell], tile: Tile) {
   claim @is_repainting_of(old self)
   claim every cell in old @party.remembered {
-    if cell.is_on_sheet() {
+    if @dungeon.has(cell) {
       @party.remembered.has(cell) or (cells.has(cell) and tile is :rock | :secret_door)
     }
   }
 
   claim every cell in cells {
-    if cell.is_on_sheet() {
+    if @dungeon.has(cell) {
       @dungeon.at(cell) == tile.painted_on((old @dungeon).at(cell))
     }
   }
@@ -55,12 +55,14 @@ pub fn Adventure.paint(edit self, cells: [Cell], tile: Tile) {
     }
   }
 
-  old_rooms = rooms.find(@dungeon)
+  // Finding rooms is slow, and a key that's moved from another level changes none there.
+  levels = Set.of(cells.map(cell => cell.level)).keys()
+  old_rooms = levels.flat_map(level => rooms.find_on(@dungeon, level))
   if tile is :key(lock, _) {
     for cell in @dungeon.find_keys(lock) {
       invariant @is_repainting_of(old self)
       invariant every other in old @party.remembered {
-        @party.remembered.has(other) or not other.is_on_sheet()
+        @party.remembered.has(other) or not @dungeon.has(other)
       }
 
       if not cells.has(cell) { @paint_cell(cell, @dungeon.at(cell).emptied()) }
@@ -69,7 +71,7 @@ pub fn Adventure.paint(edit self, cells: [Cell], tile: Tile) {
 
   for index, cell in cells {
     invariant every i in 0..index {
-      if cells[i].is_on_sheet() {
+      if @dungeon.has(cells[i]) {
         @dungeon.at(cells[i]) == tile.painted_on((old @dungeon).at(cells[i]))
       }
     }
@@ -77,14 +79,18 @@ pub fn Adventure.paint(edit self, cells: [Cell], tile: Tile) {
     invariant every other in old @party.remembered {
       @party.remembered.has(other)
         or (tile is :rock | :secret_door and cells.has(other))
-        or not other.is_on_sheet()
+        or not @dungeon.has(other)
     }
 
     @paint_cell(cell, tile.painted_on(@dungeon.at(cell)))
   }
 
-  new_rooms = rooms.find(@dungeon)
-  @notes = @notes.filter_map(note => note.repinned(@dungeon, old_rooms, new_rooms))
+  new_rooms = levels.flat_map(level => rooms.find_on(@dungeon, level))
+  @notes = @notes.filter_map(note => if levels.has(note.cell.level) {
+    note.repinned(@dungeon, old_rooms, new_rooms)
+  } else {
+    copy note
+  })
 }
 
 pub spec fn is_wet(tile: Tile) -> Bool {

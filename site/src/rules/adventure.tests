@@ -77,7 +77,7 @@ test "when a map is painted back to how it was, each note is in its own room" (
   var adventure = copy before
   adventure.paint_a_patch(picks)
   kept = adventure.notes.map(note => note.name)
-  for cell in sheet.cells() {
+  for cell in sheet.cells(0) {
     tile = before.dungeon.at(cell)
     if adventure.dungeon.at(cell) != tile { adventure.paint([cell], tile) }
   }
@@ -115,7 +115,8 @@ test "a secret that's painted where the party has been is hidden like any other"
   var plain = copy adventure
   adventure.paint([at("A3")], secret)
   plain.paint([at("A3")], cover)
-  expect players_map(adventure.dungeon, adventure.party) == players_map(plain.dungeon, plain.party)
+  expect players_map(adventure.dungeon, adventure.party, 0)
+    == players_map(plain.dungeon, plain.party, 0)
 }
 
 test "a secret door that's erased and painted again is undiscovered again" {
@@ -159,10 +160,10 @@ test "what a brighter lamp has shown stays on the map when rock falls" {
 test "a room that's dug beside the party, and then given a secret door, isn't on its map" {
   var adventure = Adventure { dungeon: drawn("<.") }
   expect adventure.party.step(adventure.dungeon, at("A2"))
-  before = players_map(adventure.dungeon, adventure.party)
+  before = players_map(adventure.dungeon, adventure.party, 0)
   adventure.paint([at("A3"), at("A4"), at("A5")], :floor)
   adventure.paint([at("A3")], :secret_door)
-  expect players_map(adventure.dungeon, adventure.party) == before
+  expect players_map(adventure.dungeon, adventure.party, 0) == before
 }
 
 test "traps that are painted on floor and shallow water change none of the players' maps" (
@@ -173,7 +174,7 @@ test "traps that are painted on floor and shallow water change none of the playe
   var after = Adventure { dungeon }
   after.paint(dungeon.find(:floor) + dungeon.find(:water), :trap(:dry))
   expect players_scene(after.dungeon, after.party) == players_scene(dungeon, Party {})
-  expect floor_plan(after.dungeon, after.party) == floor_plan(dungeon, Party {})
+  expect floor_plan(after.dungeon, after.party, 0) == floor_plan(dungeon, Party {}, 0)
 }
 
 test "water stays on every map and in a file, whatever things are put in it or moved out" (
@@ -192,8 +193,13 @@ test "water stays on every map and in a file, whatever things are put in it or m
   }
 
   Adventure { dungeon, party, .. } = json.decode<Adventure>(json.encode(adventure))
-  for map in [full_map(dungeon, party), players_map(dungeon, party), floor_plan(dungeon, party)] {
-    shown = sheet.cells().filter(cell => wet.has(cell) and map.ground.contains(ground_path([cell])))
+  for map in [
+    full_map(dungeon, party, 0),
+    players_map(dungeon, party, 0),
+    floor_plan(dungeon, party, 0),
+  ] {
+    shown =
+      sheet.cells(0).filter(cell => wet.has(cell) and map.ground.contains(ground_path([cell])))
     expect map.water == ground_path(shown)
     expect map.marks.count(mark => mark.tile.noun() == "gold key") <= 1
   }
@@ -208,4 +214,19 @@ test "a thing that's painted over one in water is in water too, and one on deep 
 
   adventure.paint([at("A1")], :key(:ruby, :dry))
   expect adventure.dungeon == drawn("2$$")
+}
+
+test "painting a key moves it from any level" {
+  var adventure = Adventure { dungeon: drawn("<>G../..#.. over .U./..g") }
+  adventure.paint([at("B1")], :key(:gold, :dry))
+  expect adventure.dungeon == drawn("<>G../g.#.. over .U./...")
+}
+
+test "a note stays on its own level, whatever is painted above or below it" {
+  var adventure = Adventure { dungeon: drawn("../.. over ../.. over ../..") }
+  for room in rooms.find(adventure.dungeon) { adventure.write_note(room, "{room.number}", "") }
+  adventure.paint([at("A1", on: 2), at("A3", on: 2), at("B3", on: 2)], :floor)
+  expect room_names(adventure) == ["1", "2", "3"]
+  adventure.paint(sheet.cells(1), :rock)
+  expect room_names(adventure) == ["1", "3"] and adventure.notes.size == 2
 }

@@ -39,31 +39,34 @@ pub fn Drawing.legend(self) -> List<Tile> {
   tiles.keys().sorted_by(tile => (tile is :key(_, _) | :locked_door(_), tile.noun()))
 }
 
-pub fn full_map(dungeon: Dungeon, party: Party) -> Drawing {
-  draw(dungeon, Set.of(sheet.cells()), party.trodden)
+pub fn full_map(dungeon: Dungeon, party: Party, level: Int) -> Drawing {
+  ground = sheet.cells(level).filter(cell => dungeon.at(cell) != :rock)
+  ink(squares(dungeon, ground), party.trodden)
 }
 
 // What the party has seen so far. The claim ties it to what's proved of `seen_squares`.
-pub fn players_map(dungeon: Dungeon, party: Party) -> Drawing {
-  claim result == ink(seen_squares(dungeon, party), party.trodden)
+pub fn players_map(dungeon: Dungeon, party: Party, level: Int) -> Drawing {
+  claim result == ink(seen_squares(dungeon, party, level), party.trodden)
 
-  ink(seen_squares(dungeon, party), party.trodden)
+  ink(seen_squares(dungeon, party, level), party.trodden)
 }
 
-// The players' map in play, with the cells that are lit now.
+// The players' map of the party's level, with the cells that are lit now.
 pub data Scene { map: Drawing, light: Text, marker: Cell?, range: Int }
 
 pub fn players_scene(dungeon: Dungeon, party: Party) -> Scene {
-  claim result.map == players_map(dungeon, party)
-  claim result.light == ground_path(sheet.cells().filter(cell => party.sees(dungeon, cell)))
+  spec own_level = party.level(dungeon)
+  claim result.map == players_map(dungeon, party, own_level)
+  claim result.light
+    == ground_path(sheet.cells(own_level).filter(cell => party.sees(dungeon, cell)))
   claim result.marker == party.place(dungeon) and result.range == party.lamp.range
 
   disguised = disguise(dungeon, party.found)
   proof disguise_keeps_the_view(dungeon, disguised, party)
-  lit = party.in_view(disguised)
+  (lit, level) = (party.in_view(disguised), party.level(disguised))
   Scene {
-    map: players_map(dungeon, party),
-    light: ground_path(sheet.cells().filter(cell => lit.has(cell))),
+    map: players_map(dungeon, party, level),
+    light: ground_path(sheet.cells(level).filter(cell => lit.has(cell))),
     marker: party.place(disguised),
     range: party.lamp.range,
   }
@@ -71,10 +74,14 @@ pub fn players_scene(dungeon: Dungeon, party: Party) -> Scene {
 
 // A floor plan to hand out. It has all that's joined to an entrance without a hidden door, but no
 // keys or treasure, and doesn't say which doors are locked.
-pub fn floor_plan(dungeon: Dungeon, party: Party) -> Drawing {
-  claim result == ink(plan_squares(dungeon, party.found), Set())
+pub fn floor_plan(dungeon: Dungeon, party: Party, level: Int) -> Drawing {
+  claim result == ink(on_level(plan_squares(dungeon, party.found), level), Set())
 
-  ink(plan_squares(dungeon, party.found), Set())
+  ink(on_level(plan_squares(dungeon, party.found), level), Set())
+}
+
+fn on_level(ground: [Square], level: Int) -> List<Square> {
+  ground.filter(square => square.cell.level == level)
 }
 
 fn plan_squares(dungeon: Dungeon, found: Set<Cell>) -> List<Square> {
@@ -114,7 +121,7 @@ fn plan_squares(dungeon: Dungeon, found: Set<Cell>) -> List<Square> {
   }
 
   bare = disguised.repainted((_, tile) => unfurnished(tile))
-  squares(bare, open_cells(disguised, joined))
+  squares(bare, open_cells(disguised, disguised.cells(), joined))
 }
 
 fn joined_to_entrances(dungeon: Dungeon) -> Set<Cell> {
@@ -151,16 +158,12 @@ table unfurnished(tile: Tile) -> Tile {
 // All that a map shows of one cell.
 data Square { cell: Cell, tile: Tile, walls: List<Wall> }
 
-fn draw(dungeon: Dungeon, shown: Set<Cell>, trodden: Set<Cell>) -> Drawing {
-  ink(squares(dungeon, open_cells(dungeon, shown)), trodden)
-}
-
-fn open_cells(dungeon: Dungeon, shown: Set<Cell>) -> List<Cell> {
+fn open_cells(dungeon: Dungeon, among: [Cell], shown: Set<Cell>) -> List<Cell> {
   claim every cell: Cell {
-    result.has(cell) == (shown.has(cell) and dungeon.at(cell) != :rock)
+    result.has(cell) == (among.has(cell) and shown.has(cell) and dungeon.at(cell) != :rock)
   }
 
-  sheet.cells().filter(cell => dungeon.at(cell) != :rock and shown.has(cell))
+  among.filter(cell => dungeon.at(cell) != :rock and shown.has(cell))
 }
 
 fn squares(dungeon: Dungeon, cells: [Cell]) -> List<Square> {
@@ -231,7 +234,8 @@ spec fn is_behind_shut_door(dungeon: Dungeon, party: Party, wall: Wall) -> Bool 
   seeming_tile(dungeon, party.found, door).is_door()
     and not party.trodden.has(door)
     and any front: Cell {
-      front.x + wall.rock.x == 2 * door.x
+      front.level == door.level
+        and front.x + wall.rock.x == 2 * door.x
         and front.y + wall.rock.y == 2 * door.y
         and (is_seen_ground(dungeon, party, front)
           or (not has_ground and is_seen_doorway(dungeon, party, front)))
@@ -248,10 +252,12 @@ spec fn is_seen_doorway(dungeon: Dungeon, party: Party, cell: Cell) -> Bool {
     and party.trodden.has(cell)
 }
 
-fn seen_squares(dungeon: Dungeon, party: Party) -> List<Square> {
+fn seen_squares(dungeon: Dungeon, party: Party, level: Int) -> List<Square> {
   claim every cell: Cell {
     covers(result, cell)
-      == (party.has_seen(dungeon, cell) and not seems_solid(dungeon, party.found, cell))
+      == (cell.level == level
+        and party.has_seen(dungeon, cell)
+        and not seems_solid(dungeon, party.found, cell))
   }
 
   claim every square in result {
@@ -272,7 +278,7 @@ fn seen_squares(dungeon: Dungeon, party: Party) -> List<Square> {
   }
 
   without_back_walls(
-    squares(disguised, open_cells(disguised, seen)),
+    squares(disguised, open_cells(disguised, sheet.cells(level), seen)),
     disguised,
     seen,
     party.trodden,
@@ -313,7 +319,8 @@ fn is_back_wall(dungeon: Dungeon, seen: Set<Cell>, trodden: Set<Cell>, wall: Wal
 // Take any dungeon, and a plain one that has rock where its undiscovered secret doors are, and
 // bare floor or water where its undiscovered traps are. The players' maps of the two are the same
 // in every stroke.
-pub proof fn secrets_leave_no_trace(dungeon: Dungeon, plain: Dungeon, party: Party) {
+pub proof fn secrets_leave_no_trace(dungeon: Dungeon, plain: Dungeon, party: Party, level: Int) {
+  require plain.level_count() == dungeon.level_count()
   require every cell: Cell {
     plain.at(cell) == dungeon.at(cell)
       or (not party.found.has(cell)
@@ -327,18 +334,23 @@ pub proof fn secrets_leave_no_trace(dungeon: Dungeon, plain: Dungeon, party: Par
         and plain.at(cell) == :water)
   }
 
-  claim players_map(dungeon, party) == players_map(plain, party)
+  claim players_map(dungeon, party, level) == players_map(plain, party, level)
   claim players_scene(dungeon, party) == players_scene(plain, party)
-  claim floor_plan(dungeon, party) == floor_plan(plain, party)
+  claim floor_plan(dungeon, party, level) == floor_plan(plain, party, level)
 
   prove identical(disguise(dungeon, party.found), disguise(plain, party.found))
 }
 
 // Take any area that the party can't have left or seen out of, since it has found no way out. The
 // players' map has nothing outside it, and so no secret room.
-pub proof fn secret_rooms_stay_off_the_map(dungeon: Dungeon, party: Party, area: Set<Cell>) {
+pub proof fn secret_rooms_stay_off_the_map(
+  dungeon: Dungeon,
+  party: Party,
+  area: Set<Cell>,
+  level: Int,
+) {
   require party.is_confined(dungeon, area)
-  claim every square in seen_squares(dungeon, party) { area.has(square.cell) }
+  claim every square in seen_squares(dungeon, party, level) { area.has(square.cell) }
 
   has_seen_nothing_outside(party, dungeon, area)
 }

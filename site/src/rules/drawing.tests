@@ -1,12 +1,12 @@
 import ./helpers { a_bit_of_everything, at, drawn, scattered }
 
 test "walls go round the open cells, and not between them" {
-  expect full_map(drawn("#.+"), Party {}).walls
+  expect full_map(drawn("#.+"), Party {}, 0).walls
     == "M40 0h40M40 40h40M40 0v40" + "M80 0h40M120 0v40M80 40h40"
 }
 
 test "each kind of water is drawn where it was painted" {
-  map = full_map(drawn("~\n="), Party {})
+  map = full_map(drawn("~\n="), Party {}, 0)
   expect (map.water, map.deep_water) == ("M0 0h40v40h-40z", "M0 40h40v40h-40z")
 }
 
@@ -46,7 +46,7 @@ test "the players' map inks each square that was seen, with its walls and symbol
     }
   }
 
-  map = players_map(dungeon, party)
+  map = players_map(dungeon, party, 0)
   expect [map.ground, map.water, map.deep_water, map.walls].map(path => pieces(path))
     == [ground, water, deep_water, walls].map(path => pieces(path))
   expect map.marks.map(mark => (mark.cell, mark.tile.noun())) == symbols
@@ -71,27 +71,28 @@ fn expected_tile(dungeon: Dungeon, party: Party, cell: Cell) -> Tile {
 }
 
 test "a door lies across its passage, even as half of a pair" {
-  expect full_map(drawn(".+."), Party {}).marks.map(mark => mark.is_turned) == [true]
-  expect full_map(drawn("..\n++\n.."), Party {}).marks.map(mark => mark.is_turned) == [false, false]
+  expect full_map(drawn(".+."), Party {}, 0).marks.map(mark => mark.is_turned) == [true]
+  expect full_map(drawn("..\n++\n.."), Party {}, 0).marks.map(mark => mark.is_turned)
+    == [false, false]
 }
 
 test "an undiscovered secret door is a wall to the players, and a found one is a door" {
   dungeon = drawn("<S..")
-  hidden = players_map(dungeon, Party {})
+  hidden = players_map(dungeon, Party {}, 0)
   expect hidden.walls == "M0 0h40M40 0v40M0 40h40M0 0v40"
-  expect hidden == players_map(drawn("<"), Party {})
-  found = players_map(dungeon, Party { found: Set.of([at("A2")]) })
+  expect hidden == players_map(drawn("<"), Party {}, 0)
+  found = players_map(dungeon, Party { found: Set.of([at("A2")]) }, 0)
   expect found.marks.map(mark => mark.tile) == [:entrance, :secret_door]
 }
 
 test "the floor plan leaves out secret rooms, traps, keys, treasure and locks" {
-  expect floor_plan(drawn("<^gG$S..#.."), Party {}) == full_map(drawn("<..+."), Party {})
+  expect floor_plan(drawn("<^gG$S..#.."), Party {}, 0) == full_map(drawn("<..+."), Party {}, 0)
 }
 
 test "the floor plan has a secret room once its door is found, or if it has an entrance of its own" {
-  expect floor_plan(drawn("<S."), Party { found: Set.of([at("A2")]) })
-    == full_map(drawn("<S."), Party {})
-  expect floor_plan(drawn("<S.<"), Party {}) == full_map(drawn("<#.<"), Party {})
+  expect floor_plan(drawn("<S."), Party { found: Set.of([at("A2")]) }, 0)
+    == full_map(drawn("<S."), Party {}, 0)
+  expect floor_plan(drawn("<S.<"), Party {}, 0) == full_map(drawn("<#.<"), Party {}, 0)
 }
 
 test "a party that wanders draws the same map whether or not there are secret doors" (
@@ -100,7 +101,8 @@ test "a party that wanders draws the same map whether or not there are secret do
 ) {
   dungeon = scattered(seed, 6, a_bit_of_everything + [:secret_door, :secret_door, :entrance])
   plain = dungeon.repainted((_, tile) => if tile == :secret_door { :rock } else { tile })
-  expect players_map(dungeon, wander(dungeon, turns)) == players_map(plain, wander(plain, turns))
+  expect players_map(dungeon, wander(dungeon, turns), 0)
+    == players_map(plain, wander(plain, turns), 0)
 }
 
 fn wander(dungeon: Dungeon, turns: [u8]) -> Party {
@@ -114,24 +116,24 @@ fn wander(dungeon: Dungeon, turns: [u8]) -> Party {
 }
 
 test "a thing in water is drawn over the same water, with its ripple" {
-  expect Drawing { ..full_map(drawn("*%1"), Party {}), marks: [] }
-    == full_map(drawn("~~~"), Party {})
+  expect Drawing { ..full_map(drawn("*%1"), Party {}, 0), marks: [] }
+    == full_map(drawn("~~~"), Party {}, 0)
 }
 
 test "the legend has a thing once, in water or out of it, and has its water" {
-  expect full_map(drawn("^*$%g1"), Party {}).legend().map(tile => tile.noun())
+  expect full_map(drawn("^*$%g1"), Party {}, 0).legend().map(tile => tile.noun())
     == ["trap", "treasure", "water", "gold key"]
 }
 
 test "a false door looks like a real one to the players, until they open it" {
   (fake, real) = (drawn("<.+#\n..##"), drawn("<.+.\n..##"))
   var party = Party {}
-  expect players_map(fake, party) == players_map(real, party)
+  expect players_map(fake, party, 0) == players_map(real, party, 0)
   back_wall = "M120 0v40"
-  expect full_map(fake, party).walls.contains(back_wall)
-  expect floor_plan(fake, party).walls.contains(back_wall)
+  expect full_map(fake, party, 0).walls.contains(back_wall)
+  expect floor_plan(fake, party, 0).walls.contains(back_wall)
   expect party.step(fake, at("A2")) and party.step(fake, at("A3"))
-  expect players_map(fake, party).walls.contains(back_wall)
+  expect players_map(fake, party, 0).walls.contains(back_wall)
 }
 
 test "what's behind a shut door that's been seen from one side isn't on the players' map" (
@@ -152,14 +154,14 @@ test "what's behind a shut door that's been seen from one side isn't on the play
 
     // The lamp may reach that square by a line that misses the door.
     if not party.seen(other).same_as(seen) { continue }
-    expect players_map(other, party) == players_map(dungeon, party)
+    expect players_map(other, party, 0) == players_map(dungeon, party, 0)
   }
 }
 
 test "a false door that's just past an open one isn't given away either" {
   var party = Party {}
   expect party.step(drawn("<++"), at("A2"))
-  expect players_map(drawn("<++"), party) == players_map(drawn("<++."), party)
+  expect players_map(drawn("<++"), party, 0) == players_map(drawn("<++."), party, 0)
 }
 
 test "a double door keeps the walls at its sides, shut or half open" {
@@ -167,8 +169,17 @@ test "a double door keeps the walls at its sides, shut or half open" {
   var party = Party {}
   for label in ["B1", "B2"] {
     expect party.step(dungeon, at(label))
-    map = players_map(dungeon, party)
+    map = players_map(dungeon, party, 0)
     expect map.walls.contains("M40 0h40") and map.walls.contains("M40 80h40")
     expect map.marks.count(mark => mark.is_turned) == 2
+  }
+}
+
+test "a level is drawn as it would be by itself" (seed: Int) {
+  dungeon = scattered(seed, 5, a_bit_of_everything, levels: 3)
+  for level, plan in "{dungeon}".split_text("\n---\n").list() {
+    map = full_map(dungeon, Party {}, level)
+    marks = map.marks.map(mark => Mark { ..mark, cell: mark.cell.on_level(0) })
+    expect Drawing { ..map, marks } == full_map(drawn(plan), Party {}, 0)
   }
 }

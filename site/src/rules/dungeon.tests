@@ -24,3 +24,20 @@ test "text that doesn't fit the sheet, or has an unknown symbol, is refused" {
   expect Dungeon.read(".\n".repeat(27)) is none
   expect Dungeon.read("..?") is none
 }
+
+test "each level has its own tiles, and there's rock above and below them all" {
+  dungeon = drawn(".< over <g")
+  expect dungeon.level_count() == 2 and dungeon.find(:entrance) == [at("A2"), at("A1", on: 2)]
+  expect [0, 1, 2, 3].map(level => dungeon.at(at("A2", on: level)))
+    == [:rock, :entrance, :key(:gold, :dry), :rock]
+  expect dungeon.cells() == sheet.cells(0) + sheet.cells(1)
+}
+
+test "up to six levels read back from their text, blank or not, and seven are refused" (seed: Int) {
+  for levels in 1..=6 {
+    dungeon = scattered(seed, seed.floor_mod(3), a_bit_of_everything, levels: levels)
+    expect Dungeon.read("{dungeon}") == dungeon
+  }
+
+  expect Dungeon.read(level_break.repeat(6)) is none
+}

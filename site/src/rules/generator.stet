@@ -79,7 +79,7 @@ fn Chamber.cells(self, inset: Int = 0) -> List<Cell> {
 
 fn Chamber.corners(self, inset: Int = 0) -> List<Cell> {
   (first, last) = (@top_left.moved(inset, inset), @bottom_right.moved(-inset, -inset))
-  [first, last, Cell { x: first.x, y: last.y }, Cell { x: last.x, y: first.y }]
+  [first, last, Cell { ..first, y: last.y }, Cell { ..first, x: last.x }]
 }
 
 // A large chamber gets rounded corners, pillars or a pool.

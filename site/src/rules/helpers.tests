@@ -1,26 +1,36 @@
 import random
-import ./dungeon { Dungeon }
+import ./dungeon { Dungeon, level_break }
 import ./sheet { Cell }
 import ./tiles { Tile }
 
-pub fn drawn(text: Str) -> Dungeon { Dungeon.read(text) else panic("That isn't a dungeon.") }
+// Rows may be parted by "/", and levels by " over ".
+pub fn drawn(text: Str) -> Dungeon {
+  Dungeon.read(text.replace("/", "\n").replace(" over ", level_break))
+    else panic("That isn't a dungeon.")
+}
 
-// The cell that the margins call `label`, such as "B3".
-pub fn at(label: Str) -> Cell {
+// The cell that the margins call `label`, such as "B3", on the level that the page numbers `on`.
+pub fn at(label: Str, on: Int = 1) -> Cell {
   cell = Cell {
     x: (label[1..].to_int() else panic("That isn't a cell.")) - 1,
     y: Int(label[0]) - 65,
+    level: on - 1,
   }
 
   if not cell.is_on_sheet() { panic("The margins have no such label.") }
   cell
 }
 
-// Fills a square in the sheet's corner with tiles that are picked at random from `mix`.
-pub fn scattered(seed: Int, side: Int, mix: [Tile]) -> Dungeon {
+// Fills a square in each sheet's corner with tiles that are picked at random from `mix`.
+pub fn scattered(seed: Int, side: Int, mix: [Tile], levels: Int = 1) -> Dungeon {
   var dungeon = Dungeon.solid_rock(), dice = random.new(seed)
-  for y in 0..side {
-    for x in 0..side { dungeon.paint(Cell { x, y }, mix[dice.below(mix.size)]) }
+  for level in 0..levels {
+    if level > 0 { dungeon.add_level() }
+    for y in 0..side {
+      for x in 0..side {
+        dungeon.paint(Cell { x, y, level }, mix[dice.below(mix.size)])
+      }
+    }
   }
 
   dungeon

@@ -11,7 +11,7 @@ pub fn stranded(dungeon: Dungeon) -> List<Cell> {
     result.has(cell) == (dungeon.at(cell) is :key(lock, _) and not can_fetch(dungeon, cell, lock))
   }
 
-  sheet.cells()
+  dungeon.cells()
     .filter(cell => dungeon.at(cell) is :key(lock, _) and not is_fetchable(dungeon, cell, lock))
 }
 

@@ -76,7 +76,7 @@ pub fn hidden_doors_act_like_rock(
 }
 
 spec fn is_plain_twin(dungeon: Dungeon, plain: Dungeon, found: Set<Cell>) -> Bool {
-  every cell: Cell {
+  plain.level_count() == dungeon.level_count() and every cell: Cell {
     plain.at(cell) == dungeon.at(cell)
       or (seems_solid(dungeon, found, cell) and plain.at(cell) == :rock)
   }

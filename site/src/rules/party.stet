@@ -42,6 +42,9 @@ pub fn Party.place(self, dungeon: Dungeon) -> Cell? {
   dungeon.find(:entrance).first()
 }
 
+// A party with no way in is nowhere, which counts as the top level.
+pub fn Party.level(self, dungeon: Dungeon) -> Int { @place(dungeon)?.level else 0 }
+
 fn Party.can_stand(self, dungeon: Dungeon, cell: Cell) -> Bool {
   dungeon.at(cell).is_walkable() and (dungeon.at(cell) != :secret_door or @found.has(cell))
 }
@@ -289,9 +292,10 @@ pub spec fn Party.can_find(self, dungeon: Dungeon, cell: Cell) -> Bool {
 
 // A cell at a corner is in reach if there's a clear cell on either side of that corner.
 pub spec fn is_in_reach(dungeon: Dungeon, place: Cell, cell: Cell) -> Bool {
-  is_at_corner = (cell.x - place.x).abs() == 1 and (cell.y - place.y).abs() == 1
-  has_way_round = sight.is_clear(dungeon.at(Cell { x: cell.x, y: place.y }))
-    or sight.is_clear(dungeon.at(Cell { x: place.x, y: cell.y }))
+  is_at_corner =
+    cell.level == place.level and (cell.x - place.x).abs() == 1 and (cell.y - place.y).abs() == 1
+  has_way_round = sight.is_clear(dungeon.at(Cell { ..place, x: cell.x }))
+    or sight.is_clear(dungeon.at(Cell { ..place, y: cell.y }))
   share_a_side(place, cell) or (is_at_corner and has_way_round)
 }
 
@@ -299,7 +303,7 @@ fn cells_in_reach(dungeon: Dungeon, place: Cell) -> List<Cell> {
   claim every cell: Cell { result.has(cell) == is_in_reach(dungeon, place, cell) }
 
   place.ring().filter(cell => {
-    (beside, beyond) = (Cell { x: cell.x, y: place.y }, Cell { x: place.x, y: cell.y })
+    (beside, beyond) = (Cell { ..place, x: cell.x }, Cell { ..place, y: cell.y })
     place.distance(cell) == 1
       or sight.is_clear(dungeon.at(beside))
       or sight.is_clear(dungeon.at(beyond))

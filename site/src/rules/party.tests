@@ -79,3 +79,15 @@ test "a revealed secret door goes on the map if its wall is there, though it's o
   for label in ["A1", "A12"] { party.discover(dungeon, at(label)) }
   expect names(party.seen(dungeon)) == "A1 A2 A3 A4 A5 A6 A7"
 }
+
+test "the party starts at the topmost entrance of the highest level that has one" {
+  expect Party {}.place(drawn(".. over ../.</<. over <.")) == at("B2", on: 2)
+}
+
+test "light and a search stay on the party's level" {
+  dungeon = drawn("^^/^^ over <./.^ over ^^/^^")
+  var party = Party {}
+  party.search(dungeon)
+  expect party.found.keys() == [at("B2", on: 2)]
+  expect party.seen(dungeon).size == 4 and party.seen(dungeon).all(cell => cell.level == 1)
+}

@@ -98,7 +98,7 @@ pub fn unreached_goals(survey: Survey) -> List<Cell> {
 
   if survey.reach.route.is_empty() { return [] }
   reported = survey.rooms.filter(room => survey.stage_of(room) is none)
-  sheet.cells()
+  survey.dungeon.cells()
     .filter(cell => survey.dungeon.at(cell) is :treasure(_) | :stairs_down | :stairs_up)
     .filter(cell => not survey.reach.has(cell) and not reported.any(room => room.cells.has(cell)))
 }

@@ -94,7 +94,7 @@ test "just what's out of reach is warned of, once, and at a place that's out of 
   dungeon = scattered(seed, 7, a_bit_of_everything + List.filled(12, tiles.Tile.deep_water))
   (reached, all_rooms) = (explore(dungeon), rooms.find(dungeon))
   var expected = Map<Text, List<Cell>>()
-  for cell in sheet.cells() {
+  for cell in sheet.cells(0) {
     tile = dungeon.at(cell)
     if reached.route.is_empty() or reached.has(cell) or tile is :rock | :deep_water { continue }
     if all_rooms.first_where(room => room.cells.has(cell)) is some(room) {

@@ -7,11 +7,27 @@ import ./sheet { Cell }
 const largest_nook = 3
 
 // `body` is the room without its alcoves. `across` and `down` count the columns and rows of that.
-pub data Room { key number: Int, cells: Set<Cell>, body: Set<Cell>, across: Int, down: Int }
+pub data Room {
+  key number: Int,
+  level: Int,
+  cells: Set<Cell>,
+  body: Set<Cell>,
+  across: Int,
+  down: Int,
+}
 
-// The rooms, numbered from 1 in reading order.
+// The rooms, numbered from 1 in reading order, and on from one level to the next.
 pub fn find(dungeon: Dungeon) -> List<Room> {
-  ground = sheet.cells().filter(cell => is_ground(dungeon, cell))
+  var found = List<Room>()
+  for level in 0..dungeon.level_count() {
+    found.append(find_on(dungeon, level, first_number: found.size + 1))
+  }
+
+  found
+}
+
+pub fn find_on(dungeon: Dungeon, level: Int, first_number: Int = 1) -> List<Room> {
+  ground = sheet.cells(level).filter(cell => is_ground(dungeon, cell))
   wide = Set.of(ground.filter(cell => is_wide(dungeon, cell)))
   var areas = patches(wide)
   for patch in patches(Set.of(ground).difference(wide)) {
@@ -19,13 +35,13 @@ pub fn find(dungeon: Dungeon) -> List<Room> {
   }
 
   areas.sort_by(area => area.map(cell => (cell.y, cell.x)).sorted()[0])
-  List.filled_by(areas.size, index => measured(index + 1, areas[index], wide))
+  List.filled_by(areas.size, index => measured(first_number + index, level, areas[index], wide))
 }
 
-fn measured(number: Int, cells: Set<Cell>, wide: Set<Cell>) -> Room {
+fn measured(number: Int, level: Int, cells: Set<Cell>, wide: Set<Cell>) -> Room {
   body = if cells.has_any(wide) { cells.intersection(wide) } else { copy cells }
   (xs, ys) = (Set.of(body.map(cell => cell.x)), Set.of(body.map(cell => cell.y)))
-  Room { number, cells, body, across: xs.size, down: ys.size }
+  Room { number, level, cells, body, across: xs.size, down: ys.size }
 }
 
 fn is_ground(dungeon: Dungeon, cell: Cell) -> Bool {

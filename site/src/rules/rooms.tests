@@ -58,3 +58,9 @@ test "each room is one piece of ground, and shares none of it" (seed: Int) {
 test "an alcove adds nothing to a room's width" {
   expect find(drawn("....+..\n..\n..")).map(room => (room.across, room.down)) == [(2, 3), (2, 1)]
 }
+
+test "numbers run on from one level to the next, and no room is on two" {
+  found = find(drawn("#/..#../..#.. over # over ../.."))
+  expect found.map(room => (room.number, room.level, room.cells.key_at(0)))
+    == [(1, 0, at("B1")), (2, 0, at("B4")), (3, 2, at("A1", on: 3))]
+}

@@ -15,6 +15,7 @@ pub table cover_for(tile: Tile) -> Tile {
 
 // The dungeon as it seems to players who have found only the secrets in these cells.
 pub fn disguise(dungeon: Dungeon, found: Set<Cell>) -> Dungeon {
+  claim result.level_count() == dungeon.level_count()
   claim every cell: Cell {
     result.at(cell) == if found.has(cell) { dungeon.at(cell) } else { cover_for(dungeon.at(cell)) }
   }
@@ -25,6 +26,7 @@ pub fn disguise(dungeon: Dungeon, found: Set<Cell>) -> Dungeon {
 // The dungeon that the party walks in. Its hidden doors are rock, but its traps can still be
 // sprung.
 pub fn walled_up(dungeon: Dungeon, found: Set<Cell>) -> Dungeon {
+  claim result.level_count() == dungeon.level_count()
   claim every cell: Cell {
     result.at(cell) == if seems_solid(dungeon, found, cell) { Tile.rock } else { dungeon.at(cell) }
   }

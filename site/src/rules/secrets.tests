@@ -57,7 +57,7 @@ fn Twins.expect_alike_after(edit self, event: Event) {
     doors.filter(cell => not @real.party.found.has(cell) and @plain.dungeon.at(cell) != :rock)
   if not to_fill.is_empty() { @plain.paint(to_fill, :rock) }
   expect players_scene(@real.dungeon, @real.party) == players_scene(@plain.dungeon, @plain.party)
-  expect floor_plan(@real.dungeon, @real.party) == floor_plan(@plain.dungeon, @plain.party)
+  expect floor_plan(@real.dungeon, @real.party, 0) == floor_plan(@plain.dungeon, @plain.party, 0)
   expect @real.party == @plain.party
 }
 
@@ -109,7 +109,7 @@ test "a party whose doorway is hidden again doesn't jump back when the door is f
 
 fn maps_of(world: Adventure) -> List<Drawing> {
   Adventure { dungeon, party, .. } = world
-  [players_map(dungeon, party), floor_plan(dungeon, party), full_map(dungeon, party)]
+  [players_map(dungeon, party, 0), floor_plan(dungeon, party, 0), full_map(dungeon, party, 0)]
 }
 
 test "in the check, in play and on every map, stairs on one level are floor with a symbol" (

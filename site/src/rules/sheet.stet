@@ -4,18 +4,21 @@ import json { Json }
 pub const columns = 36
 pub const rows = 26
 
-// A cell may lie off the sheet, as the neighbors of one on its edge do.
-pub data Cell { x: Int, y: Int }
-pub Cell is Json
+// A cell may lie off the sheet, as the neighbors of one on its edge do. Each level has a sheet of
+// its own, and the top one is level 0.
+pub data Cell { x: Int, y: Int, level: Int = 0 }
+pub Cell is Json { omits_defaults = true }
 
-// Every cell of the sheet, in reading order.
-pub fn cells() -> List<Cell> {
-  claim every cell: Cell { result.has(cell) == cell.is_on_sheet() }
+// Every cell of a level's sheet, in reading order.
+pub fn cells(level: Int) -> List<Cell> {
+  claim every cell: Cell {
+    result.has(cell) == (cell.is_on_sheet() and cell.level == level)
+  }
 
-  rectangle(Cell { x: 0, y: 0 }, Cell { x: columns - 1, y: rows - 1 })
+  rectangle(Cell { x: 0, y: 0, level }, Cell { x: columns - 1, y: rows - 1, level })
 }
 
-// The part of the sheet that lies between two opposite corners, in reading order.
+// The part of the first one's sheet that lies between two opposite corners, in reading order.
 pub fn rectangle(a: Cell, b: Cell) -> List<Cell> {
   claim every cell: Cell {
     result.has(cell) == (cell.is_on_sheet() and is_between(a, b, cell))
@@ -31,7 +34,7 @@ pub fn rectangle(a: Cell, b: Cell) -> List<Cell> {
             and (cell.y < y or (cell.y == y and cell.x < x)))
       }
 
-      found.push(Cell { x, y })
+      found.push(Cell { x, y, level: a.level })
     }
   }
 
@@ -39,17 +42,25 @@ pub fn rectangle(a: Cell, b: Cell) -> List<Cell> {
 }
 
 pub spec fn is_between(a: Cell, b: Cell, cell: Cell) -> Bool {
-  min(a.x, b.x) <= cell.x <= max(a.x, b.x) and min(a.y, b.y) <= cell.y <= max(a.y, b.y)
+  cell.level == a.level
+    and min(a.x, b.x) <= cell.x <= max(a.x, b.x)
+    and min(a.y, b.y) <= cell.y <= max(a.y, b.y)
 }
 
 pub fn Cell.is_on_sheet(self) -> Bool { 0 <= @x < columns and 0 <= @y < rows }
 
-pub fn Cell.moved(self, across: Int, down: Int) -> Cell { Cell { x: @x + across, y: @y + down } }
+pub fn Cell.moved(self, across: Int, down: Int) -> Cell {
+  Cell { ..self, x: @x + across, y: @y + down }
+}
+
+// The same square of another level.
+pub fn Cell.on_level(self, level: Int) -> Cell { Cell { ..self, level } }
 
 // Cells that meet only at a corner don't share a side. Neither feet nor light pass between those.
 pub spec fn share_a_side(a: Cell, b: Cell) -> Bool {
-  (a.x == b.x and (a.y == b.y + 1 or a.y == b.y - 1))
-    or (a.y == b.y and (a.x == b.x + 1 or a.x == b.x - 1))
+  a.level == b.level
+    and ((a.x == b.x and (a.y == b.y + 1 or a.y == b.y - 1))
+      or (a.y == b.y and (a.x == b.x + 1 or a.x == b.x - 1)))
 }
 
 pub fn Cell.neighbors(self) -> List<Cell> {
@@ -61,7 +72,8 @@ pub fn Cell.neighbors(self) -> List<Cell> {
 // The eight cells that touch this one, at a side or a corner.
 pub fn Cell.ring(self) -> List<Cell> {
   claim every other: Cell {
-    result.has(other) == (max((other.x - @x).abs(), (other.y - @y).abs()) == 1)
+    result.has(other)
+      == (other.level == @level and max((other.x - @x).abs(), (other.y - @y).abs()) == 1)
   }
 
   @neighbors() + [@moved(-1, -1), @moved(1, -1), @moved(1, 1), @moved(-1, 1)]
@@ -145,6 +157,6 @@ pub spec fn has_ways_on(area: Set<Cell>, cell: Cell, belongs: pure fn(Cell) -> B
 }
 
 expect Cell { x: 11, y: 2 }.label() == "C12"
-expect cells().last()?.label() == "Z36"
+expect cells(0).last()?.label() == "Z36"
 expect flood([Cell { x: 0, y: 0 }], cell => cell.x < 3 and cell.y < 2).size == 6
 expect flood([Cell { x: 0, y: 0 }], cell => cell.x == cell.y).size == 1

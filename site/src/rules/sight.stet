@@ -32,14 +32,15 @@ pub fn lit(dungeon: Dungeon, lamp: Cell, range: Int) -> List<Cell> {
 // The distance is rounded to whole cells, which gives a pool of light with no spikes.
 pub spec fn is_within(lamp: Cell, cell: Cell, range: Int) -> Bool {
   (across, down) = (cell.x - lamp.x, cell.y - lamp.y)
-  4 * (across * across + down * down) < (2 * range + 1) * (2 * range + 1)
+  cell.level == lamp.level
+    and 4 * (across * across + down * down) < (2 * range + 1) * (2 * range + 1)
 }
 
 pub fn is_in_range(lamp: Cell, cell: Cell, range: Int) -> Bool {
   claim result == is_within(lamp, cell, range)
 
   (across, down) = (cell.x - lamp.x, cell.y - lamp.y)
-  across * across + down * down <= range * range + range
+  cell.level == lamp.level and across * across + down * down <= range * range + range
 }
 
 pub spec fn has_ray(dungeon: Dungeon, from: Cell, to: Cell) -> Bool {
@@ -58,10 +59,13 @@ pub spec fn is_ray(dungeon: Dungeon, from: Cell, to: Cell, ray: [Cell]) -> Bool 
 // Whether the line through the middles of `from` and `to` touches this cell, if only at a corner.
 pub spec fn touches_line(from: Cell, to: Cell, cell: Cell) -> Bool {
   (across, down) = (to.x - from.x, to.y - from.y)
-  2 * ((cell.x - from.x) * down - (cell.y - from.y) * across).abs() <= across.abs() + down.abs()
+  cell.level == from.level
+    and 2 * ((cell.x - from.x) * down - (cell.y - from.y) * across).abs()
+      <= across.abs() + down.abs()
 }
 
 fn can_see(dungeon: Dungeon, from: Cell, to: Cell) -> Bool {
+  proved require from.level == to.level
   claim result == has_ray(dungeon, from, to)
 
   cast(dungeon, from, to) is not none
@@ -69,6 +73,7 @@ fn can_see(dungeon: Dungeon, from: Cell, to: Cell) -> Bool {
 
 // Follows the line a cell at a time, and returns none if it's blocked.
 fn cast(dungeon: Dungeon, from: Cell, to: Cell) -> List<Cell>? {
+  proved require from.level == to.level
   claim if result is some(ray) {
     is_ray(dungeon, from, to, ray)
   } else {
@@ -104,6 +109,7 @@ spec fn progress(from: Cell, to: Cell, cell: Cell) -> Int {
 }
 
 fn next_on_line(dungeon: Dungeon, from: Cell, to: Cell, cell: Cell) -> Cell {
+  proved require from.level == to.level
   proved require cell != to and is_between(from, to, cell) and touches_line(from, to, cell)
   claim share_a_side(cell, result)
     and is_between(from, to, result)

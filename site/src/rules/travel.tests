@@ -77,7 +77,7 @@ test "a tap takes the shortest known way with no found trap on it, or else the s
   var dungeon = scattered(seed, 5, mix), dice = random.new(~seed)
   start = at("B2")
   dungeon.paint(start, if dice.chance(0.5) { :entrance } else { :trap(:dry) })
-  ground = sheet.cells().filter(cell => dungeon.at(cell) != :rock)
+  ground = sheet.cells(0).filter(cell => dungeon.at(cell) != :rock)
   before = Party {
     lamp: :candle,
     marker: start,

@@ -38,7 +38,7 @@ pub view DrawScreen() {
 view Easel(chosen: List<Cell>, on.choose: Cell?) {
   var cursor: Cell? = none
   var key_presses = 0
-  live ink = drawing.full_map(session.dungeon, Party {})
+  live ink = drawing.full_map(session.dungeon, Party {}, 0)
   live stranded = keys.stranded(session.findings.dungeon)
 
   fn begin(press: Press) {

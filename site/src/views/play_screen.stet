@@ -55,7 +55,7 @@ view TableTop(shows_secrets: Bool) {
       if shows_secrets {
         <MastersView
           scene={@scene}
-          map={drawing.full_map(session.dungeon, session.party)}
+          map={drawing.full_map(session.dungeon, session.party, 0)}
           survey={session.findings}
         />
       } else {

@@ -50,11 +50,11 @@ view Printout(choice: Choice) {
     :full => <FullPrintout adventure={session.current} survey={session.findings}/>
     :floor_plan => <PlayersPrintout
       title={title}
-      map={drawing.floor_plan(session.dungeon, session.party)}
+      map={drawing.floor_plan(session.dungeon, session.party, 0)}
     />
     :explored => <PlayersPrintout
       title={title}
-      map={drawing.players_map(session.dungeon, session.party)}
+      map={drawing.players_map(session.dungeon, session.party, 0)}
     />
   }
 }

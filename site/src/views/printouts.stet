@@ -10,7 +10,7 @@ import ./paper { Paper, RoomNumbers }
 import ./symbols { Swatch }
 
 pub view FullPrintout(adventure: Adventure, survey: Survey) {
-  live map = drawing.full_map(adventure.dungeon, Party {})
+  live map = drawing.full_map(adventure.dungeon, Party {}, 0)
 
   <article class="printout">
     <Heading title={adventure.heading()} reader="Game master's map"/>

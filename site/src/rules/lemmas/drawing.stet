@@ -2,6 +2,7 @@
 part of drawing
 
 proof fn disguise_keeps_the_view(dungeon: Dungeon, disguised: Dungeon, party: Party) {
+  require disguised.level_count() == dungeon.level_count()
   require every cell: Cell {
     disguised.at(cell)
       == if party.found.has(cell) { dungeon.at(cell) } else { secrets.cover_for(dungeon.at(cell)) }

@@ -7,6 +7,7 @@ proof fn walk_holds_in_the_real_dungeon(
   dungeon: Dungeon,
   known: Dungeon,
 ) {
+  require known.level_count() == dungeon.level_count()
   require every cell: Cell {
     known.at(cell)
       == if seems_solid(dungeon, before.found, cell) { :rock } else { dungeon.at(cell) }

@@ -8,6 +8,7 @@ proof fn pool_fits_square(lamp: Cell, cell: Cell, range: Int) {
 
 // The line goes on by the side that it comes to first, or by either if it leaves at a corner.
 proof fn line_goes_on(from: Cell, to: Cell, cell: Cell, next: Cell) {
+  require from.level == to.level
   require cell != to and is_between(from, to, cell) and touches_line(from, to, cell)
   require touches_line(from, to, next) and progress(from, to, next) == progress(from, to, cell) + 1
 
