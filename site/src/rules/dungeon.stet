@@ -16,6 +16,11 @@ pub fn Dungeon.has(self, cell: Cell) -> Bool {
   cell.is_on_sheet() and 0 <= cell.level < @level_count()
 }
 
+// The cell as it's named to the game master, such as "A5 on level 1".
+pub fn Dungeon.label(self, cell: Cell) -> Text {
+  if @level_count() == 1 { cell.label() } else { "{cell.label()} on level {cell.level + 1}" }
+}
+
 // Every cell, from the top level down, and each level in reading order.
 pub fn Dungeon.cells(self) -> List<Cell> {
   claim every cell: Cell { result.has(cell) == @has(cell) }

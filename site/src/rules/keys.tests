@@ -53,3 +53,48 @@ test "the reason that's given for a stranded key is true" (seed: Int) {
     expect is_true
   }
 }
+
+// A slow model: where a party gets to by trying every move again and again, if one lock stays shut.
+fn wandered(dungeon: Dungeon, shut: Lock) -> List<Cell> {
+  ground = dungeon.cells().filter(cell => dungeon.at(cell) != :rock)
+  var reached = dungeon.find(:entrance)
+  loop {
+    tiles = reached.map(cell => dungeon.at(cell))
+    next = ground.filter(to => match dungeon.at(to) {
+      :locked_door(lock) if lock == shut or not tiles.has(:key(lock, :dry)) => false
+      else => not reached.has(to) and reached.any(from => is_move(dungeon, from, to))
+    })
+
+    if next.is_empty() { return reached }
+    reached.append(next)
+  }
+}
+
+fn is_move(dungeon: Dungeon, from: Cell, to: Cell) -> Bool {
+  ends = dungeon.at(from).symbol() + dungeon.at(to).symbol()
+  match to.level - from.level {
+    0 => from.distance(to) == 1
+    1 => from.distance(to) == 0 and ends == ">U"
+    -1 => from.distance(to) == 0 and ends == "U>"
+    else => false
+  }
+}
+
+test "on three levels, just the keys that can't be had without their own door are stranded" (
+  seed: Int,
+) {
+  locks = [Lock.gold, Lock.ruby]
+  mix = [Tile.floor, :rock, :stairs_down, :stairs_down, :stairs_up, :stairs_up]
+    + locks.map(lock => Tile.locked_door(lock))
+  var dungeon = scattered(seed, 3, mix, levels: 3), dice = random.new(~seed)
+  for tile in [Tile.key(:gold, :dry), :key(:ruby, :dry), :entrance] {
+    dungeon.paint(Cell { x: dice.below(3), y: dice.below(3), level: dice.below(3) }, tile)
+  }
+
+  found = stranded(dungeon)
+  for lock in locks {
+    for cell in dungeon.find_keys(lock) {
+      expect found.has(cell) != wandered(dungeon, lock).has(cell)
+    }
+  }
+}

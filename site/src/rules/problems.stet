@@ -2,6 +2,7 @@
 import ./keys { Cause }
 import ./rooms { Room }
 import ./sheet { Cell }
+import ./stairs
 import ./survey { Survey }
 import ./tiles { Lock }
 
@@ -20,6 +21,10 @@ pub fn find(survey: Survey) -> List<Problem> {
     any problem in result { problem.cell == cell and problem.severity == :warning }
   }
 
+  claim every cell in stairs.dead_ends(survey.dungeon) {
+    any problem in result { problem.cell == cell and problem.severity == :warning }
+  }
+
   missing_entrance(survey)
     + keys.stranded(survey.dungeon).map(cell => stranded_key(survey, cell))
     + Lock.all.filter_map(lock => missing_key(survey, lock))
@@ -27,6 +32,7 @@ pub fn find(survey: Survey) -> List<Problem> {
     + Lock.all.filter_map(lock => doubtful_key(survey, lock))
     + survey.rooms.filter_map(room => unreached_part(survey, room))
     + unreached_goals(survey).map(cell => unreached_goal(survey, cell))
+    + stairs.dead_ends(survey.dungeon).map(cell => dead_end(survey, cell))
 }
 
 fn missing_entrance(survey: Survey) -> List<Problem> {
@@ -52,7 +58,11 @@ fn stranded_key(survey: Survey, cell: Cell) -> Problem {
 fn missing_key(survey: Survey, lock: Lock) -> Problem? {
   cell = try survey.dungeon.find(:locked_door(lock)).first()
   if not survey.dungeon.find_keys(lock).is_empty() { return none }
-  Problem { severity: :error, cell, text: "The {lock.name} door at {cell.label()} has no key." }
+  Problem {
+    severity: :error,
+    cell,
+    text: "The {lock.name} door at {survey.dungeon.label(cell)} has no key.",
+  }
 }
 
 fn unreached_rooms(survey: Survey) -> List<Problem> {
@@ -106,11 +116,18 @@ pub fn unreached_goals(survey: Survey) -> List<Cell> {
 fn unreached_goal(survey: Survey, cell: Cell) -> Problem {
   claim result.cell == cell and result.severity == :warning
 
-  text = "The {survey.dungeon.at(cell).noun()} at {cell.label()} can't be reached."
+  text = "The {survey.dungeon.at(cell).noun()} at {survey.dungeon.label(cell)} can't be reached."
+  Problem { severity: :warning, cell, text }
+}
+
+fn dead_end(survey: Survey, cell: Cell) -> Problem {
+  claim result.cell == cell and result.severity == :warning
+
+  text = "The {survey.dungeon.at(cell).noun()} at {survey.dungeon.label(cell)} lead nowhere."
   Problem { severity: :warning, cell, text }
 }
 
 fn key_name(survey: Survey, lock: Lock, cell: Cell) -> Text {
-  room = survey.room_at(cell) else return "The {lock.name} key at {cell.label()}"
+  room = survey.room_at(cell) else return "The {lock.name} key at {survey.dungeon.label(cell)}"
   "The {lock.name} key in room {room.number}"
 }

@@ -82,7 +82,8 @@ test "part of a room, treasure and stairs down that are out of reach get warning
     (Severity.warning, "The treasure at B6 can't be reached."),
   ]
   expect said("<.#>\n..") == ["The stairs down at A4 can't be reached."]
-  expect said("<.#U\n..")[0] == "The stairs up at A4 can't be reached."
+  expect said("<.#U\n..")
+    == ["The stairs up at A4 can't be reached.", "The stairs up at A4 lead nowhere."]
 }
 
 test "there are no such warnings in a room that's reported whole, or without an entrance" {
@@ -96,6 +97,10 @@ test "just what's out of reach is warned of, once, and at a place that's out of 
   var expected = Map<Text, List<Cell>>()
   for cell in sheet.cells(0) {
     tile = dungeon.at(cell)
+    if tile == :stairs_up {
+      expected["The stairs up at {cell.label()} lead nowhere."] = [cell]
+    }
+
     if reached.route.is_empty() or reached.has(cell) or tile is :rock | :deep_water { continue }
     if all_rooms.first_where(room => room.cells.has(cell)) is some(room) {
       if not room.body.any(other => reached.has(other)) { continue }
@@ -119,4 +124,43 @@ test "just what's out of reach is warned of, once, and at a place that's out of 
     .filter(problem => problem.severity == :warning and not problem.text.contains(" key "))
   expect warnings.map(warning => warning.text).sorted() == expected.keys().sorted()
   expect warnings.all(warning => warning.cell is some(cell) and expected[warning.text].has(cell))
+}
+
+test "a key that lies below its door is no problem" {
+  expect said("<>G../..#.. over .U./..g") == []
+}
+
+test "the party can go down by one flight and come up by another, unless that one isn't joined" {
+  expect said("<.G.>/>.#.g over ....U/U....") == []
+  expect said("<.G.>/>.#.g over ...../U....") == [
+    "The gold key in room 2 can only be reached through its own door.",
+    "Room 2 can't be reached.",
+    "The stairs down at A5 on level 1 lead nowhere.",
+  ]
+}
+
+test "a key is behind its own door, whichever levels they're on" {
+  (text, level) = each(("<> over #UG> over ###U....g", 3), ("###>....g over #>GU over <U", 1))
+  expect said(text).filter(problem => problem.contains("key"))
+    == ["The gold key at A9 on level {level} can only be reached through its own door."]
+}
+
+test "stairs that aren't joined are warned of last, but not stairs down on the bottom level" {
+  expect said(".>/.U over <U/..") == ["The stairs up at B2 on level 1 lead nowhere."]
+  expect said("<>> over #>#U#R") == [
+    "The ruby door at A6 on level 2 has no key.",
+    "The stairs down at A2 on level 2 can't be reached.",
+    "The stairs up at A4 on level 2 can't be reached.",
+    "The stairs down at A2 on level 1 lead nowhere.",
+    "The stairs down at A3 on level 1 lead nowhere.",
+    "The stairs up at A4 on level 2 lead nowhere.",
+  ]
+}
+
+test "stairs aren't joined across a level, or the wrong way round" {
+  expect said("<> over #. over #U").count(text => text.ends_with("lead nowhere.")) == 2
+  expect said("<U over #>") == [
+    "The stairs down at A2 on level 2 can't be reached.",
+    "The stairs up at A2 on level 1 lead nowhere.",
+  ]
 }

@@ -1,10 +1,11 @@
 // Works out where a party can get to, as it collects keys.
 import ./dungeon { Dungeon }
 import ./sheet { Cell, share_a_side }
+import ./stairs { are_joined }
 import ./tiles { Lock, Tile }
 
 // A route lists cells in an order in which a party could enter them. The party may go back over
-// its tracks, so a cell only has to be beside some earlier one. It never enters a tile in
+// its tracks, so a cell only has to lead on from some earlier one. It never enters a tile in
 // `avoided`.
 pub spec fn is_route(dungeon: Dungeon, avoided: [Tile], route: [Cell]) -> Bool {
   every i in 0..route.size { can_enter(dungeon, avoided, route, i, route[i]) }
@@ -21,13 +22,25 @@ pub spec fn can_enter(
   require 0 <= count <= route.size
 
   tile = dungeon.at(cell)
-  is_near = any j in 0..count { share_a_side(route[j], cell) }
+  is_near = any j in 0..count { leads_on(dungeon, route[j], cell) }
   has_key = match tile {
     :locked_door(lock) => any j in 0..count { dungeon.at(route[j]).is_key_to(lock) }
     else => true
   }
 
   tile == :entrance or (is_near and has_key and tile.is_walkable() and not avoided.has(tile))
+}
+
+pub spec fn leads_on(dungeon: Dungeon, from: Cell, to: Cell) -> Bool {
+  share_a_side(from, to) or are_joined(dungeon, from, to)
+}
+
+fn ways_on(dungeon: Dungeon, from: Cell) -> List<Cell> {
+  claim every to: Cell { result.has(to) == leads_on(dungeon, from, to) }
+
+  var found = from.neighbors()
+  if stairs.other_end(dungeon, from) is some(end) { found.push(end) }
+  found
 }
 
 pub data Reach {
@@ -105,11 +118,11 @@ fn Reach.spread_from(edit self, dungeon: Dungeon, avoided: [Tile], index: Int) {
   claim @is_sound(dungeon, avoided) and @extends(old self)
   claim @is_done_with(dungeon, avoided, @route[index])
 
-  neighbors = @route[index].neighbors()
-  for at, cell in neighbors {
+  ways = ways_on(dungeon, @route[index])
+  for at, cell in ways {
     invariant @is_sound(dungeon, avoided) and @extends(old self)
     invariant every i in 0..at {
-      if is_passable(dungeon.at(neighbors[i]), avoided, @keys) { @has(neighbors[i]) }
+      if is_passable(dungeon.at(ways[i]), avoided, @keys) { @has(ways[i]) }
     }
 
     if is_passable(dungeon.at(cell), avoided, @keys) and not @has(cell) {
@@ -181,7 +194,9 @@ spec fn Reach.has_all_keys(self, dungeon: Dungeon) -> Bool {
 
 spec fn Reach.is_done_with(self, dungeon: Dungeon, avoided: [Tile], cell: Cell) -> Bool {
   every other: Cell {
-    if share_a_side(cell, other) and is_passable(dungeon.at(other), avoided, @keys) { @has(other) }
+    if leads_on(dungeon, cell, other) and is_passable(dungeon.at(other), avoided, @keys) {
+      @has(other)
+    }
   }
 }
 

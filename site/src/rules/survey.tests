@@ -9,3 +9,9 @@ test "each room is listed under the key that opens it" {
   ]
   expect survey.unreached_rooms() == [5]
 }
+
+test "the order of the keys covers every level" {
+  survey = Survey(drawn("<>G../..#.. over .U./..g"))
+  expect survey.stages() == [Stage { lock: none, rooms: [1, 3] }, Stage { lock: :gold, rooms: [2] }]
+  expect survey.rooms.map(room => room.level) == [0, 0, 1]
+}
