@@ -9,6 +9,7 @@ import ./tiles { Tile }
 pub data Adventure {
   title: Text = "",
   dungeon: Dungeon,
+  level_names: Map<Int, Text> = Map(),
   notes: List<Note> = [],
   party: Party = Party {},
 }
@@ -28,7 +29,31 @@ pub fn Adventure.heading(self) -> Text {
   if @title.is_blank() { "Untitled dungeon" } else { @title.trim() }
 }
 
-// There's one key for each lock, so painting a key moves it.
+// The name as it was typed, which is empty if there's none.
+pub fn Adventure.level_name(self, level: Int) -> Text { @level_names.get(level) else "" }
+
+pub fn Adventure.name_level(edit self, level: Int, name: Str) {
+  if name.is_empty() { @level_names.swap_remove(level) } else { @level_names[level] = name }
+}
+
+// Removes the bottom level, and leaves nothing of it for one that's added in its place.
+pub fn Adventure.remove_level(edit self) {
+  require @dungeon.level_count() > 1
+  spec removed = old @dungeon.level_count() - 1
+  claim @dungeon.level_count() == removed and not @level_names.has(removed)
+  claim @party.has_forgotten(old @party, removed)
+  claim every note: Note {
+    @notes.has(note) == ((old @notes).has(note) and note.cell.level != removed)
+  }
+
+  @dungeon.remove_level()
+  level = @dungeon.level_count()
+  @name_level(level, "")
+  @notes.retain(note => note.cell.level != level)
+  @party.forget_level(level)
+}
+
+// There's one key for each lock in the whole dungeon, so painting a key moves it.
 pub fn Adventure.paint(edit self, cells: [Cell], tile: Tile) {
   claim @is_repainting_of(old self)
   claim every cell in old @party.remembered {

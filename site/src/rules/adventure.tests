@@ -230,3 +230,34 @@ test "a note stays on its own level, whatever is painted above or below it" {
   adventure.paint(sheet.cells(1), :rock)
   expect room_names(adventure) == ["1", "3"] and adventure.notes.size == 2
 }
+
+test "a level that's removed takes its keys, name and notes, and one that's added is blank" {
+  var adventure = Adventure { dungeon: drawn("<r/.. over <g/^.") }
+  for label in ["A2", "A1"] { expect adventure.party.step(adventure.dungeon, at(label)) }
+  var upstairs = copy adventure
+  upstairs.party.marker = none
+  adventure.name_level(1, "Vault")
+  adventure.write_note(rooms.find(adventure.dungeon)[1], "Hoard", "")
+  adventure.party.come_in(adventure.dungeon, at("A1", on: 2))
+  adventure.party.search(adventure.dungeon)
+  expect adventure.party.step(adventure.dungeon, at("A2", on: 2))
+  adventure.remove_level()
+  adventure.dungeon.add_level()
+  expect adventure == Adventure { ..upstairs, dungeon: drawn("<r/.. over #") }
+}
+
+test "a party that's on another level stays where it is when the bottom one is removed" {
+  var adventure = Adventure { dungeon: drawn("<. over ..") }
+  expect adventure.party.step(adventure.dungeon, at("A2"))
+  before = copy adventure.party
+  adventure.remove_level()
+  expect adventure.party == before
+}
+
+test "levels, their names and a party below read back from a file" {
+  var adventure = Adventure { dungeon: drawn("# over <./.. over #") }
+  adventure.name_level(2, "The \"deep\"\n---\n")
+  adventure.write_note(rooms.find(adventure.dungeon)[0], "Hall", "")
+  expect adventure.party.step(adventure.dungeon, at("A2", on: 2))
+  expect json.try_decode<Adventure>(json.encode(adventure)) == adventure
+}

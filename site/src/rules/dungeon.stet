@@ -57,6 +57,17 @@ pub fn Dungeon.add_level(edit self) {
   @tiles.grow_by(level_size, :rock)
 }
 
+// Removes the bottom level.
+pub fn Dungeon.remove_level(edit self) {
+  require @level_count() > 1
+  claim @level_count() == old @level_count() - 1
+  claim every cell: Cell {
+    @at(cell) == if cell.level < @level_count() { (old self).at(cell) } else { :rock }
+  }
+
+  @tiles.truncate(@tiles.size - level_size)
+}
+
 // A copy in which each cell has the tile that `choose` gives for it.
 pub fn Dungeon.repainted(self, choose: pure fn(Cell, Tile) -> Tile) -> Dungeon {
   claim result.level_count() == @level_count()

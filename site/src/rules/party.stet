@@ -341,3 +341,24 @@ pub fn Party.reset_cell(edit self, dungeon: Dungeon, cell: Cell) {
   if @marker != cell { return }
   if @can_enter(dungeon, cell) { @trodden.add(cell) } else { @marker = none }
 }
+
+// Forgets a level that has been removed, and so loses its keys. If it was there, it's sent back.
+pub fn Party.forget_level(edit self, level: Int) {
+  claim @has_forgotten(old self, level)
+
+  if @marker?.level == level { @marker = none }
+  @trodden.retain(cell => cell.level != level)
+  @found.retain(cell => cell.level != level)
+  @remembered.retain(cell => cell.level != level)
+}
+
+// It has nothing left of the level, and all that it had of the others.
+pub spec fn Party.has_forgotten(self, before: Party, level: Int) -> Bool {
+  @lamp == before.lamp
+    and @marker == (if before.marker?.level == level { none } else { before.marker })
+    and every cell: Cell {
+      @trodden.has(cell) == (before.trodden.has(cell) and cell.level != level)
+        and @found.has(cell) == (before.found.has(cell) and cell.level != level)
+        and @remembered.has(cell) == (before.remembered.has(cell) and cell.level != level)
+    }
+}
