@@ -86,8 +86,8 @@
 .actions { display: flex; gap: 2px; margin-left: auto }
 
 .table-top {
-  display: grid;
-  grid-template: minmax(0, 1fr) auto / minmax(0, 1fr);
+  display: flex;
+  flex-direction: column;
   gap: 8px;
   padding: 14px 14px 10px;
 }
@@ -97,6 +97,7 @@
 .table-top .zoomable-buttons { inset: calc(100% + 8px) 0 auto auto }
 
 .hint {
+  flex: none;
   height: 34px;
   padding-right: 120px;
   line-height: 1.2;
@@ -166,6 +167,7 @@
   }
 
   .screen.with-tools { grid-template-columns: auto minmax(0, 1fr) clamp(270px, 23vw, 360px) }
+  .table-top > .board { flex: 1 1 0 }
 }
 
 @media screen and (width < 900px) {
@@ -181,5 +183,5 @@
 
 @media print {
   :root, body, .app { background: #fff }
-  .top-bar, .panel, .hint, .app .toolbox, .app .zoomable-buttons { display: none }
+  .top-bar, .panel, .hint, .app .level-bar, .app .toolbox, .app .zoomable-buttons { display: none }
 }

@@ -46,3 +46,8 @@ pub fn cells_of(tab: BrowserTab, selector: Str) -> Text {
     })
     .join(" ")
 }
+
+// The number of the level that the game master is looking at.
+pub fn shown_level(tab: BrowserTab) -> Text {
+  tab.texts(css("[aria-label=Levels] [aria-pressed=true]")).join(" ")
+}

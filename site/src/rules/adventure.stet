@@ -32,6 +32,12 @@ pub fn Adventure.heading(self) -> Text {
 // The name as it was typed, which is empty if there's none.
 pub fn Adventure.level_name(self, level: Int) -> Text { @level_names.get(level) else "" }
 
+// What the game master's lists call a level. It has the number, so it's not for the players.
+pub fn Adventure.level_heading(self, level: Int) -> Text {
+  name = @level_name(level)
+  if name.is_blank() { "Level {level + 1}" } else { "Level {level + 1}: {name.trim()}" }
+}
+
 pub fn Adventure.name_level(edit self, level: Int, name: Str) {
   if name.is_empty() { @level_names.swap_remove(level) } else { @level_names[level] = name }
 }

@@ -5,13 +5,14 @@ import ./rooms { Room }
 import ./survey { Survey }
 import ./tiles { Lock, Tile }
 
-pub data Entry { key number: Int, name: Text, size: Text, facts: Text, notes: Text }
+pub data Entry { key number: Int, level: Int, name: Text, size: Text, facts: Text, notes: Text }
 
 pub fn entries(adventure: Adventure, survey: Survey) -> List<Entry> {
   survey.rooms.map(room => {
     note = adventure.note_for(room)
     Entry {
       number: room.number,
+      level: room.level,
       name: if note.name.is_blank() { "Room {room.number}" } else { note.name },
       size: "{room.across * feet_per_cell} × {room.down * feet_per_cell} ft",
       facts: ([features(survey, room)] + access(survey, room)).join(" "),

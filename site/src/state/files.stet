@@ -35,7 +35,9 @@ fn replace_with(next: Adventure) {
     }
   }
 
-  session.change(it => it = copy next)
+  level = next.party.level(next.dungeon)
+  session.change(level, it => it = copy next)
+  session.show_level(level)
   @untouched = next
 }
 

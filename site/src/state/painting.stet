@@ -59,7 +59,7 @@ pub fn begin(cell: Cell, is_erasing: Bool = false, is_filling: Bool = false) {
   used = if is_erasing { Tool.rock } else { @tool }
   tile = tile_for(used, @lock) else return
   shape = if is_filling and used.shape == :freehand { Shape.rectangle } else { used.shape }
-  session.begin_drag()
+  session.begin_drag(cell.level)
   @latest = Stroke(tile, shape, cell)
   extend(cell)
 }

@@ -29,7 +29,7 @@ pub fn drag_to(target: Cell) {
 pub fn step(across: Int, down: Int) {
   place = session.party.place(session.dungeon) else return
   @steps_tried += 1
-  session.begin_drag()
+  session.begin_drag(place.level)
   drag_to(place.moved(across, down))
   session.end_step()
 }
@@ -45,7 +45,7 @@ pub fn tap(cell: Cell, by_game_master: Bool) {
 pub fn search() { make_move(moves.search) }
 
 pub fn set_found(cell: Cell, is_found: Bool) {
-  session.change(it => {
+  session.change(cell.level, it => {
     if is_found {
       it.party.discover(it.dungeon, cell)
     } else {
@@ -54,17 +54,19 @@ pub fn set_found(cell: Cell, is_found: Bool) {
   })
 }
 
-pub fn change_lamp(lamp: Lamp) { session.change(it => it.party.change_lamp(it.dungeon, lamp)) }
+pub fn change_lamp(lamp: Lamp) {
+  session.change(none, it => it.party.change_lamp(it.dungeon, lamp))
+}
 
 pub fn start_over() {
-  session.change(it => it.party = Party { lamp: it.party.lamp })
+  session.change(none, it => it.party = Party { lamp: it.party.lamp })
 }
 
 fn make_move(move: fn(edit Party, Dungeon) -> Text?) {
   before = copy session.party
   var after = copy before
   remark = move(edit after, session.dungeon)
-  session.change(it => it.party = copy after)
+  session.change(after.level(session.dungeon), it => it.party = copy after)
   tell(before, remark)
 }
 

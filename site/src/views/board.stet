@@ -21,6 +21,7 @@ fn Grip.covers(self, cell: Cell) -> Bool {
 // Each time that `key_presses` changes, the paper moves as far as it takes to show `followed`. It
 // doesn't follow the pointer, which would have the paper slide away under it.
 pub view Board(
+  level: Int,
   grip: Grip,
   children: view(),
   followed: Cell? = none,
@@ -50,7 +51,7 @@ pub view Board(
   fn press(event: PointerEvent) {
     // A second finger is neither a stroke nor a tap.
     if @dragging_pointer is not none or @tap_start is not none { return interrupt() }
-    cell = cell_under(event)
+    cell = cell_under(event, level)
     if grip != :anywhere and event.button == 0 {
       @tap_start = (event.client_x, event.client_y, cell)
     }
@@ -62,7 +63,7 @@ pub view Board(
   }
 
   fn move(event: PointerEvent) {
-    cell = cell_under(event)
+    cell = cell_under(event, level)
     if cell == @last_cell { return }
     @last_cell = cell
     on.point(if cell.is_on_sheet() { cell } else { none })
@@ -124,11 +125,12 @@ fn cell_size(width: F64, height: F64) -> F64 {
 }
 
 // Beyond the sheet, this gives the nearest cell of the margin.
-fn cell_under(event: PointerEvent) -> Cell {
+fn cell_under(event: PointerEvent, level: Int) -> Cell {
   cell_pixels = cell_size(event.width, event.height)
   Cell {
     x: index_at((event.x - event.width / 2.0) / cell_pixels, columns),
     y: index_at((event.y - event.height / 2.0) / cell_pixels, rows),
+    level,
   }
 }
 

@@ -7,6 +7,7 @@ import ../rules/sheet { Cell }
 import ../state/painting
 import ../state/session
 import ./board { Board, Press }
+import ./level_bar { LevelEditor }
 import ./paper { Paper, RoomNumbers }
 import ./report { Report }
 import ./room_notes { RoomNotes }
@@ -15,30 +16,38 @@ import ./toolbox { Toolbox }
 
 pub view DrawScreen() {
   // A room is chosen by one of its cells, since its number may change.
-  var chosen_cell: Cell? = none
+  var latest_choice: Cell? = none
+  live chosen_cell = if @latest_choice?.level == session.level { @latest_choice } else { none }
   live chosen_room = if @chosen_cell is some(cell) { session.findings.room_at(cell) } else { none }
 
+  fn choose(cell: Cell?) {
+    @latest_choice = cell
+    if cell is some(shown) { session.show_level(shown.level) }
+  }
+
   fn choose_room(number: Int?) {
-    @chosen_cell = number.map(it => session.findings.rooms[it - 1].middle(session.dungeon))
+    choose(number.map(it => session.findings.rooms[it - 1].middle(session.dungeon)))
   }
 
   <div class="screen with-tools">
     <Toolbox/>
     <Easel
       chosen={@chosen_room?.cells.keys() else [@chosen_cell].filter_map(cell => cell)}
-      on.choose={@chosen_cell = value}
+      on.choose={choose(value)}
     />
     <aside class="panel">
-      <Report survey={session.findings} on.show={@chosen_cell = value}/>
+      <Report survey={session.findings} on.show={choose(value)}/>
       <RoomNotes chosen={@chosen_room} on.choose={choose_room(value)}/>
     </aside>
   </div>
 }
 
 view Easel(chosen: List<Cell>, on.choose: Cell?) {
-  var cursor: Cell? = none
+  // The cursor keeps its square when the level changes.
+  var pointed_at: Cell? = none
+  live cursor = @pointed_at.map(cell => cell.on_level(session.level))
   var key_presses = 0
-  live ink = drawing.full_map(session.dungeon, Party {}, 0)
+  live ink = drawing.full_map(session.dungeon, Party {}, session.level)
   live stranded = keys.stranded(session.findings.dungeon)
 
   fn begin(press: Press) {
@@ -48,9 +57,10 @@ view Easel(chosen: List<Cell>, on.choose: Cell?) {
 
   fn move_cursor(across: Int, down: Int) {
     @key_presses += 1
-    next = (@cursor else Cell { x: sheet.columns / 2, y: sheet.rows / 2 }).moved(across, down)
+    middle = Cell { x: sheet.columns / 2, y: sheet.rows / 2, level: session.level }
+    next = (@cursor else middle).moved(across, down)
     if not next.is_on_sheet() { return }
-    @cursor = next
+    @pointed_at = next
     painting.extend(next)
   }
 
@@ -62,8 +72,10 @@ view Easel(chosen: List<Cell>, on.choose: Cell?) {
   }
 
   <div class="table-top">
+    <LevelEditor/>
     <Board
       aria-label="Map"
+      level={session.level}
       style.cursor={if painting.tool == :select { "grab" } else { "crosshair" }}
       grip={if painting.tool == :select { :nowhere } else { :anywhere }}
       followed={@cursor}
@@ -76,19 +88,21 @@ view Easel(chosen: List<Cell>, on.choose: Cell?) {
       on.arrow={move_cursor(value.0, value.1)}
       on.keydown.space.prevent={if not event.repeat { begin_or_end() }}
       on.blur={painting.finish()}
-      on.point={@cursor = value}
+      on.point={@pointed_at = value}
     >
       <Paper drawing={@ink}/>
       <path class="chosen" d={ground_path(chosen)}/>
-      <RoomNumbers survey={session.findings}/>
-      for cell in @stranded key cell.label() {
+      <RoomNumbers survey={session.findings} level={session.level}/>
+      for cell in @stranded.filter(it => it.level == session.level) key cell.label() {
         <circle class="stranded" r="30" transform={centered_on(cell)}/>
       }
       if @cursor is some(cell) { <path class="cursor" d={ground_path([cell])}/> }
     </Board>
     <p class="hint">
       <span><b>"{painting.tool.label}. "</b>{painting.tool.hint}</span>
-      <span class="place">{painting.current?.measure() else @cursor?.label() else ""}</span>
+      <span class="place">
+        {painting.current?.measure() else @cursor.map(cell => session.dungeon.label(cell)) else ""}
+      </span>
     </p>
   </div>
 }

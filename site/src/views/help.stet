@@ -8,6 +8,7 @@ pub view Help() {
     <p>
       <b>"Draw. "</b>
       "Drag out rooms, join them with floor and doors, and paint an entrance for a way in. "
+      "Add levels over the map, and join them with stairs down and up on the same square. "
       "The right button erases, and the wheel zooms. "
       "On the map, the arrow keys move a cursor, and Space begins and ends a stroke."
     </p>

@@ -17,7 +17,7 @@ pub view PlayersView(scene: Scene) {
 pub view MastersView(scene: Scene, map: Drawing, survey: Survey) {
   <g class="lamplight thin">
     <Paper drawing={map}><Darkness scene={scene}/></Paper>
-    <RoomNumbers survey={survey}/>
+    <RoomNumbers survey={survey} level={0}/>
     if scene.marker is some(cell) { <Marker cell={cell}/> }
   </g>
 }

@@ -42,8 +42,9 @@ view Margins() {
   </g>
 }
 
-pub view RoomNumbers(survey: Survey) {
+pub view RoomNumbers(survey: Survey, level: Int) {
   for room in survey.rooms {
+    if room.level != level { continue }
     <g
       class="room-number"
       class.unreached={survey.stage_of(room) is none}

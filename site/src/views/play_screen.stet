@@ -42,10 +42,11 @@ view TableTop(shows_secrets: Bool) {
   <div class="table-top">
     <Board
       aria-label="Map"
+      level={0}
       grip={if @scene.marker is some(cell) { :near(cell) } else { :nowhere }}
       followed={@scene.marker}
       key_presses={playing.steps_tried}
-      on.grab={session.begin_drag()}
+      on.grab={session.begin_drag(value.cell.level)}
       on.pull={playing.drag_to(value)}
       on.release={session.end_step()}
       on.interrupt={session.end_step()}

@@ -7,7 +7,7 @@ import ./lamplight { PlayersView }
 
 pub view PlayersWindow() {
   <main class="players-window dark">
-    <Board aria-label="Players' map" grip={:nowhere}>
+    <Board aria-label="Players' map" level={session.party.level(session.dungeon)} grip={:nowhere}>
       <PlayersView scene={drawing.players_scene(session.dungeon, session.party)}/>
     </Board>
   </main>

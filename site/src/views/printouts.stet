@@ -16,7 +16,7 @@ pub view FullPrintout(adventure: Adventure, survey: Survey) {
     <Heading title={adventure.heading()} reader="Game master's map"/>
     <svg viewBox={paper.view_box} role="img" aria-label="The full map">
       <Paper drawing={@map}/>
-      <RoomNumbers survey={survey}/>
+      <RoomNumbers survey={survey} level={0}/>
     </svg>
     <Legend tiles={@map.legend()}/>
     for index, problem in problems.find(survey) key index { <p class="problem">{problem.text}</p> }

@@ -1,3 +1,4 @@
+h3 { margin: 0; color: var(--muted-foreground); font-size: 13px; overflow-wrap: anywhere }
 .rooms { margin: 0 -8px; padding: 0; list-style: none }
 li { margin: 0; border-radius: 6px }
 li:hover { background: var(--muted) }

@@ -1,6 +1,7 @@
 // The list of rooms. The one that's chosen opens, for its name and notes.
 import ../rules/room_list { Entry }
 import ../rules/rooms { Room }
+import ../state/levels
 import ../state/session
 
 pub view RoomNotes(chosen: Room?, on.choose: Int?) {
@@ -13,23 +14,32 @@ pub view RoomNotes(chosen: Room?, on.choose: Int?) {
         "Drag out some floor, at least two squares each way, and it becomes room 1."
       </p>
     }
-    <ol class="rooms">
-      for entry in @entries {
-        is_open = chosen?.number == entry.number
-        <li class.open={is_open}>
-          <button
-            class="plain"
-            aria-label="Notes for room {entry.number}"
-            aria-expanded={is_open}
-            on.click={on.choose(if is_open { none } else { entry.number })}
-          >
-            <Summary entry={entry}/>
-          </button>
-          if is_open and chosen is some(room) { <NoteFields room={room}/> }
-        </li>
-      }
-    </ol>
+    for level in 0..levels.count {
+      own = @entries.filter(entry => entry.level == level)
+      if own.is_empty() { continue }
+      if levels.count > 1 { <h3>{session.current.level_heading(level)}</h3> }
+      <RoomList entries={own} chosen={chosen} on.choose={on.choose(value)}/>
+    }
   </section>
+}
+
+view RoomList(entries: List<Entry>, chosen: Room?, on.choose: Int?) {
+  <ol class="rooms">
+    for entry in entries {
+      is_open = chosen?.number == entry.number
+      <li class.open={is_open}>
+        <button
+          class="plain"
+          aria-label="Notes for room {entry.number}"
+          aria-expanded={is_open}
+          on.click={on.choose(if is_open { none } else { entry.number })}
+        >
+          <Summary entry={entry}/>
+        </button>
+        if is_open and chosen is some(room) { <NoteFields room={room}/> }
+      </li>
+    }
+  </ol>
 }
 
 view Summary(entry: Entry) {
@@ -43,7 +53,7 @@ view NoteFields(room: Room) {
   live note = session.current.note_for(room)
 
   fn write(name: Str, text: Str) {
-    session.type_in("room {room.number}", it => it.write_note(room, name, text))
+    session.type_in("room {room.number}", room.level, it => it.write_note(room, name, text))
   }
 
   task come_into_view { Window.scroll_into_view("note-fields") }

@@ -18,7 +18,7 @@ pub view TopBar(children: view()) {
       aria-label="Title"
       placeholder="Name your dungeon"
       value={session.current.title}
-      on.input={session.type_in("title", it => it.title = copy value)}
+      on.input={session.type_in("title", none, it => it.title = copy value)}
     />
     <div class="actions">
       <FileButtons/>

@@ -1,0 +1,43 @@
+// The bar over the map, which says what level it is.
+import icons { Icon }
+import ../state/levels
+import ../state/session
+
+pub view LevelEditor() {
+  <div class="level-bar">
+    <LevelPicker/>
+    <input
+      aria-label="Level name"
+      placeholder="Name this level"
+      key={session.level}
+      value={session.current.level_name(session.level)}
+      on.input={levels.rename(session.level, value)}
+    />
+    <div class="row">
+      <button class="ghost small" disabled={not levels.can_add} on.click={levels.add()}>
+        <Icon name={icons.plus}/>"Add a level"
+      </button>
+      <button class="ghost small" disabled={not levels.can_remove} on.click={levels.remove()}>
+        <Icon name={icons.trash_2}/>"Remove level {levels.count}"
+      </button>
+    </div>
+  </div>
+}
+
+view LevelPicker() {
+  <div class="row">
+    <span class="muted" aria-hidden="true">"Level"</span>
+    <div class="segmented" role="group" aria-label="Levels">
+      for level in 0..levels.count {
+        <button
+          aria-label="Level {level + 1}"
+          aria-pressed={level == session.level}
+          data-tip={session.current.level_heading(level)}
+          on.click={session.show_level(level)}
+        >
+          "{level + 1}"
+        </button>
+      }
+    </div>
+  </div>
+}
