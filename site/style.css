@@ -122,6 +122,8 @@
 
 .cursor { fill: #e0a63c33; stroke: #b9770e; stroke-width: 3 }
 .chosen { fill: #e0a63c; fill-opacity: 0.35 }
+.awaited { opacity: 0.45 }
+.awaited .square { fill: var(--ground); stroke: var(--ink); stroke-width: 2; stroke-dasharray: 5 4 }
 .stranded { fill: #b5281e22; stroke: var(--red-ink); stroke-width: 5 }
 
 .panel {

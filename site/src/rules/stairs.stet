@@ -48,3 +48,10 @@ pub fn dead_ends(dungeon: Dungeon) -> List<Cell> {
     end.level < dungeon.level_count() and dungeon.at(end) != tile
   })
 }
+
+// The stairs that would have to be painted on this level to join those above and below it.
+pub fn awaited(dungeon: Dungeon, level: Int) -> List<(Cell, Tile)> {
+  (sheet.cells(level - 1) + sheet.cells(level + 1))
+    .filter_map(cell => wanted_end(dungeon, cell))
+    .filter(((end, tile)) => end.level == level and dungeon.at(end) != tile)
+}

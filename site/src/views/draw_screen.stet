@@ -1,9 +1,10 @@
 // Where the game master paints the dungeon.
-import ../rules/drawing
+import ../rules/drawing { Mark }
 import ../rules/keys
 import ../rules/outline { ground_path }
 import ../rules/party { Party }
 import ../rules/sheet { Cell }
+import ../rules/stairs
 import ../state/painting
 import ../state/session
 import ./board { Board, Press }
@@ -11,7 +12,7 @@ import ./level_bar { LevelEditor }
 import ./paper { Paper, RoomNumbers }
 import ./report { Report }
 import ./room_notes { RoomNotes }
-import ./symbols { centered_on }
+import ./symbols { Symbol, centered_on }
 import ./toolbox { Toolbox }
 
 pub view DrawScreen() {
@@ -48,6 +49,7 @@ view Easel(chosen: List<Cell>, on.choose: Cell?) {
   live cursor = @pointed_at.map(cell => cell.on_level(session.level))
   var key_presses = 0
   live ink = drawing.full_map(session.dungeon, Party {}, session.level)
+  live awaited = stairs.awaited(session.dungeon, session.level)
   live stranded = keys.stranded(session.findings.dungeon)
 
   fn begin(press: Press) {
@@ -91,6 +93,12 @@ view Easel(chosen: List<Cell>, on.choose: Cell?) {
       on.point={@pointed_at = value}
     >
       <Paper drawing={@ink}/>
+      for (cell, tile) in @awaited key "{tile.noun()} {cell.label()}" {
+        <g class="awaited">
+          <path class="square" d={ground_path([cell])}/>
+          <Symbol mark={Mark { cell, tile }}/>
+        </g>
+      }
       <path class="chosen" d={ground_path(chosen)}/>
       <RoomNumbers survey={session.findings} level={session.level}/>
       for cell in @stranded.filter(it => it.level == session.level) key cell.label() {

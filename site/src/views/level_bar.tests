@@ -98,3 +98,17 @@ test "a stroke ends if another tab removes its level" {
   first.pointer_up()
   expect shown_level(first) == "1" and cells_of(first, "#map .ground") == "A1"
 }
+
+test "Draw marks where stairs are waiting to be joined, until they are, and Print doesn't" {
+  tab = open_with("<.G.>/>.#.g over ...../U....")
+  expect tab.count(css(".awaited")) == 0
+  tab.click("Level 2")
+  expect cells_of(tab, ".awaited .square") == "A5" and tab.count(css(".awaited .stairs-up")) == 1
+  tab.click("Stairs up")
+  for label in ["A5", "A2"] { drag(tab, label) }
+  expect tab.count(css(".awaited")) == 0
+  tab.click("Level 1")
+  expect cells_of(tab, ".awaited .square") == "A2" and tab.count(css(".awaited .stairs-down")) == 1
+  tab.click("Print")
+  expect tab.count(css(".awaited")) == 0
+}
