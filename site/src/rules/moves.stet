@@ -1,4 +1,5 @@
-// What a drag, a tap and a search do. Each returns what to say if it came to nothing or fell short.
+// What a drag, a tap, a search and the stairs do. Each returns what to say if it came to nothing or
+// fell short.
 import ./dungeon { Dungeon, same_tiles_are_found }
 import ./outlook { seems_solid }
 import ./party { Party }
@@ -28,17 +29,24 @@ pub fn tap(edit party: Party, dungeon: Dungeon, target: Cell) -> Text? {
   none
 }
 
-// The game master's tap can also reveal a secret, or bring the party in by another entrance.
+// The game master's tap can also reveal a secret, or bring the party in by another entrance. On
+// a level that the party isn't on, that's all that it can do.
 pub fn masters_tap(edit party: Party, dungeon: Dungeon, target: Cell) -> Text? {
   if secrets.is_secret(dungeon.at(target)) and not party.found.has(target) {
     party.discover(dungeon, target)
     return none
   }
 
-  remark = tap(edit party, dungeon, target)
+  is_on_level = target.level == party.level(dungeon)
+  remark = if is_on_level { tap(edit party, dungeon, target) } else { none }
   if dungeon.at(target) != :entrance or party.place(dungeon) == target { return remark }
   party.come_in(dungeon, target)
   none
+}
+
+pub fn take_stairs(edit party: Party, dungeon: Dungeon) -> Text? {
+  if not party.is_on_stairs(dungeon) or party.take_stairs(dungeon) { return none }
+  "The stairs lead nowhere."
 }
 
 pub fn search(edit party: Party, dungeon: Dungeon) -> Text? {

@@ -38,3 +38,42 @@ test "a tap goes round a trap that has been found, if there's a way round" {
   expect party.trodden.map(cell => cell.label()).join(" ") == way
   expect travel.news(dungeon, before, party).join(" ") == news
 }
+
+test "stairs are taken only when asked, both ways, with the party's keys and lamp" {
+  dungeon = drawn("<>G../..#.. over .U./..g")
+  var party = Party { lamp: :torch }
+  expect take_stairs(edit party, dungeon) is none and party == Party { lamp: :torch }
+  _ = drag(edit party, dungeon, at("A2"))
+  expect party.place(dungeon) == at("A2") and party.seen(dungeon).all(cell => cell.level == 0)
+  expect take_stairs(edit party, dungeon) is none and party.place(dungeon) == at("A2", on: 2)
+  for label in ["B3", "A2"] { _ = tap(edit party, dungeon, at(label, on: 2)) }
+  expect party.place(dungeon) == at("A2", on: 2)
+  expect take_stairs(edit party, dungeon) is none
+  expect drag(edit party, dungeon, at("A4")) is none
+  expect party.place(dungeon) == at("A4") and party.lamp == :torch
+}
+
+test "stairs that aren't joined say so, and change nothing" {
+  dungeon = drawn(each("<>", "<U", "<> over .>", "<> over U.", ".U over <U"))
+  var party = Party {}
+  _ = drag(edit party, dungeon, at("A2", on: party.level(dungeon) + 1))
+  before = copy party
+  expect take_stairs(edit party, dungeon) == "The stairs lead nowhere." and party == before
+}
+
+test "on another level, the game master's tap only reveals a secret or brings the party in" {
+  dungeon = drawn("<>. over .U^S<")
+  var party = Party {}
+  _ = drag(edit party, dungeon, at("A2"))
+  for _ in 0..2 { _ = take_stairs(edit party, dungeon) }
+  before = copy party
+  for label in ["A1", "A2"] {
+    expect masters_tap(edit party, dungeon, at(label, on: 2)) is none
+  }
+
+  expect party == before
+  _ = masters_tap(edit party, dungeon, at("A3", on: 2))
+  expect party == Party { ..before, found: Set.of([at("A3", on: 2)]) }
+  _ = masters_tap(edit party, dungeon, at("A5", on: 2))
+  expect party.place(dungeon) == at("A5", on: 2)
+}

@@ -5,6 +5,7 @@ import ./outlook { Outlook, is_sealed, seems_solid, view_stays_inside }
 import ./secrets
 import ./sheet { Cell, share_a_side }
 import ./sight
+import ./stairs { are_joined, has_both_ends }
 import ./tiles { Lock }
 
 part lemmas/party
@@ -82,6 +83,7 @@ pub spec fn Party.has_seen(self, dungeon: Dungeon, cell: Cell) -> Bool {
 // ground.
 pub fn Party.in_view(self, dungeon: Dungeon) -> Set<Cell> {
   claim every cell: Cell { result.has(cell) == @sees(dungeon, cell) }
+  claim every cell in result { cell.level == @level(dungeon) }
 
   place = @place(dungeon) else return Set()
   scene = secrets.disguise(dungeon, @found)
@@ -148,10 +150,11 @@ pub spec fn Party.remembers_both_views(self, before: Party, dungeon: Dungeon) ->
   }
 }
 
-// However far it has walked, it has forgotten nothing, found no secret but a trap that it trod on,
-// and neither entered nor seen a secret room.
+// However far it has walked, it's on the same level. It has forgotten nothing, found no secret but
+// a trap that it trod on, and neither entered nor seen a secret room.
 pub spec fn Party.has_only_walked(self, before: Party, dungeon: Dungeon) -> Bool {
-  (every cell in before.remembered { @remembered.has(cell) })
+  @level(dungeon) == before.level(dungeon)
+    and (every cell in before.remembered { @remembered.has(cell) })
     and (every cell in before.trodden { @trodden.has(cell) })
     and (every cell in before.found { @found.has(cell) })
     and (every cell in @found {
@@ -199,6 +202,32 @@ pub fn Party.step(edit self, dungeon: Dungeon, to: Cell) -> Bool {
   }
 
   true
+}
+
+// Goes to the other end of the stairs that it's on, and returns false if there's none.
+pub fn Party.take_stairs(edit self, dungeon: Dungeon) -> Bool {
+  spec start = (old self).place(dungeon)
+  claim result == (start is some(from) and any to: Cell { are_joined(dungeon, from, to) })
+  claim if not result { identical(self, old self) }
+  claim every to: Cell {
+    if start is some(from) and are_joined(dungeon, from, to) { @has_arrived(old self, dungeon, to) }
+  }
+
+  // Stairs take it to no secret room or level, unless they're joined to one.
+  claim every area: Set<Cell> {
+    if (old self).is_confined(dungeon, area) and has_both_ends(dungeon, area) {
+      @is_confined(dungeon, area)
+    }
+  }
+
+  place = @place(dungeon) else return false
+  end = stairs.other_end(dungeon, place) else return false
+  @move_to(dungeon, end)
+  true
+}
+
+pub fn Party.is_on_stairs(self, dungeon: Dungeon) -> Bool {
+  @place(dungeon) is some(place) and dungeon.at(place).is_stairs()
 }
 
 // Comes in by this entrance. If the party hasn't moved yet, it was never at the first one.
@@ -264,6 +293,10 @@ pub fn Party.search(edit self, dungeon: Dungeon) {
   claim identical(self, Party { ..old self, found: @found, remembered: @remembered })
   claim every cell: Cell {
     @found.has(cell) == ((old @found).has(cell) or (old self).can_find(dungeon, cell))
+  }
+
+  claim every cell in @found {
+    (old @found).has(cell) or cell.level == (old self).level(dungeon)
   }
 
   // It forgets nothing, and puts nothing on the map but the doors that it finds.

@@ -16,6 +16,15 @@ spec fn leads_down(dungeon: Dungeon, top: Cell, foot: Cell) -> Bool {
     and dungeon.at(foot) == :stairs_up
 }
 
+// Whether no stairs lead out of the area.
+pub spec fn has_both_ends(dungeon: Dungeon, area: Set<Cell>) -> Bool {
+  every cell in area {
+    every other: Cell {
+      if are_joined(dungeon, cell, other) { area.has(other) }
+    }
+  }
+}
+
 // Where the stairs in this cell come out, if there are any and they're joined.
 pub fn other_end(dungeon: Dungeon, cell: Cell) -> Cell? {
   claim every other: Cell { (result == other) == are_joined(dungeon, cell, other) }

@@ -33,6 +33,8 @@ pub fn Tile.is_walkable(self) -> Bool { self is not :rock | :deep_water }
 
 pub fn Tile.is_door(self) -> Bool { self is :door | :secret_door | :locked_door(_) }
 
+pub fn Tile.is_stairs(self) -> Bool { self is :stairs_down | :stairs_up }
+
 pub fn Tile.is_key_to(self, lock: Lock) -> Bool {
   claim result == (self == :key(lock, :dry) or self == :key(lock, :wet))
 
