@@ -32,6 +32,12 @@ pub fn Adventure.heading(self) -> Text {
 // The name as it was typed, which is empty if there's none.
 pub fn Adventure.level_name(self, level: Int) -> Text { @level_names.get(level) else "" }
 
+// The name of the party's level, which is all that the players are told of where it lies.
+pub fn Adventure.whereabouts(self) -> Text {
+  place = @party.place(@dungeon) else return ""
+  @level_name(place.level).trim()
+}
+
 // What the game master's lists call a level. It has the number, so it's not for the players.
 pub fn Adventure.level_heading(self, level: Int) -> Text {
   name = @level_name(level)

@@ -72,6 +72,12 @@ pub fn players_scene(dungeon: Dungeon, party: Party) -> Scene {
   }
 }
 
+// The game master can also look at a level that the party isn't on, where nothing is lit.
+pub fn masters_scene(dungeon: Dungeon, party: Party, level: Int) -> Scene {
+  if level == party.level(dungeon) { return players_scene(dungeon, party) }
+  Scene { map: players_map(dungeon, party, level), light: "", marker: none, range: 0 }
+}
+
 // A floor plan to hand out. It has all that's joined to an entrance without a hidden door, but no
 // keys or treasure, and doesn't say which doors are locked.
 pub fn floor_plan(dungeon: Dungeon, party: Party, level: Int) -> Drawing {

@@ -5,7 +5,7 @@ import ./playing
 import ./screens
 import ./session
 
-pub type Order = undo | redo | cancel_drag | help | print | tool(Tool) | step(Int, Int) | search
+pub type Order = undo | redo | cancel_drag | help | print | tool(Tool) | step(Int, Int) | search | take_stairs
 
 pub var shows_help = false
 
@@ -23,6 +23,7 @@ const in_play: List<Command<Order>> = [
   Command { id: :step(0, 1), label: "Walk south", keys: "s" },
   Command { id: :step(1, 0), label: "Walk east", keys: "d" },
   Command { id: :search, label: "Search here", keys: "f" },
+  Command { id: :take_stairs, label: "Take the stairs", keys: "t" },
 ]
 
 const tools: List<Command<Order>> =
@@ -44,6 +45,7 @@ pub fn obey(order: Order) {
     :tool(tool) => painting.choose_tool(tool)
     :step(across, down) => playing.step(across, down)
     :search => playing.search()
+    :take_stairs => playing.take_stairs()
   }
 }
 

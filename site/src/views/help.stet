@@ -15,6 +15,7 @@ pub view Help() {
     <p>
       <b>"Play. "</b>
       "Drag the flame. The party opens doors and picks up keys as it walks. "
+      "On stairs, press Take the stairs. "
       "A secret door is a wall until they search beside it, or you click it on your own map."
     </p>
     <p>

@@ -14,10 +14,10 @@ pub view PlayersView(scene: Scene) {
   </g>
 }
 
-pub view MastersView(scene: Scene, map: Drawing, survey: Survey) {
+pub view MastersView(scene: Scene, map: Drawing, survey: Survey, level: Int) {
   <g class="lamplight thin">
     <Paper drawing={map}><Darkness scene={scene}/></Paper>
-    <RoomNumbers survey={survey} level={0}/>
+    <RoomNumbers survey={survey} level={level}/>
     if scene.marker is some(cell) { <Marker cell={cell}/> }
   </g>
 }

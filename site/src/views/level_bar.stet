@@ -24,6 +24,23 @@ pub view LevelEditor() {
   </div>
 }
 
+// A dungeon of one level has nothing to pick, and may have no name to show.
+pub view LevelViewer() {
+  name = session.current.level_name(session.level).trim()
+
+  if levels.count > 1 or not name.is_empty() {
+    <div class="level-bar">
+      if levels.count > 1 { <LevelPicker/> }
+      <LevelName name={name}/>
+    </div>
+  }
+}
+
+// This is given only a name, so the players can be shown it.
+pub view LevelName(name: Str) {
+  if not name.is_empty() { <h2 class="level-name">{name}</h2> }
+}
+
 view LevelPicker() {
   <div class="row">
     <span class="muted" aria-hidden="true">"Level"</span>

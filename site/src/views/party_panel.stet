@@ -6,8 +6,6 @@ import ../state/playing
 import ../state/session
 import ./symbols { Swatch }
 
-live place = session.party.place(session.dungeon)
-
 pub view Lamps() {
   <section>
     <h2>"Light"</h2>
@@ -38,7 +36,7 @@ pub view PartyStatus() {
     </p>
     <div class="row">
       <button
-        disabled={@place is none}
+        disabled={not playing.can_act}
         data-tip="Finds the secrets in the squares around the party"
         on.click={playing.search()}
       >
@@ -52,11 +50,16 @@ pub view PartyStatus() {
         <Icon name={icons.rotate_ccw}/>"Start over"
       </button>
     </div>
+    if session.party.is_on_stairs(session.dungeon) {
+      <button class="primary" disabled={not playing.can_act} on.click={playing.take_stairs()}>
+        <Icon name={icons.arrow_down_up}/>"Take the stairs"
+      </button>
+    }
   </section>
 }
 
 pub view RoomHere() {
-  cell = @place else return
+  cell = playing.place else return
 
   <section class="here">
     if session.findings.room_at(cell) is some(room) {
@@ -80,9 +83,9 @@ pub view WaysIn() {
     <section>
       <h2>"Ways in"</h2>
       <small class="muted">"Press one, or click it on the map, to take the party there."</small>
-      for cell in @entrances key cell.label() {
+      for cell in @entrances key session.dungeon.label(cell) {
         <button on.click={playing.tap(cell, by_game_master: true)}>
-          "The entrance at {cell.label()}"
+          "The entrance at {session.dungeon.label(cell)}"
         </button>
       }
     </section>
@@ -101,16 +104,16 @@ pub view Secrets() {
         "Tick one, or click it on the map, to reveal it."
       }
     </small>
-    for cell in @cells key cell.label() {
+    for cell in @cells key session.dungeon.label(cell) {
       is_found = session.party.found.has(cell)
       <label>
         <input
           type="checkbox"
           checked={is_found}
-          disabled={is_found and cell == @place}
+          disabled={is_found and cell == playing.place}
           on.change={playing.set_found(cell, checked)}
         />
-        "The {session.dungeon.at(cell).noun()} at {cell.label()}"
+        "The {session.dungeon.at(cell).noun()} at {session.dungeon.label(cell)}"
       </label>
     }
   </section>

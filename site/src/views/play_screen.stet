@@ -6,9 +6,16 @@ import ../state/screens
 import ../state/session
 import ./board { Board }
 import ./lamplight { MastersView, PlayersView }
+import ./level_bar { LevelName, LevelViewer }
 import ./party_panel { Lamps, PartyStatus, RoomHere, Secrets, WaysIn }
 
 pub view PlayScreen() {
+  task follow_party {
+    restart on playing.party_level
+
+    session.show_level(playing.party_level)
+  }
+
   <div class="screen">
     <TableTop shows_secrets={screens.shows_secrets}/>
     <aside class="panel">
@@ -37,12 +44,24 @@ pub view PlayScreen() {
 }
 
 view TableTop(shows_secrets: Bool) {
-  live scene = drawing.players_scene(session.dungeon, session.party)
+  live scene = if shows_secrets {
+    drawing.masters_scene(session.dungeon, session.party, playing.level)
+  } else {
+    drawing.players_scene(session.dungeon, session.party)
+  }
+
+  // The players are never told a level's number.
+  live place = playing.place.map(cell => if shows_secrets {
+    session.dungeon.label(cell)
+  } else {
+    cell.label()
+  })
 
   <div class="table-top">
+    if shows_secrets { <LevelViewer/> } else { <LevelName name={session.current.whereabouts()}/> }
     <Board
       aria-label="Map"
-      level={0}
+      level={playing.level}
       grip={if @scene.marker is some(cell) { :near(cell) } else { :nowhere }}
       followed={@scene.marker}
       key_presses={playing.steps_tried}
@@ -56,8 +75,9 @@ view TableTop(shows_secrets: Bool) {
       if shows_secrets {
         <MastersView
           scene={@scene}
-          map={drawing.full_map(session.dungeon, session.party, 0)}
+          map={drawing.full_map(session.dungeon, session.party, playing.level)}
           survey={session.findings}
+          level={playing.level}
         />
       } else {
         <PlayersView scene={@scene}/>
@@ -66,12 +86,14 @@ view TableTop(shows_secrets: Bool) {
     <p class="hint" role="status">
       if playing.news is some(text) {
         <b class="news">{text}</b>
-      } else if @scene.marker is none {
+      } else if playing.place is none {
         <b>"The party has no way in. Go to Draw, and paint an entrance."</b>
+      } else if not playing.can_act {
+        <span><b>"The party is elsewhere."</b>" Click a secret or an entrance."</span>
       } else {
         <span><b>"Drag the flame"</b>" to explore, or click a place that the party has seen."</span>
       }
-      <span class="place">{@scene.marker?.label() else ""}</span>
+      <span class="place">{@place else ""}</span>
     </p>
   </div>
 }

@@ -1,5 +1,5 @@
 import test_tabs { BrowserTab, css, open_tab }
-import ../steps { cells_of, drag, open_with }
+import ../steps { cells_of, drag, open_with, shown_level }
 
 with test_tabs
 
@@ -162,4 +162,121 @@ test "stairs down neither start the party in a secret room, nor bring it there, 
     expect cells_of(tab, ".ground") == "B1 B2 C1 C2"
     expect tab.texts(css(".legend span")) == ["entrance"]
   }
+}
+
+const key_below = "<>G../..#.. over .U./..g"
+
+fn place(tab: BrowserTab) -> Text { tab.texts(css(".place")).join(" ") }
+
+test "the party takes the stairs, and brings a key back up to its door" {
+  tab = play(key_below)
+  players = open_tab("/?window=players")
+  expect not tab.is_visible("Take the stairs")
+  drag(tab, "A1 A2")
+  expect place(tab) == "A2 on level 1" and cells_of(players, "#map .ground") == "A1 A2 A3 B1 B2"
+  tab.click("Take the stairs")
+  expect place(tab) == "A2 on level 2" and shown_level(tab) == "2"
+  expect cells_of(players, "#map .ground") == "A1 A2 A3 B1 B2 B3"
+  expect players.count(css("#map .stairs-up, #map .key")) == 2 and marker(players) == "A2"
+  drag(tab, "A2 B3 A2")
+  tab.press("t")
+  drag(tab, "A2 A4")
+  expect place(tab) == "A4 on level 1" and tab.texts(css(".news")) == ["Unlocked the gold door."]
+}
+
+test "each level keeps what was seen, opened and found there, until Start over" {
+  tab = play("<>+../..#.. over .U+../.^#..")
+  tab.click("Players")
+  for key in "d d d a a f".words() { tab.press(key) }
+  expect tab.texts(css(".news")) == ["The search turns up nothing."]
+  tab.press("t")
+  expect cells_of(tab, "#map .ground") == "A1 A2 A3 B1 B2"
+  expect tab.count(css("#map .door")) == 1 and tab.count(css("#map .used, #map .trap")) == 0
+  tab.press("f")
+  expect tab.texts(css(".news")) == ["Found a trap!"] and tab.count(css("#map .trap")) == 1
+  tab.press("t")
+  expect tab.count(css("#map .used[data-cell=A3]")) == 1 and tab.count(css("#map .trap")) == 0
+  expect cells_of(tab, "#map .ground").contains("A4")
+  tab.click("Start over")
+  expect cells_of(tab, "#map .ground") == "A1 A2 A3 B1 B2"
+  for key in "d t".words() { tab.press(key) }
+  expect tab.count(css("#map .stairs-up")) == 1 and tab.count(css("#map .trap")) == 0
+}
+
+test "the party starts below if the entrance is, and stairs that aren't joined lead nowhere" {
+  tab = play(".>/.U over <U/..")
+  expect place(tab) == "A1 on level 2" and shown_level(tab) == "2"
+  for key in "d t s t".words() { tab.press(key) }
+  expect tab.texts(css(".news")) == ["The stairs lead nowhere."] and place(tab) == "B2 on level 1"
+  tab.click("Players")
+  expect place(tab) == "B2" and tab.count(css("[aria-label=Levels]")) == 0
+  expect not tab.screen().lower_ascii().contains("level")
+}
+
+test "on another level, the game master can only reveal a secret or bring the party in" {
+  tab = play("<>./.^. over .U./<.^")
+  tab.press("d")
+  before = tab.stored(:local, "adventure")
+  tab.click("Level 2")
+  expect tab.count(css(".party")) == 0 and cells_of(tab, ".glow") == ""
+  expect tab.texts(css(".room-number")) == ["2"] and cells_of(tab, ".remembered") == ""
+  expect tab.is_disabled("Search here") and tab.is_disabled("Take the stairs")
+  for key in "d f t".words() { tab.press(key) }
+  tab.press_in(css("#map"), "left")
+  for labels in ["A2 A3", "A3"] { drag(tab, labels) }
+  expect tab.stored(:local, "adventure") == before
+  drag(tab, "B3")
+  expect tab.is_checked("The trap at B3 on level 2") and tab.is_visible("Found a trap!")
+  expect not tab.is_checked("The trap at B2 on level 1")
+  drag(tab, "B1")
+  expect place(tab) == "B1 on level 2" and marker(tab) == "B1"
+  tab.click("The entrance at A1 on level 1")
+  expect shown_level(tab) == "1" and marker(tab) == "A1"
+}
+
+test "the players see the party's level and its name, whichever the game master looks at" {
+  tab = play("<>/.. over .U./..^")
+  tab.click("Draw")
+  for (level, name) in [("Level 1", "Gatehouse"), ("Level 2", "Vault")] {
+    tab.click(level)
+    tab.type("Level name", name)
+  }
+
+  tab.click("Play")
+  expect shown_level(tab) == "1"
+  tab.click("Level 2")
+  drag(tab, "B3")
+  expect tab.texts(css(".level-name")) == ["Vault"] and tab.is_visible("Found a trap!")
+  tab.click("Players")
+  expect tab.count(css(".news")) == 0
+  screens = [tab, open_tab("/?window=players")]
+  for screen in screens {
+    expect screen.texts(css(".level-name")) == ["Gatehouse"]
+    expect cells_of(screen, "#map .ground") == "A1 A2 B1 B2"
+  }
+
+  drag(tab, "A1 A2")
+  tab.click("Take the stairs")
+  for screen in screens { expect screen.texts(css(".level-name")) == ["Vault"] }
+}
+
+test "removing the party's level sends it back without its key, and one Undo restores it all" {
+  tab = open_with(key_below)
+  tab.click("Notes for room 3")
+  tab.type("Room notes", "Damp.")
+  tab.click("Play")
+  for key in "d t d s".words() { tab.press(key) }
+  tab.click("Draw")
+  tab.click("Remove level 2")
+  expect tab.texts(css(".verdict"))
+    == ["The gold door at A3 has no key.", "Room 2 can't be reached."]
+  tab.click("Play")
+  expect place(tab) == "A1" and tab.is_visible("No keys yet.")
+  tab.click("Undo")
+  expect place(tab) == "B3 on level 2" and shown_level(tab) == "2"
+  expect tab.texts(css(".carried b")) == ["gold key"] and tab.texts(css(".here p")) == ["Damp."]
+  tab.click("Undo")
+  tab.click("Undo")
+  tab.click("Undo")
+  expect place(tab) == "A2 on level 1" and shown_level(tab) == "1"
 }

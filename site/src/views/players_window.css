@@ -1,6 +1,2 @@
-.players-window {
-  display: grid;
-  grid-template: minmax(0, 1fr) / minmax(0, 1fr);
-  height: 100dvh;
-  background: #0b0f1e;
-}
+.players-window { display: flex; flex-direction: column; height: 100dvh; background: #0b0f1e }
+.players-window > :global(.board) { flex: 1 1 0 }

@@ -1,5 +1,5 @@
 import test_tabs { css, open_tab }
-import ../steps { cells_of, drag, open_with }
+import ../steps { cells_of, drag, open_with, shown_level }
 
 with test_tabs
 
@@ -66,4 +66,32 @@ test "a file whose party and notes are far off the sheet can still be painted an
   drag(tab, "A1 A3")
   tab.click("Players")
   expect cells_of(tab, "#map .ground") == "A1 A2 A3 A4"
+}
+
+test "six levels, a name and a party at the bottom outlast a reload, and Save and Open" {
+  set_time_limit(120s)
+  home = open_tab("/")
+  for _ in 0..5 { home.click("Add a level") }
+  home.type("Level name", "The Pit")
+  drag(home, "C3 E5")
+  home.click("Entrance")
+  drag(home, "C3")
+  expect home.texts(css(".room-number")) == ["11"]
+  home.click("Play")
+  home.click("The entrance at C3 on level 6")
+  home.reload()
+  home.click("Save")
+  club = open_tab("/", browser: "club")
+  club.add_file("deep.json", "application/json", home.downloads()[0].body)
+  club.type(css("input[type=file]"), "deep.json")
+  club.click("Play")
+  for tab in [home, club] {
+    expect tab.count(css("[aria-label=Levels] button")) == 6 and shown_level(tab) == "6"
+    expect tab.texts(css(".level-name, .here h2, .place"))
+      == ["The Pit", "C3 on level 6", "Room 11"]
+  }
+
+  club.click("New")
+  club.click("The sample")
+  expect club.texts(css(".place")) == ["E3"] and club.count(css("[aria-label=Levels]")) == 0
 }
