@@ -6,9 +6,11 @@ import ./rules/helpers { at, drawn }
 import ./rules/sheet { Cell }
 
 // Opens the page with this dungeon saved in the browser.
-pub fn open_with(dungeon: Str) -> BrowserTab {
+pub fn open_with(dungeon: Str, names: [Str] = []) -> BrowserTab {
+  var adventure = Adventure { dungeon: drawn(dungeon) }
+  for level, name in names { adventure.name_level(level, name) }
   tab = open_blank_tab()
-  tab.store(:local, "adventure", json.encode(Adventure { dungeon: drawn(dungeon) }))
+  tab.store(:local, "adventure", json.encode(adventure))
   tab.visit("/")
   tab
 }

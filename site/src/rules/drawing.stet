@@ -7,6 +7,7 @@ import ./party { Party, has_seen_nothing_outside }
 import ./secrets { disguise }
 import ./sheet { Cell, share_a_side }
 import ./sight { is_clear }
+import ./stairs { are_joined, has_both_ends }
 import ./tiles { Tile }
 
 part lemmas/drawing
@@ -78,8 +79,8 @@ pub fn masters_scene(dungeon: Dungeon, party: Party, level: Int) -> Scene {
   Scene { map: players_map(dungeon, party, level), light: "", marker: none, range: 0 }
 }
 
-// A floor plan to hand out. It has all that's joined to an entrance without a hidden door, but no
-// keys or treasure, and doesn't say which doors are locked.
+// A floor plan to hand out. It has all that's joined to an entrance, by ground or by stairs,
+// without a hidden door. It has no keys or treasure, and doesn't say which doors are locked.
 pub fn floor_plan(dungeon: Dungeon, party: Party, level: Int) -> Drawing {
   claim result == ink(on_level(plan_squares(dungeon, party.found), level), Set())
 
@@ -104,9 +105,17 @@ fn plan_squares(dungeon: Dungeon, found: Set<Cell>) -> List<Square> {
     }
   }
 
-  // It has no secret room.
+  claim every square in result {
+    every cell: Cell {
+      if are_joined(dungeon, square.cell, cell) { covers(result, cell) }
+    }
+  }
+
+  // It has no secret room or level.
   claim every area: Set<Cell> {
-    if is_sealed(dungeon, found, area) and has_all_entrances(dungeon, area) {
+    if is_sealed(dungeon, found, area)
+        and has_both_ends(dungeon, area)
+        and has_all_entrances(dungeon, area) {
       every square in result { area.has(square.cell) }
     }
   }
@@ -138,11 +147,15 @@ fn joined_to_entrances(dungeon: Dungeon) -> Set<Cell> {
     }
   }
 
-  sheet.flood(dungeon.find(:entrance), cell => dungeon.at(cell) != :rock)
+  sheet.flood(
+    dungeon.find(:entrance),
+    cell => dungeon.at(cell) != :rock,
+    link: cell => stairs.other_end(dungeon, cell),
+  )
 }
 
 spec fn is_walled_in(dungeon: Dungeon, area: Set<Cell>) -> Bool {
-  every cell in area {
+  has_both_ends(dungeon, area) and every cell in area {
     every other: Cell {
       if share_a_side(cell, other) { area.has(other) or dungeon.at(other) == :rock }
     }

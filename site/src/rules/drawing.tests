@@ -183,3 +183,9 @@ test "a level is drawn as it would be by itself" (seed: Int) {
     expect Drawing { ..map, marks } == full_map(drawn(plan), Party {}, 0)
   }
 }
+
+test "the floor plan follows joined stairs both ways, and no others" {
+  dungeon = drawn("#.>#. over <>U#U over .U#.. over ..")
+  expect [0, 1, 2, 3].map(level => floor_plan(dungeon, Party {}, level))
+    == [0, 1, 2, 3].map(level => full_map(drawn("#.> over <>U over .U"), Party {}, level))
+}

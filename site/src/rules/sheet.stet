@@ -116,12 +116,16 @@ pub fn row_letter(row: Int) -> Text { "{Char(u8(65 + row))}" }
 pub fn Cell.label(self) -> Text { "{row_letter(@y)}{@x + 1}" }
 
 // The cells that can be reached from `starts`, a side at a time, through those that `belongs`
-// accepts.
-pub fn flood(starts: [Cell], belongs: pure fn(Cell) -> Bool) -> Set<Cell> {
+// accepts. If `link` gives a cell another to lead to, that counts as being beside it.
+pub fn flood(
+  starts: [Cell],
+  belongs: pure fn(Cell) -> Bool,
+  link: pure fn(Cell) -> Cell? = no_link,
+) -> Set<Cell> {
   // It's the smallest area that has the starts, and from which there's nowhere left to spread.
-  claim (every cell in starts { result.has(cell) }) and is_closed(result, belongs)
+  claim (every cell in starts { result.has(cell) }) and is_closed(result, belongs, link)
   claim every area: Set<Cell> {
-    if (every cell in starts { area.has(cell) }) and is_closed(area, belongs) {
+    if (every cell in starts { area.has(cell) }) and is_closed(area, belongs, link) {
       every cell in result { area.has(cell) }
     }
   }
@@ -130,29 +134,44 @@ pub fn flood(starts: [Cell], belongs: pure fn(Cell) -> Bool) -> Set<Cell> {
   while next < found.size {
     invariant every cell in starts { found.has(cell) }
     invariant 0 <= next <= found.size
-    invariant every i in 0..next { has_ways_on(found, found.key_at(i), belongs) }
+    invariant every i in 0..next { has_ways_on(found, found.key_at(i), belongs, link) }
     invariant every area: Set<Cell> {
-      if (every cell in starts { area.has(cell) }) and is_closed(area, belongs) {
+      if (every cell in starts { area.has(cell) }) and is_closed(area, belongs, link) {
         every cell in found { area.has(cell) }
       }
     }
 
-    found.extend(
-      found.key_at(next).neighbors().filter(cell => cell.is_on_sheet() and belongs(cell))
-    )
+    var ways = found.key_at(next).neighbors()
+    if link(found.key_at(next)) is some(far) { ways.push(far) }
+    found.extend(ways.filter(cell => cell.is_on_sheet() and belongs(cell)))
     next += 1
   }
 
   found
 }
 
-pub spec fn is_closed(area: Set<Cell>, belongs: pure fn(Cell) -> Bool) -> Bool {
-  every cell in area { has_ways_on(area, cell, belongs) }
+pub fn no_link(_cell: Cell) -> Cell? { none }
+
+pub spec fn is_closed(
+  area: Set<Cell>,
+  belongs: pure fn(Cell) -> Bool,
+  link: pure fn(Cell) -> Cell?,
+) -> Bool {
+  every cell in area { has_ways_on(area, cell, belongs, link) }
 }
 
-pub spec fn has_ways_on(area: Set<Cell>, cell: Cell, belongs: pure fn(Cell) -> Bool) -> Bool {
+pub spec fn has_ways_on(
+  area: Set<Cell>,
+  cell: Cell,
+  belongs: pure fn(Cell) -> Bool,
+  link: pure fn(Cell) -> Cell?,
+) -> Bool {
   every other: Cell {
-    if share_a_side(cell, other) and other.is_on_sheet() and belongs(other) { area.has(other) }
+    if (share_a_side(cell, other) or link(cell) == other)
+        and other.is_on_sheet()
+        and belongs(other) {
+      area.has(other)
+    }
   }
 }
 

@@ -1,6 +1,6 @@
 // Shows one printout at a time, so that the full map never comes out along with a handout.
 import icons { Icon }
-import ../rules/drawing
+import ../rules/handouts
 import ../state/screens
 import ../state/session
 import ./printouts { FullPrintout, PlayersPrintout }
@@ -48,13 +48,7 @@ view Printout(choice: Choice) {
 
   match choice {
     :full => <FullPrintout adventure={session.current} survey={session.findings}/>
-    :floor_plan => <PlayersPrintout
-      title={title}
-      map={drawing.floor_plan(session.dungeon, session.party, 0)}
-    />
-    :explored => <PlayersPrintout
-      title={title}
-      map={drawing.players_map(session.dungeon, session.party, 0)}
-    />
+    :floor_plan => <PlayersPrintout title={title} pages={handouts.floor_plan(session.current)}/>
+    :explored => <PlayersPrintout title={title} pages={handouts.map_so_far(session.current)}/>
   }
 }

@@ -151,3 +151,75 @@ test "stairs up have their own tool, key, symbol and name" {
   expect tab.texts(css(".legend span")) == ["entrance", "stairs down", "stairs up"]
   expect tab.texts(css(".room-list p")) == ["Entrance, stairs down, stairs up."]
 }
+
+// The level's heading on each page of a printout, or "" for a page that has none.
+fn pages(tab: BrowserTab, choice: Str) -> List<Text> {
+  tab.click("Print")
+  tab.click(choice)
+  List.filled_by(
+    tab.count(css(".printout")),
+    index => tab.texts(css(".printout:nth-of-type({index + 1}) .level")).join(""),
+  )
+}
+
+test "the full map has a page for each level, with its number, name, problems and rooms" {
+  tab = open_with("<>G../..#.. over .U./..gU over #", names: ["", "Vault"])
+  expect pages(tab, "Full map") == ["Level 1", "Level 2: Vault", "Level 3"]
+  (first, second, third) =
+    ("article:first-of-type", "article:nth-of-type(2)", "article:last-of-type")
+  expect tab.texts(css("{first} .room-number, {first} .problem")) == ["1", "2"]
+  expect tab.texts(css("{second} .room-number, {second} .problem, {second} li h3"))
+    == ["3", "The stairs up at B4 on level 2 lead nowhere.", "3. Room 3 15 × 10 ft"]
+  expect cells_of(tab, "{second} .ground") == "A1 A2 A3 B1 B2 B3 B4"
+  expect tab.count(css("{third} li")) == 0
+}
+
+test "a dungeon of one level has a level's heading only if that's named" {
+  expect pages(open_with("<."), "Full map") == [""]
+  expect pages(open_with("<.", names: ["Attic"]), "Full map") == ["Level 1: Attic"]
+}
+
+test "the map so far gains a page when the party takes the stairs" {
+  tab = open_with("<>G../..#.. over .U./..g")
+  for (key, count) in [("d", 1), ("t", 2)] {
+    tab.click("Play")
+    tab.press(key)
+    expect pages(tab, "Players' map so far").size == count
+  }
+
+  expect not tab.texts(css(".printout")).join(" ").lower_ascii().contains("level")
+}
+
+// All that the players are shown, on paper and on both screens.
+fn shown_to_players(tab: BrowserTab) -> List<(List<Text>, List<Text?>, Int)> {
+  var shown = ["Players' floor plan", "Players' map so far"].map(choice => ink(tab, choice))
+  tab.click("Play")
+  tab.click("Players")
+  for screen in [tab, open_tab("/?window=players")] {
+    paths = ["ground", "walls", "glow"].map(layer => screen.attribute(css("#map .{layer}"), "d"))
+    shown.push((screen.texts(css("main")), paths, screen.count(css("main *"))))
+  }
+
+  shown
+}
+
+const vault = "<.S.>/..#.. over ###.U/###$."
+
+test "a level behind a secret door leaves no trace in what the players are shown" {
+  tab = open_with(vault, names: [each("", "Hall"), "Vault"])
+  expect pages(tab, "Full map").size == 2 and pages(tab, "Players' floor plan").size == 1
+  with_vault = shown_to_players(tab)
+  tab.click("Draw")
+  tab.click("Remove level 2")
+  expect shown_to_players(tab) == with_vault
+}
+
+test "once its door is revealed, the floor plan has the level, and the map so far doesn't" {
+  tab = open_with(vault, names: ["", "Vault"])
+  tab.click("Play")
+  tab.click("The secret door at A3 on level 1")
+  expect pages(tab, "Players' floor plan") == ["", "Vault"]
+  expect cells_of(tab, ".printout:last-of-type .ground") == "A4 A5 B4 B5"
+  expect tab.count(css(".treasure")) == 0
+  expect pages(tab, "Players' map so far") == [""]
+}

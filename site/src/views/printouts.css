@@ -49,6 +49,7 @@ svg { display: block; width: 100% }
 .room-list p { margin: 1px 0 0 }
 h3 { margin: 0; font: 700 14px var(--font-heading) }
 h3 small { color: inherit; font: 10px var(--font-sans); white-space: nowrap }
+h3.level { margin-right: auto; font-size: 20px }
 .notes { font: italic 13px var(--font-heading); white-space: pre-line }
 
 @media screen {
@@ -59,6 +60,7 @@ h3 small { color: inherit; font: 10px var(--font-sans); white-space: nowrap }
     box-shadow: 0 8px 30px #0008;
   }
 
+  .printout + .printout { margin-top: 24px }
   .sideways { max-width: 860px }
 }
 
@@ -66,6 +68,7 @@ h3 small { color: inherit; font: 10px var(--font-sans); white-space: nowrap }
 @page sideways { size: landscape }
 
 @media print {
+  .printout + .printout { break-before: page }
   .sideways { page: sideways }
 
   /* This leaves room for the heading and the legend, on both A4 and Letter. */

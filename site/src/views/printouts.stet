@@ -1,8 +1,9 @@
 // The sheets that come out of the printer.
 import ../rules/adventure { Adventure }
-import ../rules/drawing { Drawing }
+import ../rules/drawing
+import ../rules/handouts { Page }
 import ../rules/party { Party, feet_per_cell }
-import ../rules/problems
+import ../rules/problems { Problem }
 import ../rules/room_list { Entry }
 import ../rules/survey { Survey }
 import ../rules/tiles { Tile }
@@ -10,36 +11,65 @@ import ./paper { Paper, RoomNumbers }
 import ./symbols { Swatch }
 
 pub view FullPrintout(adventure: Adventure, survey: Survey) {
-  live map = drawing.full_map(adventure.dungeon, Party {}, 0)
+  live found = problems.find(survey)
+  live entries = room_list.entries(adventure, survey)
+
+  for level in 0..adventure.dungeon.level_count() {
+    <FullPage
+      adventure={adventure}
+      survey={survey}
+      level={level}
+      found={@found.filter(problem => (problem.cell?.level else 0) == level)}
+      entries={@entries.filter(entry => entry.level == level)}
+    />
+  }
+}
+
+view FullPage(
+  adventure: Adventure,
+  survey: Survey,
+  level: Int,
+  found: List<Problem>,
+  entries: List<Entry>,
+) {
+  live map = drawing.full_map(adventure.dungeon, Party {}, level)
+  live needs_heading = adventure.dungeon.level_count() > 1 or not adventure.level_name(level).is_blank()
 
   <article class="printout">
-    <Heading title={adventure.heading()} reader="Game master's map"/>
+    <Heading
+      title={adventure.heading()}
+      level={if @needs_heading { adventure.level_heading(level) } else { "" }}
+      reader="Game master's map"
+    />
     <svg viewBox={paper.view_box} role="img" aria-label="The full map">
       <Paper drawing={@map}/>
-      <RoomNumbers survey={survey} level={0}/>
+      <RoomNumbers survey={survey} level={level}/>
     </svg>
     <Legend tiles={@map.legend()}/>
-    for index, problem in problems.find(survey) key index { <p class="problem">{problem.text}</p> }
+    for index, problem in found key index { <p class="problem">{problem.text}</p> }
     <ol class="room-list">
-      for entry in room_list.entries(adventure, survey) { <RoomEntry entry={entry}/> }
+      for entry in entries { <RoomEntry entry={entry}/> }
     </ol>
   </article>
 }
 
-// This is given only a drawing, so it has no secrets to let slip.
-pub view PlayersPrintout(title: Str, map: Drawing) {
-  <article class="printout sideways">
-    <Heading title={title} reader="Players' map"/>
-    <svg viewBox={paper.view_box} role="img" aria-label="The players' map">
-      <Paper drawing={map}/>
-    </svg>
-    <Legend tiles={map.legend()}/>
-  </article>
+// This is given only drawings and their names, so it has no secrets to let slip.
+pub view PlayersPrintout(title: Str, pages: List<Page>) {
+  for index, page in pages key index {
+    <article class="printout sideways">
+      <Heading title={title} level={page.name} reader="Players' map"/>
+      <svg viewBox={paper.view_box} role="img" aria-label="The players' map">
+        <Paper drawing={page.map}/>
+      </svg>
+      <Legend tiles={page.map.legend()}/>
+    </article>
+  }
 }
 
-view Heading(title: Str, reader: Str) {
+view Heading(title: Str, level: Str, reader: Str) {
   <header>
     <h2>{title}</h2>
+    if not level.is_empty() { <h3 class="level">{level}</h3> }
     <p>"{reader} · One square is {feet_per_cell} ft"</p>
   </header>
 }
