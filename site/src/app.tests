@@ -1,5 +1,5 @@
 import test_tabs { css, open_blank_tab, open_tab }
-import ./steps { cells_of, drag }
+import ./steps { cells_of, drag, open_with }
 
 with test_tabs
 
@@ -50,6 +50,25 @@ test "a dungeon that an earlier version saved opens as it was, with its notes an
   expect cells_of(tab, ".remembered") == "A1 A2 A3 A4 B1 B2 B3 B4 C1 C3 C5"
 }
 
+// This is in the form that was saved just before there were levels.
+const one_level_save: Text = `{"title":"Keep","dungeon":"<>G.g\n..#.>",`
+  + `"notes":[{"cell":{"x":3,"y":0},"name":"Cell","text":"","home":[]}],`
+  + `"party":{"lamp":"torch","marker":{"x":1,"y":0},"trodden":[{"x":1,"y":0}],"found":[],"remembered":[]}}`
+
+test "a dungeon from before there were levels opens as one, and its stairs down are no problem" {
+  tab = open_blank_tab()
+  tab.store(:local, "adventure", one_level_save)
+  tab.visit("/")
+  expect tab.texts(css("[aria-label=Levels] button")) == ["1"] and tab.value("Level name") == ""
+  expect tab.texts(css(".rooms strong")) == ["Room 1", "Cell"]
+  expect tab.texts(css(".verdict")) == [
+    "The gold key in room 2 can only be reached through its own door.",
+    "Room 2 can't be reached.",
+  ]
+  tab.click("Play")
+  expect tab.texts(css(".place")) == ["A2"]
+}
+
 test "a damaged save is reported" {
   tab = open_blank_tab()
   tab.store(:local, "adventure", `{"dungeon":`)
@@ -67,6 +86,24 @@ test "every screen fits a phone and a small laptop" {
       expect not tab.overflows_horizontally(css("html"))
     }
   }
+}
+
+test "six levels with long names fit a phone and a small laptop" {
+  set_time_limit(120s)
+  name = "Undercroft".repeat(12)
+  tab = open_with("<> over #U{" over #".repeat(4)}", names: List.filled(6, name[..]))
+  for width in [360, 900] {
+    tab.resize(width, 700)
+    for control in ["Play", "Players", "Print", "Play", "Game master", "Print", "Draw"] {
+      tab.click(control)
+      expect not tab.overflows_horizontally(css("html"))
+    }
+  }
+}
+
+test "the page stands up to random use of a dungeon with levels" {
+  set_time_limit(180s)
+  open_with("<>G../..#.. over .U./>.g over ../U<").run_random_steps(60)
 }
 
 test "the page stands up to random use" {

@@ -1,6 +1,7 @@
 import random
 import ./adventure { Adventure }
 import ./drawing { Drawing, floor_plan, full_map, players_map, players_scene }
+import ./handouts
 import ./helpers { a_bit_of_everything, at, drawn, scattered }
 import ./keys
 import ./moves
@@ -15,6 +16,7 @@ type Event =
   | drag(Cell)
   | tap(Cell)
   | search
+  | take_stairs
   | change_lamp(Lamp)
   | masters_tap(Cell)
   | hide_again(Cell)
@@ -28,6 +30,7 @@ fn play(edit world: Adventure, event: Event) -> (List<Text>, Text?) {
     :drag(cell) => remark = moves.drag(edit world.party, world.dungeon, cell)
     :tap(cell) => remark = moves.tap(edit world.party, world.dungeon, cell)
     :search => remark = moves.search(edit world.party, world.dungeon)
+    :take_stairs => remark = moves.take_stairs(edit world.party, world.dungeon)
     :change_lamp(lamp) => world.party.change_lamp(world.dungeon, lamp)
     :masters_tap(cell) => remark = moves.masters_tap(edit world.party, world.dungeon, cell)
     :hide_again(cell) => world.party.reset_cell(world.dungeon, cell)
@@ -160,4 +163,67 @@ test "a thing in water is checked, found, sprung and picked up like one on floor
     // A key that's moved leaves water in one and floor in the other, so they're made twins again.
     wet.dungeon = dry.dungeon.repainted((_, tile) => tile.painted_on(:water))
   }
+}
+
+const deep_mix: List<Tile> =
+  a_bit_of_everything + List.filled(12, Tile.stairs_down) + List.filled(12, Tile.stairs_up)
+
+// Three random levels. The hidden one has no entrance, and is joined to the others only at A1,
+// which on each of them is a closet behind two secret doors.
+fn with_hidden_level(seed: Int, hidden: Int) -> Dungeon {
+  dungeon = scattered(seed, side, deep_mix, levels: 3)
+  dungeon.repainted((cell, tile) => {
+    toward = if cell.level < hidden { Tile.stairs_down } else { Tile.stairs_up }
+    if (cell.x, cell.y) == (0, 0) and cell.level != hidden { return toward }
+    if (cell.x, cell.y) == (0, 0) {
+      return if hidden == 0 { :stairs_down } else { :stairs_up }
+    }
+
+    if cell.level == hidden {
+      return if tile == :entrance or tile.is_stairs() { :floor } else { tile }
+    }
+
+    if cell.x + cell.y == 1 { return :secret_door }
+    if (cell.x, cell.y) == (2, 2) { :entrance } else { tile }
+  })
+}
+
+// The party mostly makes for stairs and takes them. The game master may be busy on any level.
+fn deep_events(world: Adventure, seed: Int) -> List<Event> {
+  var dice = random.new(seed)
+  level = world.party.level(world.dungeon)
+  cell = Cell { x: dice.below(side), y: dice.below(side), level }
+  flights = sheet.cells(level).filter(it => world.dungeon.at(it).is_stairs())
+  match dice.below(6) {
+    0 => [:tap(cell), :search]
+    1 => [:masters_tap(cell.on_level(dice.below(3)))]
+    else => [:drag(flights[dice.below(flights.size)]), :take_stairs]
+  }
+}
+
+test "until its door is found, the players can't tell a secret level from none" (seed: Int) {
+  set_time_limit(120s)
+  var dice = random.new(~seed)
+  hidden = dice.below(3)
+  var real = Adventure { dungeon: with_hidden_level(seed, hidden) }
+  for level in 0..3 { real.name_level(level, "Name {level}") }
+  var plain = copy real
+  if hidden == 2 { plain.remove_level() } else { plain.paint(sheet.cells(hidden), :rock) }
+  plain.name_level(hidden, "")
+  for _ in 0..6 {
+    for event in deep_events(real, dice.below(1 << 30)) {
+      (told, plain_told) = (play(edit real, event), play(edit plain, event))
+      if real.party.found.any(cell => cell.level != hidden and cell.x + cell.y == 1) { return }
+
+      // News of the game master's tap is shown only on the level that was tapped.
+      is_private = event is :masters_tap(cell) and cell.level == hidden
+      if not is_private { expect told == plain_told }
+    }
+
+    expect players_scene(real.dungeon, real.party) == players_scene(plain.dungeon, plain.party)
+    expect real.whereabouts() == plain.whereabouts()
+    expect handouts.map_so_far(real) == handouts.map_so_far(plain)
+  }
+
+  expect handouts.floor_plan(real) == handouts.floor_plan(plain)
 }
