@@ -172,6 +172,11 @@
   .table-top > .board { flex: 1 1 0 }
 }
 
+/* A square's name is longer with its level, and has to leave room for the hint. */
+@media screen and (width < 1200px) {
+  .place { flex: none; max-width: 4.2em; text-align: right; white-space: normal }
+}
+
 @media screen and (width < 900px) {
   .top-bar { flex-wrap: wrap; padding: 6px 10px }
   .top-bar [role="tablist"] { margin-left: auto }
@@ -180,7 +185,7 @@
   .table-top { padding: 8px }
   .table-top > .board { aspect-ratio: 38 / 28 }
   .panel { border-left: 0 }
-  .hint { font-size: 12px }
+  .hint { height: auto; min-height: 34px; font-size: 12px }
 }
 
 @media print {

@@ -7,7 +7,7 @@ import ./printouts { FullPrintout, PlayersPrintout }
 
 table Choice | label: Str            | detail: Str {
   full       | "Full map"            | "Everything, with the room list and your notes."
-  floor_plan | "Players' floor plan" | "The whole layout, without keys, treasure or undiscovered secrets. A secret room is left out, unless it has an entrance of its own."
+  floor_plan | "Players' floor plan" | "The whole layout, without keys, treasure or undiscovered secrets. A secret room or level is left out, unless it has an entrance of its own."
   explored   | "Players' map so far" | "Only what the party has seen in Play."
 }
 
