@@ -80,6 +80,13 @@ pub fn Adventure.paint(edit self, cells: [Cell], tile: Tile) {
     }
   }
 
+  // A key that's painted is nowhere else, on any level.
+  claim if tile is :key(lock, _) {
+    every cell: Cell {
+      if @dungeon.at(cell).is_key_to(lock) { cells.has(cell) }
+    }
+  }
+
   // Placing a thing, or moving a key, neither drains a square of shallow water nor floods one.
   claim if tile is :key(_, _) | :trap(_) | :treasure(_) {
     every cell: Cell { is_wet(@dungeon.at(cell)) == is_wet((old @dungeon).at(cell)) }
@@ -96,7 +103,12 @@ pub fn Adventure.paint(edit self, cells: [Cell], tile: Tile) {
   levels = Set.of(cells.map(cell => cell.level)).keys()
   old_rooms = levels.flat_map(level => rooms.find_on(@dungeon, level))
   if tile is :key(lock, _) {
-    for cell in @dungeon.find_keys(lock) {
+    keys = @dungeon.find_keys(lock)
+    for index, cell in keys {
+      invariant every other: Cell {
+        if @dungeon.at(other).is_key_to(lock) { cells.has(other) or keys[index..].has(other) }
+      }
+
       invariant @is_repainting_of(old self)
       invariant every other in old @party.remembered {
         @party.remembered.has(other) or not @dungeon.has(other)
@@ -107,6 +119,13 @@ pub fn Adventure.paint(edit self, cells: [Cell], tile: Tile) {
   }
 
   for index, cell in cells {
+    invariant @is_repainting_of(old self)
+    invariant if tile is :key(lock, _) {
+      every other: Cell {
+        if @dungeon.at(other).is_key_to(lock) { cells.has(other) }
+      }
+    }
+
     invariant every i in 0..index {
       if @dungeon.has(cells[i]) {
         @dungeon.at(cells[i]) == tile.painted_on((old @dungeon).at(cells[i]))

@@ -373,3 +373,29 @@ pub proof fn secret_rooms_stay_off_the_map(
 
   has_seen_nothing_outside(party, dungeon, area)
 }
+
+// Whether the level lies outside an area that has all the entrances, the party and all that it
+// remembers, and from which neither ground nor stairs lead out but by an undiscovered secret door.
+pub spec fn is_secret_level(dungeon: Dungeon, party: Party, area: Set<Cell>, level: Int) -> Bool {
+  party.is_confined(dungeon, area)
+    and has_both_ends(dungeon, area)
+    and has_all_entrances(dungeon, area)
+    and every cell in area { cell.level != level }
+}
+
+// Both of the players' maps of such a level are blank, and the party isn't on it.
+pub proof fn secret_levels_stay_off_the_maps(
+  dungeon: Dungeon,
+  party: Party,
+  area: Set<Cell>,
+  level: Int,
+) {
+  require is_secret_level(dungeon, party, area, level)
+  claim players_map(dungeon, party, level).ground.is_empty()
+  claim floor_plan(dungeon, party, level).ground.is_empty()
+  claim party.place(dungeon)?.level != level
+
+  secret_rooms_stay_off_the_map(dungeon, party, area, level)
+  prove seen_squares(dungeon, party, level).is_empty()
+  prove on_level(plan_squares(dungeon, party.found), level).is_empty()
+}

@@ -25,7 +25,12 @@ pub fn Dungeon.label(self, cell: Cell) -> Text {
 pub fn Dungeon.cells(self) -> List<Cell> {
   claim every cell: Cell { result.has(cell) == @has(cell) }
 
-  List.filled_by(@tiles.size, index => cell_at(index))
+  all = List.filled_by(@tiles.size, index => cell_at(index))
+  prove every cell: Cell {
+    if @has(cell) { all[index_of(cell)] == cell }
+  }
+
+  all
 }
 
 fn index_of(cell: Cell) -> Int { cell.level * level_size + cell.y * columns + cell.x }

@@ -1,6 +1,7 @@
 // The pages that are printed for the players.
 import ./adventure { Adventure }
-import ./drawing { Drawing }
+import ./drawing { Drawing, is_secret_level, secret_levels_stay_off_the_maps }
+import ./sheet { Cell }
 
 // One level. It has no number, since a gap in the numbers would give a secret level away.
 pub data Page { name: Text, map: Drawing }
@@ -21,4 +22,26 @@ fn pages(adventure: Adventure, draw: pure fn(Int) -> Drawing) -> List<Page> {
       map: draw(level),
     })
     .filter(page => not page.map.ground.is_empty())
+}
+
+// Each page of a handout has the name and the map of some level other than a secret one.
+pub proof fn secret_levels_get_no_page(adventure: Adventure, area: Set<Cell>, secret: Int) {
+  require is_secret_level(adventure.dungeon, adventure.party, area, secret)
+  claim every page in floor_plan(adventure) {
+    any level: Int {
+      level != secret
+        and page.name == adventure.level_name(level).trim()
+        and page.map == drawing.floor_plan(adventure.dungeon, adventure.party, level)
+    }
+  }
+
+  claim every page in map_so_far(adventure) {
+    any level: Int {
+      level != secret
+        and page.name == adventure.level_name(level).trim()
+        and page.map == drawing.players_map(adventure.dungeon, adventure.party, level)
+    }
+  }
+
+  secret_levels_stay_off_the_maps(adventure.dungeon, adventure.party, area, secret)
 }

@@ -223,6 +223,14 @@ pub fn Party.take_stairs(edit self, dungeon: Dungeon) -> Bool {
   place = @place(dungeon) else return false
   end = stairs.other_end(dungeon, place) else return false
   @move_to(dungeon, end)
+  prove every area: Set<Cell> {
+    if (old self).is_confined(dungeon, area) and has_both_ends(dungeon, area) {
+      @is_confined(dungeon, area)
+    }
+  } by {
+    step_stays_confined(old self, self, dungeon, place, end, area)
+  }
+
   true
 }
 

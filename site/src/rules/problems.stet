@@ -107,10 +107,13 @@ pub fn unreached_goals(survey: Survey) -> List<Cell> {
   }
 
   if survey.reach.route.is_empty() { return [] }
-  reported = survey.rooms.filter(room => survey.stage_of(room) is none)
   survey.dungeon.cells()
     .filter(cell => survey.dungeon.at(cell) is :treasure(_) | :stairs_down | :stairs_up)
-    .filter(cell => not survey.reach.has(cell) and not reported.any(room => room.cells.has(cell)))
+    .filter(cell => not survey.reach.has(cell) and not is_in_unreached_room(survey, cell))
+}
+
+fn is_in_unreached_room(survey: Survey, cell: Cell) -> Bool {
+  survey.rooms.any(room => room.cells.has(cell) and survey.stage_of(room) is none)
 }
 
 fn unreached_goal(survey: Survey, cell: Cell) -> Problem {

@@ -5,7 +5,16 @@ import ./playing
 import ./screens
 import ./session
 
-pub type Order = undo | redo | cancel_drag | help | print | tool(Tool) | step(Int, Int) | search | take_stairs
+pub type Order =
+  | undo
+  | redo
+  | cancel_drag
+  | help
+  | print
+  | tool(Tool)
+  | step(Int, Int)
+  | search
+  | take_stairs
 
 pub var shows_help = false
 

@@ -54,9 +54,13 @@ pub fn tap(cell: Cell, by_game_master: Bool) {
   }
 }
 
-pub fn search() { if @can_act { make_move(@level, moves.search) } }
+pub fn search() {
+  if @can_act { make_move(@level, moves.search) }
+}
 
-pub fn take_stairs() { if @can_act { make_move(@level, moves.take_stairs) } }
+pub fn take_stairs() {
+  if @can_act { make_move(@level, moves.take_stairs) }
+}
 
 pub fn set_found(cell: Cell, is_found: Bool) {
   session.change(cell.level, it => {
@@ -87,5 +91,9 @@ fn make_move(on_level: Int, move: fn(edit Party, Dungeon) -> Text?) {
 fn tell(before: Party, on_level: Int, ending: Text?) {
   var lines = travel.news(session.dungeon, before, session.party)
   if ending is some(line) { lines.push(line) }
-  @latest = if lines.is_empty() { none } else { News { party: session.party, level: on_level, text: lines.join(" ") } }
+  @latest = if lines.is_empty() {
+    none
+  } else {
+    News { party: session.party, level: on_level, text: lines.join(" ") }
+  }
 }

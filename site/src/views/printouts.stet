@@ -33,7 +33,8 @@ view FullPage(
   entries: List<Entry>,
 ) {
   live map = drawing.full_map(adventure.dungeon, Party {}, level)
-  live needs_heading = adventure.dungeon.level_count() > 1 or not adventure.level_name(level).is_blank()
+  live needs_heading =
+    adventure.dungeon.level_count() > 1 or not adventure.level_name(level).is_blank()
 
   <article class="printout">
     <Heading

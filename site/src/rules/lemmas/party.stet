@@ -23,7 +23,7 @@ proof fn step_stays_confined(
   area: Set<Cell>,
 ) {
   require before.is_confined(dungeon, area) and before.place(dungeon) == from
-  require share_a_side(from, to)
+  require (share_a_side(from, to) or area.has(to))
     and before.can_enter(dungeon, to)
     and after.has_arrived(before, dungeon, to)
   claim after.is_confined(dungeon, area)
