@@ -68,6 +68,7 @@ pub fn explore(dungeon: Dungeon, avoided: [Tile] = []) -> Reach {
   var reach = Reach {}
   entrances = dungeon.find(:entrance)
   for at, cell in entrances {
+    // From the first entrance to the last key, the route is one that a party could really take.
     invariant reach.is_sound(dungeon, avoided)
     invariant every i in 0..at { reach.has(entrances[i]) }
 

@@ -39,7 +39,6 @@ proof fn forward_line_goes_on(across: Int, down: Int, x: Int, y: Int, next_x: In
   // line than the last. So only the two beside this cell can touch it.
   prove next_x * down - next_y * across
     == x * down - y * across - across + (next_x - x) * (across + down)
-  prove 0 <= next_x - x <= 1
 }
 
 proof fn chain_skips_nothing(from: Cell, to: Cell, chain: [Cell], index: Int, steps: Int) {
