@@ -52,10 +52,18 @@ pub fn dead_ends(dungeon: Dungeon) -> List<Cell> {
         and every other: Cell { not are_joined(dungeon, cell, other) })
   }
 
-  dungeon.cells().filter(cell => {
-    (end, tile) = wanted_end(dungeon, cell) else return false
-    end.level < dungeon.level_count() and dungeon.at(end) != tile
+  bottom = dungeon.level_count() - 1
+  dungeon.cells().filter(cell => match dungeon.at(cell) {
+    :stairs_up => not is_joined(dungeon, cell)
+    :stairs_down => cell.level < bottom and not is_joined(dungeon, cell)
+    else => false
   })
+}
+
+fn is_joined(dungeon: Dungeon, cell: Cell) -> Bool {
+  claim result == any other: Cell { are_joined(dungeon, cell, other) }
+
+  other_end(dungeon, cell) is not none
 }
 
 // The stairs that would have to be painted on this level to join those above and below it.
