@@ -21,8 +21,8 @@ test views/play_screen.tests
 
 The game master's map doesn't show what was opened or taken
 views/play_screen.stet
-- drawing.full_map(session.dungeon, session.party)
-+ drawing.full_map(session.dungeon, party.Party {})
+- drawing.full_map(session.dungeon, session.party,
++ drawing.full_map(session.dungeon, party.Party {},
 - import ../rules/drawing
 + import ../rules/drawing\nimport ../rules/party
 test views/play_screen.tests
@@ -36,7 +36,7 @@ test views/play_screen.tests
 Light cuts through a corner
 rules/sight.stet
 - { beside } else { beyond }\n  }
-+ { beside } else { Cell { x: beside.x, y: beyond.y } }\n  }
++ { beside } else { Cell { ..beside, y: beyond.y } }\n  }
 prove rules/sight.stet next_on_line
 
 A shut door lets light through
@@ -128,23 +128,23 @@ test rules/travel.tests
 The players' window draws the full map
 views/players_window.stet
 - scene={drawing.players_scene(session.dungeon, session.party)}
-+ scene={drawing.Scene { ..drawing.players_scene(session.dungeon, session.party), map: drawing.full_map(session.dungeon, session.party) }}
++ scene={drawing.Scene { ..drawing.players_scene(session.dungeon, session.party), map: drawing.full_map(session.dungeon, session.party, 0) }}
 test views/players_window.tests
 
 The printed map so far forgets the play
-views/print_screen.stet
-- drawing.players_map(session.dungeon, session.party)
-+ drawing.players_map(session.dungeon, party.Party {})
-- import ../rules/drawing
-+ import ../rules/drawing\nimport ../rules/party
+rules/handouts.stet
+- level => drawing.players_map(adventure.dungeon, adventure.party,
++ level => drawing.players_map(adventure.dungeon, party.Party {},
+- import ./sheet
++ import ./party\nimport ./sheet
 test views/print_screen.tests
 
 The floor plan forgets the doors that were found
-views/print_screen.stet
-- drawing.floor_plan(session.dungeon, session.party)
-+ drawing.floor_plan(session.dungeon, party.Party {})
-- import ../rules/drawing
-+ import ../rules/drawing\nimport ../rules/party
+rules/handouts.stet
+- level => drawing.floor_plan(adventure.dungeon, adventure.party,
++ level => drawing.floor_plan(adventure.dungeon, party.Party {},
+- import ./sheet
++ import ./party\nimport ./sheet
 test views/print_screen.tests
 
 The players' tap is taken for the game master's
@@ -206,3 +206,39 @@ rules/drawing.stet
 - square.cell, square.tile.emptied()
 + square.cell, square.tile
 test rules/drawing.tests
+
+The check goes down stairs, but not up them
+rules/reach.stet
+- is some(end) { found.push(end) }
++ is some(end) and end.level > from.level { found.push(end) }
+prove rules/reach.stet ways_on
+
+A level with nothing to show gets a page
+rules/handouts.stet
+- not page.map.ground.is_empty()
++ not page.map.ground.is_empty() or not page.name.is_empty()
+test rules/secrets.tests
+
+The players hear of a secret that's revealed on another level
+state/playing.stet
+-  and it.level == @level
++  and it.level >= 0
+test views/play_screen.tests
+
+The players are told the level's number
+views/play_screen.stet
+- } else {\n    cell.label()
++ } else {\n    session.dungeon.label(cell)
+test views/play_screen.tests
+
+The party walks while the game master looks at another level
+state/playing.stet
+- @place?.level == @level
++ @place is not none
+test views/play_screen.tests
+
+Undo shows the level of the step before
+state/session.stet
+- restore(next, @changed_level)
++ restore(next, next.changed_level)
+test views/level_bar.tests
