@@ -1,6 +1,7 @@
 // A drawing is all the ink on a map. The view that shows one isn't given the dungeon, so two equal
 // drawings look the same.
 import ./dungeon { Dungeon, same_tiles_are_found }
+import ./frames { Frame, whole_sheet }
 import ./outline { Wall, ground_path }
 import ./outlook { is_sealed, seeming_tile, seems_solid }
 import ./party { Party, has_seen_nothing_outside }
@@ -43,6 +44,24 @@ pub fn Drawing.legend(self) -> List<Tile> {
 pub fn full_map(dungeon: Dungeon, party: Party, level: Int) -> Drawing {
   ground = sheet.cells(level).filter(cell => dungeon.at(cell) != :rock)
   ink(squares(dungeon, ground), party.trodden)
+}
+
+// The frame of every page of the full map.
+pub fn full_frame(dungeon: Dungeon) -> Frame {
+  spec is_blank = every cell: Cell { dungeon.at(cell) == :rock }
+  claim if is_blank { result == whole_sheet }
+  claim surrounds_dungeon(result, dungeon)
+  claim every other: Frame {
+    if not is_blank and surrounds_dungeon(other, dungeon) { result.is_within(other) }
+  }
+
+  frames.around(dungeon.cells().filter(cell => dungeon.at(cell) != :rock))
+}
+
+spec fn surrounds_dungeon(frame: Frame, dungeon: Dungeon) -> Bool {
+  every cell: Cell {
+    if dungeon.at(cell) != :rock { frame.surrounds(cell) }
+  }
 }
 
 // What the party has seen so far. The claim ties it to what's proved of `seen_squares`.

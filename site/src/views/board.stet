@@ -1,6 +1,7 @@
 // The map on the table. It can be zoomed, and it turns the pointer's events into cells.
 import page
 import extra/zoomable { Zoom, Zoomable }
+import ../rules/frames { whole_sheet }
 import ../rules/sheet { Cell, columns, rows }
 import ./paper
 
@@ -92,7 +93,7 @@ pub view Board(
     <Zoomable label="Zoom and pan" fills={true} wheel_zooms={true} most={5.0} zoom={edit @zoom}>
       <svg
         id="map"
-        viewBox={paper.view_box}
+        viewBox={paper.view_box(whole_sheet)}
         width={paper.width}
         height={paper.height}
         role="application"

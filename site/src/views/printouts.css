@@ -21,7 +21,8 @@ header {
 }
 
 h2 { margin: 0; font: 700 28px var(--font-heading) }
-svg { display: block; width: 100% }
+.figure { position: relative; width: 100% }
+.figure svg { position: absolute; inset: 0; width: 100%; height: 100%; margin: auto }
 
 .legend {
   display: flex;
@@ -72,5 +73,5 @@ h3.level { margin-right: auto; font-size: 20px }
   .sideways { page: sideways }
 
   /* This leaves room for the heading and the legend, on both A4 and Letter. */
-  .sideways > svg { max-height: 155mm }
+  .sideways .figure { max-height: 155mm }
 }

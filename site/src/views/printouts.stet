@@ -1,6 +1,7 @@
 // The sheets that come out of the printer.
 import ../rules/adventure { Adventure }
-import ../rules/drawing
+import ../rules/drawing { Drawing }
+import ../rules/frames { Frame, whole_sheet }
 import ../rules/handouts { Page }
 import ../rules/party { Party, feet_per_cell }
 import ../rules/problems { Problem }
@@ -10,15 +11,19 @@ import ../rules/tiles { Tile }
 import ./paper { Paper, RoomNumbers }
 import ./symbols { Swatch }
 
+const widest_square_mm = 25
+
 pub view FullPrintout(adventure: Adventure, survey: Survey) {
   live found = problems.find(survey)
   live entries = room_list.entries(adventure, survey)
+  live frame = drawing.full_frame(adventure.dungeon)
 
   for level in 0..adventure.dungeon.level_count() {
     <FullPage
       adventure={adventure}
       survey={survey}
       level={level}
+      frame={@frame}
       found={@found.filter(problem => (problem.cell?.level else 0) == level)}
       entries={@entries.filter(entry => entry.level == level)}
     />
@@ -29,6 +34,7 @@ view FullPage(
   adventure: Adventure,
   survey: Survey,
   level: Int,
+  frame: Frame,
   found: List<Problem>,
   entries: List<Entry>,
 ) {
@@ -42,10 +48,9 @@ view FullPage(
       level={if @needs_heading { adventure.level_heading(level) } else { "" }}
       reader="Game master's map"
     />
-    <svg viewBox={paper.view_box} role="img" aria-label="The full map">
-      <Paper drawing={@map}/>
+    <Figure map={@map} frame={frame} label="The full map">
       <RoomNumbers survey={survey} level={level}/>
-    </svg>
+    </Figure>
     <Legend tiles={@map.legend()}/>
     for index, problem in found key index { <p class="problem">{problem.text}</p> }
     <ol class="room-list">
@@ -59,9 +64,7 @@ pub view PlayersPrintout(title: Str, pages: List<Page>) {
   for index, page in pages key index {
     <article class="printout sideways">
       <Heading title={title} level={page.name} reader="Players' map"/>
-      <svg viewBox={paper.view_box} role="img" aria-label="The players' map">
-        <Paper drawing={page.map}/>
-      </svg>
+      <Figure map={page.map} frame={whole_sheet} label="The players' map"/>
       <Legend tiles={page.map.legend()}/>
     </article>
   }
@@ -73,6 +76,21 @@ view Heading(title: Str, level: Str, reader: Str) {
     if not level.is_empty() { <h3 class="level">{level}</h3> }
     <p>"{reader} · One square is {feet_per_cell} ft"</p>
   </header>
+}
+
+// A map has the space that the whole sheet would take, whatever its frame. Any children go over it.
+view Figure(map: Drawing, frame: Frame, label: Str, children: view()) {
+  <div class="figure" style.aspect-ratio="{paper.width} / {paper.height}">
+    <svg
+      viewBox={paper.view_box(frame)}
+      style.max-width="{paper.cells_across(frame) * widest_square_mm}mm"
+      role="img"
+      aria-label={label}
+    >
+      <Paper drawing={map} frame={frame}/>
+      children()
+    </svg>
+  </div>
 }
 
 view Legend(tiles: List<Tile>) {

@@ -1,0 +1,174 @@
+import test_tabs { BoundingBox, BrowserTab, css }
+import ../rules/dungeon { Dungeon }
+import ../rules/helpers { at }
+import ../rules/sheet { Cell }
+import ../steps { drag, open_with }
+
+with test_tabs
+
+// Opens a dungeon with a room between two opposite corners, and an entrance.
+fn open_room(from: Str, to: Str, entrance: Str) -> BrowserTab {
+  var dungeon = Dungeon.solid_rock()
+  for cell in sheet.rectangle(at(from), at(to)) { dungeon.paint(cell, :floor) }
+  dungeon.paint(at(entrance), :entrance)
+  open_with("{dungeon}")
+}
+
+fn paint(tab: BrowserTab, tool: Str, labels: Str) {
+  tab.click("Draw")
+  tab.click(tool)
+  drag(tab, labels)
+}
+
+fn choose(tab: BrowserTab, choice: Str) {
+  tab.click("Print")
+  tab.click(choice)
+}
+
+// What the margins say of a frame with these corners, which is its columns and then its rows.
+fn names(from: Str, to: Str) -> List<Text> {
+  (first, last) = (at(from), at(to))
+  List.filled_by(last.x - first.x + 1, index => "{first.x + index + 1}")
+    + List.filled_by(last.y - first.y + 1, index => "{Char(u8(65 + first.y + index))}")
+}
+
+expect names("G9", "I10") == ["9", "10", "G", "H", "I"]
+
+// What the margins say on each page of a printout.
+fn margins(tab: BrowserTab, choice: Str) -> List<List<Text>> {
+  choose(tab, choice)
+  List.filled_by(
+    tab.count(css(".printout")),
+    index => tab.texts(css(".printout:nth-of-type({index + 1}) .margins text")),
+  )
+}
+
+const cropped: List<Text> = ["Full map"]
+
+test "the frame has one square to spare on each side where the sheet has one" {
+  (from, to, entrance, first, last) = each(
+    ("H10", "L16", "I10", "G9", "M17"),
+    ("A1", "B3", "A1", "A1", "C4"),
+    ("Y34", "Z36", "Z36", "X33", "Z36"),
+    ("A5", "Z6", "A5", "A4", "Z7"),
+  )
+  tab = open_room(from, to, entrance)
+  for choice in cropped { expect margins(tab, choice) == [names(first, last)] }
+}
+
+test "the map so far, Draw, Play and the players' window keep the whole sheet" {
+  tab = open_room("H10", "L16", "I10")
+  expect margins(tab, "Players' map so far") == [names("A1", "Z36")]
+  for screen in ["Draw", "Play", "Players"] {
+    tab.click(screen)
+    expect tab.texts(css("#map .margins text")) == names("A1", "Z36")
+  }
+
+  tab.visit("/?window=players")
+  expect tab.texts(css("#map .margins text")) == names("A1", "Z36")
+}
+
+test "with nothing painted, the full map has the whole sheet" {
+  expect margins(open_with("#"), "Full map") == [names("A1", "Z36")]
+}
+
+test "doors and water count as floor does, and the frame follows Undo while it's shown" {
+  choice = cropped[each(0..cropped.size)]
+  tab = open_room("H10", "L16", "I10")
+  paint(tab, "Floor", "J17 J25")
+  paint(tab, "Door", "J26")
+  paint(tab, "Deep water", "M12")
+  expect margins(tab, choice) == [names("G9", "N27")]
+  tab.click("Undo")
+  expect tab.texts(css(".margins text")) == names("G9", "M27")
+}
+
+test "every level has the same frame at the same size, so that the stairs line up" {
+  tab = open_room("H10", "L16", "I10")
+  paint(tab, "Stairs down", "L16")
+  tab.click("Add a level")
+  paint(tab, "Room", "L16 T30")
+  paint(tab, "Stairs up", "L16")
+  for choice in cropped {
+    expect margins(tab, choice) == List.filled(2, names("G9", "U31"))
+    tab.set_printing(true)
+    pages = tab.bounding_boxes(css(".printout"))
+    (down, up) = (box(tab, ".drawing .stairs-down"), box(tab, ".drawing .stairs-up"))
+    expect are_close(down.x, up.x) and are_close(down.width, up.width)
+    expect are_close(bottom(down) - pages[0].y, bottom(up) - pages[1].y)
+    tab.set_printing(false)
+  }
+
+  tab.click("Draw")
+  tab.click("Add a level")
+  expect margins(tab, "Full map") == List.filled(3, names("G9", "U31"))
+}
+
+fn box(tab: BrowserTab, selector: Str) -> BoundingBox { tab.bounding_box(css(selector)) }
+
+fn bottom(area: BoundingBox) -> F64 { area.y + area.height }
+
+fn middle(area: BoundingBox) -> (F64, F64) {
+  (area.x + area.width / 2.0, area.y + area.height / 2.0)
+}
+
+// Lengths on the page are rounded to a pixel.
+fn are_close(a: F64, b: F64) -> Bool { (a - b).abs() < 1.0 }
+
+fn is_inside(inner: BoundingBox, outer: BoundingBox) -> Bool {
+  outer.x < inner.x < outer.x + outer.width - inner.width
+    and outer.y < inner.y < outer.y + outer.height - inner.height
+}
+
+const pixels_per_mm = 96.0 / 25.4
+
+// Lays a printout out in the printable part of a page, by the lesser of A4's and Letter's sides.
+// Returns that page's height.
+fn put_on_paper(tab: BrowserTab, choice: Str) -> F64 {
+  choose(tab, choice)
+  (width, height) = if choice == "Full map" { (703, 965) } else { (965, 703) }
+  tab.resize(width, height)
+  tab.set_printing(true)
+  F64(height)
+}
+
+// The whole sheet's squares are 4.9 mm on the full map, and 5.5 mm on the floor plan.
+test "on paper, the map is centered in its space, and fills it or has squares of 25 mm" {
+  set_time_limit(120s)
+  (choice, from, to, columns, rows, tenths_of_mm) = each(
+    ("Full map", "H10", "L16", 7, 5, 152),
+    ("Full map", "A1", "B3", 3, 2, 250),
+    ("Full map", "A5", "Z6", 2, 26, 49),
+    ("Full map", "M1", "N36", 36, 2, 49),
+  )
+  tab = open_room(from, to, from)
+  page_height = put_on_paper(tab, choice)
+  (ground, paper, space) = (box(tab, ".ground"), box(tab, ".paper"), box(tab, ".figure"))
+  square_mm = ground.width / F64(columns) / pixels_per_mm
+  expect (square_mm * 10.0).round() == F64(tenths_of_mm) and square_mm <= 25.0
+  expect (ground.width / F64(columns) - ground.height / F64(rows)).abs() < 0.01
+  expect are_close(middle(paper).0, middle(space).0) and are_close(middle(paper).1, middle(space).1)
+  expect are_close(space.width, box(tab, ".printout").width)
+  expect box(tab, ".printout").height <= page_height
+}
+
+test "a square has the same name on paper as in Draw, and none of the ink is cut off" {
+  set_time_limit(120s)
+  choice = cropped[each(0..cropped.size)]
+  (from, to, entrance) = each(("H10", "L16", "I10"), ("A1", "B3", "A1"), ("Y34", "Z36", "Z36"))
+  tab = open_room(from, to, entrance)
+  _ = put_on_paper(tab, choice)
+  (x, y) = middle(box(tab, ".drawing .entrance"))
+  expect are_close(middle(tab.bounding_box(css(".margins text", text: entrance[..1]))).1, y)
+  expect are_close(middle(tab.bounding_box(css(".margins text", text: entrance[1..]))).0, x)
+  for ink in tab.bounding_boxes(css(".walls, .hatching, .grid, .margins, .room-number")) {
+    expect is_inside(ink, box(tab, ".paper")) and is_inside(ink, box(tab, ".figure > svg"))
+  }
+}
+
+test "the grid covers just the frame" {
+  tab = open_with("#/#/###<")
+  choose(tab, "Full map")
+  expect tab.attribute(css(".grid"), "d")
+    == "M80 40v120M120 40v120M160 40v120M200 40v120M80 40h120M80 80h120M80 120h120M80 160h120"
+}
