@@ -106,6 +106,20 @@ pub fn floor_plan(dungeon: Dungeon, party: Party, level: Int) -> Drawing {
   ink(on_level(plan_squares(dungeon, party.found), level), Set())
 }
 
+// The frame of every page of the floor plan. It goes round just what's on the plan, since any room
+// that it left for the rest would give a secret away.
+pub fn plan_frame(dungeon: Dungeon, party: Party) -> Frame {
+  spec ground = plan_squares(dungeon, party.found)
+  claim every square in ground { result.surrounds(square.cell) }
+  claim every other: Frame {
+    if not ground.is_empty() and (every square in ground { other.surrounds(square.cell) }) {
+      result.is_within(other)
+    }
+  }
+
+  frames.around(plan_squares(dungeon, party.found).map(square => square.cell))
+}
+
 fn on_level(ground: [Square], level: Int) -> List<Square> {
   ground.filter(square => square.cell.level == level)
 }
@@ -375,6 +389,7 @@ pub proof fn secrets_leave_no_trace(dungeon: Dungeon, plain: Dungeon, party: Par
   claim players_map(dungeon, party, level) == players_map(plain, party, level)
   claim players_scene(dungeon, party) == players_scene(plain, party)
   claim floor_plan(dungeon, party, level) == floor_plan(plain, party, level)
+  claim plan_frame(dungeon, party) == plan_frame(plain, party)
 
   prove identical(disguise(dungeon, party.found), disguise(plain, party.found))
 }

@@ -1,3 +1,4 @@
+import random
 import ./helpers { a_bit_of_everything, at, drawn, scattered }
 
 test "walls go round the open cells, and not between them" {
@@ -188,4 +189,31 @@ test "the floor plan follows joined stairs both ways, and no others" {
   dungeon = drawn("#.>#. over <>U#U over .U#.. over ..")
   expect [0, 1, 2, 3].map(level => floor_plan(dungeon, Party {}, level))
     == [0, 1, 2, 3].map(level => full_map(drawn("#.> over <>U over .U"), Party {}, level))
+}
+
+// A slow model, which trims the sheet a row or a column at a time while it has two bare ones.
+fn trimmed_to(maps: [Drawing]) -> Frame {
+  inked = sheet.cells(0)
+    .filter(cell => maps.any(map => map.ground.contains("M{cell.x * 40} {cell.y * 40}h")))
+  var left = 0, right = 35, top = 0, bottom = 25
+  if inked.is_empty() { return Frame { left, right, top, bottom } }
+  while inked.all(cell => cell.x > left + 1) { left += 1 }
+  while inked.all(cell => cell.x < right - 1) { right -= 1 }
+  while inked.all(cell => cell.y > top + 1) { top += 1 }
+  while inked.all(cell => cell.y < bottom - 1) { bottom -= 1 }
+  Frame { left, right, top, bottom }
+}
+
+test "each printout's frame fits the ground that's inked on its pages" (seed: Int) {
+  set_time_limit(120s)
+  var dice = random.new(~seed)
+  patches = scattered(seed, 1 + dice.below(4), a_bit_of_everything + [:entrance, :rock], levels: 2)
+  shifts = List.filled_by(2, _ => (dice.below(38) - 2, dice.below(28) - 2))
+  dungeon = patches.repainted(
+    (cell, _) => patches.at(cell.moved(-shifts[cell.level].0, -shifts[cell.level].1))
+  )
+  party = Party { found: Set.of(dungeon.find(:secret_door).filter(_ => dice.chance(0.5))) }
+  expect full_frame(dungeon) == trimmed_to([0, 1].map(level => full_map(dungeon, party, level)))
+  expect plan_frame(dungeon, party)
+    == trimmed_to([0, 1].map(level => floor_plan(dungeon, party, level)))
 }

@@ -48,7 +48,7 @@ view Printout(choice: Choice) {
 
   match choice {
     :full => <FullPrintout adventure={session.current} survey={session.findings}/>
-    :floor_plan => <PlayersPrintout title={title} pages={handouts.floor_plan(session.current)}/>
-    :explored => <PlayersPrintout title={title} pages={handouts.map_so_far(session.current)}/>
+    :floor_plan => <PlayersPrintout title={title} handout={handouts.floor_plan(session.current)}/>
+    :explored => <PlayersPrintout title={title} handout={handouts.map_so_far(session.current)}/>
   }
 }

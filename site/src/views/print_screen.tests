@@ -52,14 +52,15 @@ test "the handouts have what the party has found and seen in play" {
   expect cells_of(tab, ".ground") == "A1 A2 A3 A4"
 }
 
-// All the words, strokes and elements of a printout.
+// All the words, strokes and elements of a printout, and its frame.
 fn ink(tab: BrowserTab, choice: Str) -> (List<Text>, List<Text?>, Int) {
   tab.click("Print")
   tab.click(choice)
   paths = ["ground", "water", "ripples", "walls", "shade", "hatching"].map(
     layer => tab.attribute(css(".drawing .{layer}"), "d")
   )
-  (tab.texts(css(".printout")), paths, tab.count(css(".printout *")))
+  view_box = tab.attribute(css(".figure > svg"), "viewBox")
+  (tab.texts(css(".printout")), paths + [view_box], tab.count(css(".printout *")))
 }
 
 test "a handout is the same whether a wall has a secret door or not" {

@@ -1,8 +1,8 @@
 // The sheets that come out of the printer.
 import ../rules/adventure { Adventure }
 import ../rules/drawing { Drawing }
-import ../rules/frames { Frame, whole_sheet }
-import ../rules/handouts { Page }
+import ../rules/frames { Frame }
+import ../rules/handouts { Handout }
 import ../rules/party { Party, feet_per_cell }
 import ../rules/problems { Problem }
 import ../rules/room_list { Entry }
@@ -59,12 +59,12 @@ view FullPage(
   </article>
 }
 
-// This is given only drawings and their names, so it has no secrets to let slip.
-pub view PlayersPrintout(title: Str, pages: List<Page>) {
-  for index, page in pages key index {
+// This is given only drawings, their names and their frame, so it has no secrets to let slip.
+pub view PlayersPrintout(title: Str, handout: Handout) {
+  for index, page in handout.pages key index {
     <article class="printout sideways">
       <Heading title={title} level={page.name} reader="Players' map"/>
-      <Figure map={page.map} frame={whole_sheet} label="The players' map"/>
+      <Figure map={page.map} frame={handout.frame} label="The players' map"/>
       <Legend tiles={page.map.legend()}/>
     </article>
   }

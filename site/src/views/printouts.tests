@@ -43,7 +43,7 @@ fn margins(tab: BrowserTab, choice: Str) -> List<List<Text>> {
   )
 }
 
-const cropped: List<Text> = ["Full map"]
+const cropped: List<Text> = ["Full map", "Players' floor plan"]
 
 test "the frame has one square to spare on each side where the sheet has one" {
   (from, to, entrance, first, last) = each(
@@ -73,6 +73,7 @@ test "with nothing painted, the full map has the whole sheet" {
 }
 
 test "doors and water count as floor does, and the frame follows Undo while it's shown" {
+  set_time_limit(120s)
   choice = cropped[each(0..cropped.size)]
   tab = open_room("H10", "L16", "I10")
   paint(tab, "Floor", "J17 J25")
@@ -84,6 +85,7 @@ test "doors and water count as floor does, and the frame follows Undo while it's
 }
 
 test "every level has the same frame at the same size, so that the stairs line up" {
+  set_time_limit(120s)
   tab = open_room("H10", "L16", "I10")
   paint(tab, "Stairs down", "L16")
   tab.click("Add a level")
@@ -102,6 +104,27 @@ test "every level has the same frame at the same size, so that the stairs line u
   tab.click("Draw")
   tab.click("Add a level")
   expect margins(tab, "Full map") == List.filled(3, names("G9", "U31"))
+  expect margins(tab, "Players' floor plan") == List.filled(2, names("G9", "U31"))
+}
+
+test "the floor plan's frame leaves no room for a secret door, room or level until it's revealed" {
+  (plan, door, corner) = each(
+    ("<.S", "The secret door at A3", "B4"),
+    ("<.S../###..", "The secret door at A3", "C6"),
+    ("<.S> over ###U../###.../###...", "The secret door at A3 on level 1", "D7"),
+  )
+  tab = open_with(plan)
+  expect margins(tab, "Full map")[0] == names("A1", corner)
+  expect margins(tab, "Players' floor plan") == [names("A1", "B3")]
+  tab.click("Play")
+  tab.click(door)
+  expect margins(tab, "Players' floor plan") == margins(tab, "Full map")
+}
+
+test "a room that nothing leads to widens the full map's frame, but not the floor plan's" {
+  tab = open_with("<.#../###..")
+  expect margins(tab, "Full map") == [names("A1", "C6")]
+  expect margins(tab, "Players' floor plan") == [names("A1", "B3")]
 }
 
 fn box(tab: BrowserTab, selector: Str) -> BoundingBox { tab.bounding_box(css(selector)) }
@@ -140,6 +163,10 @@ test "on paper, the map is centered in its space, and fills it or has squares of
     ("Full map", "A1", "B3", 3, 2, 250),
     ("Full map", "A5", "Z6", 2, 26, 49),
     ("Full map", "M1", "N36", 36, 2, 49),
+    ("Players' floor plan", "H10", "L16", 7, 5, 172),
+    ("Players' floor plan", "A1", "B3", 3, 2, 250),
+    ("Players' floor plan", "A5", "Z6", 2, 26, 55),
+    ("Players' floor plan", "M1", "N36", 36, 2, 67),
   )
   tab = open_room(from, to, from)
   page_height = put_on_paper(tab, choice)
