@@ -1,6 +1,6 @@
 // Shows one printout at a time, so that the full map never comes out along with a handout.
 import icons { Icon }
-import ../rules/handouts
+import ../rules/handouts { Handout }
 import ../state/screens
 import ../state/session
 import ./printouts { FullPrintout, PlayersPrintout }
@@ -14,9 +14,17 @@ table Choice | label: Str            | detail: Str {
 pub view PrintScreen() {
   // If Play has been turned to the players, they may be watching.
   var choice = if screens.shows_secrets { Choice.full } else { Choice.explored }
+  live handout: Handout? = match @choice {
+    :full => none
+    :floor_plan => handouts.floor_plan(session.current)
+    :explored => handouts.map_so_far(session.current)
+  }
+
+  // A handout counts just its own pages, so that the button gives no secret level away.
+  live shown_levels = @handout?.pages.size else session.dungeon.level_count()
 
   <div class="screen">
-    <div class="preview"><Printout choice={@choice}/></div>
+    <div class="preview"><Printout handout={@handout}/></div>
     <aside class="panel">
       <section role="radiogroup" aria-label="What to print">
         <h2>"What to print"</h2>
@@ -37,18 +45,17 @@ pub view PrintScreen() {
         <p class="alert warning">"A players' map starts from an entrance, and there's none yet."</p>
       }
       <button class="primary" on.click={Window.print()}>
-        <Icon name={icons.printer}/>"Print this sheet"
+        <Icon name={icons.printer}/>
+        if @shown_levels > 1 { "Print these sheets" } else { "Print this sheet" }
       </button>
     </aside>
   </div>
 }
 
-view Printout(choice: Choice) {
-  title = session.current.heading()
-
-  match choice {
-    :full => <FullPrintout adventure={session.current} survey={session.findings}/>
-    :floor_plan => <PlayersPrintout title={title} handout={handouts.floor_plan(session.current)}/>
-    :explored => <PlayersPrintout title={title} handout={handouts.map_so_far(session.current)}/>
+view Printout(handout: Handout?) {
+  if handout is some(chosen) {
+    <PlayersPrintout title={session.current.heading()} handout={chosen}/>
+  } else {
+    <FullPrintout adventure={session.current} survey={session.findings}/>
   }
 }

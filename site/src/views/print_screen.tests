@@ -191,6 +191,27 @@ test "the map so far gains a page when the party takes the stairs" {
   expect not tab.texts(css(".printout")).join(" ").lower_ascii().contains("level")
 }
 
+// What the button says for the full map, the floor plan and the map so far.
+fn buttons(tab: BrowserTab) -> List<Text> {
+  tab.click("Print")
+  ["Full map", "Players' floor plan", "Players' map so far"].flat_map(choice => {
+    tab.click(choice)
+    tab.texts(css(".panel button"))
+  })
+}
+
+test "the button speaks of several sheets only if the chosen printout has several levels" {
+  (one, several) = ("Print this sheet", "Print these sheets")
+  expect buttons(open_with("<>")) == [one, one, one]
+  expect buttons(open_with(".> over .U")) == [several, one, one]
+  expect buttons(open_with(vault)) == [several, one, one]
+  tab = open_with("<> over .U")
+  expect buttons(tab) == [several, several, one]
+  tab.click("Play")
+  for key in ["d", "t"] { tab.press(key) }
+  expect buttons(tab) == [several, several, several]
+}
+
 // All that the players are shown, on paper and on both screens.
 fn shown_to_players(tab: BrowserTab) -> List<(List<Text>, List<Text?>, Int)> {
   var shown = ["Players' floor plan", "Players' map so far"].map(choice => ink(tab, choice))

@@ -53,7 +53,9 @@ test "the frame has one square to spare on each side where the sheet has one" {
     ("A5", "Z6", "A5", "A4", "Z7"),
   )
   tab = open_room(from, to, entrance)
-  for choice in cropped { expect margins(tab, choice) == [names(first, last)] }
+  for choice in cropped {
+    expect margins(tab, choice) == [names(first, last)] and tab.is_visible("Print this sheet")
+  }
 }
 
 test "the map so far, Draw, Play and the players' window keep the whole sheet" {
@@ -93,6 +95,7 @@ test "every level has the same frame at the same size, so that the stairs line u
   paint(tab, "Stairs up", "L16")
   for choice in cropped {
     expect margins(tab, choice) == List.filled(2, names("G9", "U31"))
+    expect tab.is_visible("Print these sheets")
     tab.set_printing(true)
     pages = tab.bounding_boxes(css(".printout"))
     (down, up) = (box(tab, ".drawing .stairs-down"), box(tab, ".drawing .stairs-up"))
