@@ -21,7 +21,7 @@ header {
 }
 
 h2 { margin: 0; font: 700 28px var(--font-heading) }
-.figure { position: relative; width: 100% }
+.figure { position: relative; width: 100%; break-inside: avoid }
 .figure svg { position: absolute; inset: 0; width: 100%; height: 100%; margin: auto }
 
 .legend {
