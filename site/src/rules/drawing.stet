@@ -408,6 +408,22 @@ pub proof fn secret_rooms_stay_off_the_map(
   has_seen_nothing_outside(party, dungeon, area)
 }
 
+// Take any area that has all the entrances, and from which neither ground nor stairs lead out but
+// by an undiscovered secret door. The floor plan's frame leaves no room for anything beyond it.
+pub proof fn secret_rooms_never_widen_the_frame(
+  dungeon: Dungeon,
+  party: Party,
+  area: Set<Cell>,
+  enough: Frame,
+) {
+  require is_sealed(dungeon, party.found, area)
+    and has_both_ends(dungeon, area)
+    and has_all_entrances(dungeon, area)
+  require any cell: Cell { dungeon.at(cell) == :entrance }
+  require every cell in area { enough.surrounds(cell) }
+  claim plan_frame(dungeon, party).is_within(enough)
+}
+
 // Whether the level lies outside an area that has all the entrances, the party and all that it
 // remembers, and from which neither ground nor stairs lead out but by an undiscovered secret door.
 pub spec fn is_secret_level(dungeon: Dungeon, party: Party, area: Set<Cell>, level: Int) -> Bool {

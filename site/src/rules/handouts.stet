@@ -21,7 +21,10 @@ pub fn floor_plan(adventure: Adventure) -> Handout {
 pub fn map_so_far(adventure: Adventure) -> Handout {
   Handout {
     frame: whole_sheet,
-    pages: pages(adventure, level => drawing.players_map(adventure.dungeon, adventure.party, level)),
+    pages: pages(
+      adventure,
+      level => drawing.players_map(adventure.dungeon, adventure.party, level),
+    ),
   }
 }
 
