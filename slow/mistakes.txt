@@ -242,3 +242,33 @@ state/session.stet
 - restore(next, @changed_level)
 + restore(next, next.changed_level)
 test views/level_bar.tests
+
+The floor plan is framed like the full map, with room for the secrets
+rules/handouts.stet
+- drawing.plan_frame(adventure.dungeon, adventure.party)
++ drawing.full_frame(adventure.dungeon)
+test views/print_screen.tests
+
+The full map's frame cuts off deep water
+rules/drawing.stet
+- dungeon.cells().filter(cell => dungeon.at(cell) != :rock)
++ dungeon.cells().filter(cell => dungeon.at(cell).is_walkable())
+prove rules/drawing.stet full_frame
+
+The frame's rows are lettered from A
+views/paper.stet
+- sheet.row_letter(y)
++ sheet.row_letter(y - frame.top)
+test views/printouts.tests
+
+A small frame's squares grow past 25 mm
+views/printouts.stet
+- widest_square_mm = 25
++ widest_square_mm = 26
+test views/printouts.tests
+
+The button counts a secret level among a handout's sheets
+views/print_screen.stet
+- @handout?.pages.size else session.dungeon.level_count()
++ session.dungeon.level_count()
+test views/print_screen.tests
