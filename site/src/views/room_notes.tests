@@ -1,4 +1,4 @@
-import test_tabs { css, open_tab }
+import test_tabs { BrowserTab, css, open_tab }
 import ../steps { cells_of, drag, open_with }
 
 with test_tabs
@@ -65,4 +65,90 @@ test "two rooms keep their own notes when the door between them is made a double
   tab.click("Door")
   for label in ["V31", "V32"] { drag(tab, label) }
   expect tab.texts(css(".rooms strong")) == names
+}
+
+fn paint(tab: BrowserTab, tool: Str, strokes: [Str]) {
+  tab.click(tool)
+  for labels in strokes { drag(tab, labels) }
+}
+
+fn name_room(tab: BrowserTab, number: Int, name: Str, text: Str) {
+  tab.click("Notes for room {number}")
+  tab.type("Room name", name)
+  tab.type("Room notes", text)
+}
+
+// Each room's number, name and notes, as they're printed.
+fn printed_rooms(tab: BrowserTab) -> List<Text> {
+  tab.click("Print")
+  rooms = tab.texts(css(".room-list h3, .room-list .notes"))
+  tab.click("Draw")
+  rooms
+}
+
+test "a room keeps its notes when another is painted, and erased, where it once reached" {
+  set_time_limit(120s)
+  tab = open_with("")
+  paint(tab, "Room", ["C3 E6"])
+  name_room(tab, 1, "Throne room", "A cold seat.")
+  paint(tab, "Room", ["C7 E12"])
+  paint(tab, "Rock", ["C3 C6", "E3 E6"])
+  expect printed_rooms(tab) == ["1. Throne room 30 × 15 ft", "A cold seat."]
+  paint(tab, "Room", ["C1 E3"])
+  expect printed_rooms(tab) == ["1. Room 1 15 × 15 ft", "2. Throne room 30 × 15 ft", "A cold seat."]
+  tab.click("Rock")
+  tab.key_down("shift")
+  drag(tab, "C1 E3")
+  tab.key_up("shift")
+  tab.reload()
+  expect printed_rooms(tab) == ["1. Throne room 30 × 15 ft", "A cold seat."]
+}
+
+const kitchen: List<Text> = ["1. Kitchen 15 × 15 ft", "Soup."]
+const kitchen_and_lair: List<Text> = kitchen + ["2. Lair 15 × 15 ft", "Bones."]
+
+// What's left of the lair is D7 and D8, which are now in an alcove of the kitchen.
+fn with_lair_half_erased() -> BrowserTab {
+  tab = open_with("")
+  paint(tab, "Room", ["C3 E5", "C7 E9"])
+  name_room(tab, 1, "Kitchen", "Soup.")
+  name_room(tab, 2, "Lair", "Bones.")
+  paint(tab, "Floor", ["D6"])
+  paint(tab, "Rock", ["C7 C9 E9 E7"])
+  tab
+}
+
+test "a room that's erased in two strokes leaves no notes next door, or in the file" {
+  set_time_limit(120s)
+  tab = with_lair_half_erased()
+  expect printed_rooms(tab) == kitchen
+  drag(tab, "D8 D6")
+  expect printed_rooms(tab) == kitchen
+  tab.click("Save")
+  file = tab.downloads()[0].text()
+  expect file.contains("Soup.") and not file.contains("Lair") and not file.contains("Bones.")
+  for _ in 0..2 { tab.click("Undo") }
+  expect printed_rooms(tab) == kitchen_and_lair
+}
+
+test "a half-erased room that's painted again has its notes, even after typing next door" {
+  set_time_limit(120s)
+  tab = with_lair_half_erased()
+  if each(false, true) {
+    tab.reload()
+    name_room(tab, 1, "Kitchen", "Soup.")
+  }
+
+  paint(tab, "Room", ["C7 E9"])
+  expect printed_rooms(tab) == kitchen_and_lair
+}
+
+test "rooms that are knocked together get their own names back when they're walled apart" {
+  tab = open_with("<..#../...+../...#..")
+  name_room(tab, 1, "Hall", "")
+  name_room(tab, 2, "Cell", "")
+  paint(tab, "Floor", ["A4 C4"])
+  expect tab.texts(css(".rooms strong")) == ["Hall / Cell"]
+  paint(tab, "Rock", ["A4 C4"])
+  expect tab.texts(css(".rooms strong")) == ["Hall", "Cell"]
 }
