@@ -1,3 +1,4 @@
+import random
 import ./drawing { floor_plan, full_map, players_map, players_scene }
 import ./helpers { a_bit_of_everything, at, drawn, scattered }
 import ./outline { ground_path }
@@ -96,6 +97,65 @@ test "a stroke that changes no square changes no note" (
   before = copy adventure
   adventure.paint_a_patch(second)
   expect adventure == before
+}
+
+// A room, and each of the names that it shows.
+data Named { room: Room, names: List<Text> }
+
+fn Adventure.named(self) -> List<Named> {
+  rooms.find(@dungeon).map(room => {
+    name = @note_for(room).name
+    Named { room, names: name.replace(" / ", " ").words().list().map(word => copy word) }
+  })
+}
+
+data Repainting { tile: Tile, before: List<Named>, after: List<Named> }
+
+// Paints many patches on a random dungeon, and now and then names the rooms that have no name.
+fn repaintings(seed: Int) -> List<Repainting> {
+  var adventure = named_rooms(seed), dice = random.new(seed)
+  var done = List<Repainting>()
+  for count in 0..30 {
+    for Named { room, names } in adventure.named() {
+      if names.is_empty() and dice.below(3) == 0 {
+        adventure.write_note(room, "{count}.{room.number}", "")
+      }
+    }
+
+    before = adventure.named()
+    corner = Cell { x: dice.below(side), y: dice.below(side) }
+    (across, down) = (dice.below(4), dice.below(4))
+    tile = [Tile.floor, :water, :rock, :rock, :door][dice.below(5)]
+    last = if tile == :door { corner } else { corner.moved(across, down) }
+    adventure.paint(sheet.rectangle(corner, last), tile)
+    done.push(Repainting { tile, before, after: adventure.named() })
+  }
+
+  done
+}
+
+test "a stroke that doesn't change a room's squares doesn't change its notes" (seed: Int) {
+  for Repainting { before, after, .. } in repaintings(seed) {
+    for was in before {
+      for now in after {
+        if now.room.cells.same_as(was.room.cells) { expect now.names == was.names }
+      }
+    }
+  }
+}
+
+test "painting rock or a door never gives a room another's notes" (seed: Int) {
+  for Repainting { tile, before, after } in repaintings(seed) {
+    if tile is not :rock | :door { continue }
+    for now in after {
+      // A closet that has just been shut off was no room before, and may be what a note waited for.
+      sources = before.filter(was => was.room.body.has_any(now.room.body))
+      if sources.is_empty() and now.names.size <= 1 { continue }
+      expect (if sources.is_empty() { before } else { sources }).any(
+        was => now.names.all(name => was.names.has(name))
+      )
+    }
+  }
 }
 
 test "a note follows a room that's moved right off the squares that it was written for" {
