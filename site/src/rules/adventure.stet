@@ -1,6 +1,7 @@
 // An adventure is all that's saved: the dungeon, the game master's notes and the party's progress.
 import json { Json }
 import ./dungeon { Dungeon }
+import ./notes { Change, Note, repinned }
 import ./party { Party }
 import ./rooms { Room }
 import ./sheet { Cell }
@@ -15,15 +16,6 @@ pub data Adventure {
 }
 
 pub Adventure is Json
-
-// Rooms are renumbered as the map changes, so a note is pinned to one of its room's cells.
-pub data Note {
-  cell: Cell,
-  name: Text = "",
-  text: Text = "",
-  // What's left of the room that it was written for. It's empty until that room changes shape.
-  home: List<Cell> = [],
-}
 
 pub fn Adventure.heading(self) -> Text {
   if @title.is_blank() { "Untitled dungeon" } else { @title.trim() }
@@ -142,11 +134,8 @@ pub fn Adventure.paint(edit self, cells: [Cell], tile: Tile) {
   }
 
   new_rooms = levels.flat_map(level => rooms.find_on(@dungeon, level))
-  @notes = @notes.filter_map(note => if levels.has(note.cell.level) {
-    note.repinned(@dungeon, old_rooms, new_rooms)
-  } else {
-    copy note
-  })
+  is_digging = tile != :rock and not tile.is_door()
+  @notes = repinned(@notes, Change { dungeon: @dungeon, levels, old_rooms, new_rooms, is_digging })
 }
 
 pub spec fn is_wet(tile: Tile) -> Bool {
@@ -167,40 +156,9 @@ fn Adventure.paint_cell(edit self, cell: Cell, tile: Tile) {
   @party.reset_cell(@dungeon, cell)
 }
 
-// A note goes to the room that has the most of its home, or failing that, of the room that it was
-// in. If there's none, it waits where it is until there is, and goes only if that's all rock.
-fn Note.repinned(self, dungeon: Dungeon, old_rooms: [Room], new_rooms: [Room]) -> Note? {
-  claim match result {
-    some(note) => note.name == @name and note.text == @text
-    none => dungeon.at(@cell) == :rock
-  }
-
-  was = old_rooms.first_where(room => room.cells.has(@cell))?.cells else Set.of([@cell])
-  if @home.is_empty() and new_rooms.any(room => room.cells.same_as(was)) { return self }
-
-  (own, ground) = (open_part(dungeon, @home), open_part(dungeon, was.keys()))
-  remains = if own.is_empty() { ground } else { own }
-  home = largest_part(new_rooms, remains)
-  left = home else largest_part(new_rooms, ground) else remains
-  cell = if left.has(@cell) { @cell } else { try left.first() }
-  Note { ..self, cell, home: home else remains }
-}
-
-fn open_part(dungeon: Dungeon, cells: [Cell]) -> List<Cell> {
-  cells.filter(cell => dungeon.at(cell) != :rock)
-}
-
-// The most of these cells that any one room has, or none if no room has any.
-fn largest_part(all_rooms: [Room], cells: [Cell]) -> List<Cell>? {
-  most = try all_rooms
-    .map(room => cells.filter(cell => room.cells.has(cell)))
-    .max_by(shared => shared.size)
-  if most.is_empty() { none } else { most }
-}
-
 // If rooms have been knocked together, this has all of their notes.
 pub fn Adventure.note_for(self, room: Room) -> Note {
-  notes = @notes.filter(note => room.cells.has(note.cell))
+  notes = @notes.filter(note => note.is_in(room))
   Note {
     cell: room.cells.key_at(0),
     name: notes.map(note => note.name).filter(name => not name.is_empty()).join(" / "),
@@ -209,6 +167,6 @@ pub fn Adventure.note_for(self, room: Room) -> Note {
 }
 
 pub fn Adventure.write_note(edit self, room: Room, name: Str, text: Str) {
-  @notes.retain(note => not room.cells.has(note.cell))
+  @notes.retain(note => not note.is_in(room))
   @notes.push(Note { cell: room.cells.key_at(0), name, text })
 }

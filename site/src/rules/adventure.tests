@@ -78,9 +78,20 @@ test "when a map is painted back to how it was, each note is in its own room" (
   var adventure = copy before
   adventure.paint_a_patch(picks)
   kept = adventure.notes.map(note => note.name)
+  first_rooms = rooms.find(before.dungeon)
   for cell in sheet.cells(0) {
     tile = before.dungeon.at(cell)
-    if adventure.dungeon.at(cell) != tile { adventure.paint([cell], tile) }
+    if adventure.dungeon.at(cell) == tile { continue }
+    adventure.paint([cell], tile)
+
+    // A room that was enlarged, and has now lost all of its first squares, takes its note along.
+    has_moved = adventure.named().any(now => {
+      written_for = first_rooms.filter(first => now.names.has("{first.number}"))
+      not written_for.is_empty()
+        and not written_for.any(first => first.cells.has_any(now.room.cells))
+    })
+
+    if has_moved { return }
   }
 
   expect room_names(adventure)
@@ -148,12 +159,18 @@ test "painting rock or a door never gives a room another's notes" (seed: Int) {
   for Repainting { tile, before, after } in repaintings(seed) {
     if tile is not :rock | :door { continue }
     for now in after {
-      // A closet that has just been shut off was no room before, and may be what a note waited for.
       sources = before.filter(was => was.room.body.has_any(now.room.body))
-      if sources.is_empty() and now.names.size <= 1 { continue }
-      expect (if sources.is_empty() { before } else { sources }).any(
-        was => now.names.all(name => was.names.has(name))
-      )
+      if not sources.is_empty() {
+        expect sources.any(was => now.names.all(name => was.names.has(name)))
+        continue
+      }
+
+      // A closet that has just been shut off was no room before, so notes may have waited for it.
+      for was in before {
+        if was.names.any(name => now.names.has(name)) {
+          expect was.room.cells.has_any(now.room.cells)
+        }
+      }
     }
   }
 }
@@ -163,6 +180,111 @@ test "a note follows a room that's moved right off the squares that it was writt
   adventure.paint(sheet.rectangle(at("A1"), at("B3")), :floor)
   adventure.paint(sheet.rectangle(at("A4"), at("B5")), :rock)
   expect room_names(adventure) == ["Cell", "Hall"]
+}
+
+// A dungeon whose rooms have these names, in order. A room whose name is empty has no note.
+fn with_names(plan: Str, names: [Str]) -> Adventure {
+  var adventure = Adventure { dungeon: drawn(plan) }
+  for index, room in rooms.find(adventure.dungeon) {
+    if not names[index].is_empty() { adventure.write_note(room, names[index], "") }
+  }
+
+  adventure
+}
+
+// Paints a rectangle, and returns the rooms' names.
+fn Adventure.fill(edit self, from: Str, to: Str, tile: Tile) -> ignorable List<Text> {
+  @paint(sheet.rectangle(at(from), at(to)), tile)
+  room_names(self)
+}
+
+test "a lengthened room keeps its note from a room that's painted over any of what it was" {
+  var adventure = with_names("#/#/##..../##..../##....", ["Throne"])
+  adventure.fill("C7", "E12", :floor)
+  for (from, to) in [("C3", "C6"), ("E3", "E6")] { adventure.fill(from, to, :rock) }
+  if each(false, true) { adventure.fill("D3", "D3", :rock) }
+  expect adventure.fill("C1", each("E3", "E4", "E5"), :floor) == ["", "Throne"]
+  expect adventure.fill("C1", "E6", :rock) == ["Throne"]
+}
+
+test "a closet that's enlarged, and then cut off, leaves its note with the larger room" {
+  var adventure = with_names("+.", ["Hoard"])
+  adventure.fill("A1", "B6", :floor)
+  adventure.paint("A3 B1 B2 B3".words().list().map(label => at(label)), :rock)
+  expect adventure.fill("A1", "A1", :door) == ["", "Hoard"]
+}
+
+test "a closet that's knocked through gets its note back, even if the hall has none" {
+  hall = each("Hall", "")
+  var adventure = with_names("<.+$/..", [hall, "Hoard"])
+  joined = if hall.is_empty() { "Hoard" } else { "Hall / Hoard" }
+  if each(false, true) {
+    expect adventure.fill("A3", "A3", :floor) == [joined]
+    expect adventure.fill("A3", "A3", :rock) == [hall]
+  } else {
+    expect adventure.fill("A3", "B4", :floor) == [joined]
+    expect adventure.fill("B3", "B4", :rock) == [joined]
+  }
+
+  expect adventure.fill("A3", "A3", :door) == [hall, "Hoard"]
+}
+
+test "when joined rooms are parted and one is too narrow, its note waits for it" {
+  var adventure = with_names("...#../...+../...#..", ["Hall", "Cell"])
+  adventure.fill("A4", "C4", :floor)
+  expect adventure.fill("A4", "C5", :rock) == ["Hall"]
+  expect adventure.fill("A5", "C5", :floor) == ["Hall", "Cell"]
+}
+
+test "when all of one of two joined rooms is erased at once, the other keeps both notes" {
+  var adventure = with_names("...#../...+../...#..", ["Hall", "Cell"])
+  adventure.fill("A4", "C4", :floor)
+  expect adventure.fill("A4", "C6", :rock) == ["Hall / Cell"]
+}
+
+// The lair is erased but for B5 and B6, which are then in an alcove of the kitchen.
+fn half_erased_lair(kitchen: Str) -> Adventure {
+  var adventure = with_names("...#.../......./...#...", [kitchen, "Lair"])
+  adventure.paint("A5 A6 A7 B7 C7 C6 C5".words().list().map(label => at(label)), :rock)
+  adventure
+}
+
+test "two closets that are joined by a passage get their notes back as it's filled in" {
+  var adventure = with_names("+.#.+", ["Linen", "Coal"])
+  expect adventure.fill("A3", "A3", :floor) == []
+  expect adventure.fill("A5", "A5", :rock) == ["Linen / Coal"]
+  expect adventure.fill("A3", "A3", :rock) == ["Linen"]
+  expect adventure.fill("A5", "A5", :door) == ["Linen", "Coal"]
+}
+
+test "a note that waits in an alcove stays out of that room, however the room is repainted" {
+  kitchen = each("Kitchen", "")
+  var adventure = half_erased_lair(kitchen)
+  for (from, to, tile) in [("D1", "D3", Tile.floor), ("B4", "B4", :rock), ("A4", "C4", :floor)] {
+    expect adventure.fill(from, to, tile) == [kitchen]
+  }
+
+  expect adventure.fill("A4", "C4", :rock) == [kitchen]
+  expect adventure.fill("B4", "B4", :door) == [kitchen, "Lair"]
+}
+
+test "of two rooms that are erased down to one stub, only the one that's painted comes back" {
+  (from, to, name) = each(("A1", "C3", "Kitchen"), ("A5", "C7", "Lair"))
+  var adventure = half_erased_lair("Kitchen")
+  expect adventure.fill("A1", "C3", :rock) == []
+  expect adventure.fill(from, to, :floor) == [name]
+}
+
+// An earlier version left a note's home outside its room, and didn't mark one that was waiting.
+test "notes that an earlier version saved stay with the rooms that it showed them in" {
+  var adventure = json.decode<Adventure>(
+    `{"dungeon":"#######..\n###......\n#\n#....","notes":[`
+      + `{"cell":{"x":7,"y":0},"name":"Throne","text":"","home":[{"x":3,"y":1},{"x":4,"y":1}]},`
+      + `{"cell":{"x":1,"y":3},"name":"Crypt","text":"","home":[{"x":1,"y":3},{"x":2,"y":3}]}]}`
+  )
+  expect room_names(adventure) == ["Throne"]
+  expect adventure.fill("A3", "B4", :floor) == ["", "Throne"]
+  expect adventure.fill("E2", "E3", :floor) == ["", "Throne", "Crypt"]
 }
 
 test "a secret that's painted where the party has been is hidden like any other" {

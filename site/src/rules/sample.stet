@@ -1,6 +1,7 @@
 // The adventure that a first visit opens with.
-import ./adventure { Adventure, Note }
+import ./adventure { Adventure }
 import ./dungeon { Dungeon }
+import ./notes { Note }
 import ./sheet { Cell }
 
 const plan = """
@@ -31,7 +32,7 @@ const plan = """
   ####################~########.....##
   """
 
-const notes: List<Note> = [
+const room_notes: List<Note> = [
   note(3, 3, "Gatehouse", "Wet footprints lead in. None lead out."),
   note(17, 3, "Nave", "The pews face away from the altar."),
   note(30, 3, "Bell chamber", "The key is the clapper of the great bell."),
@@ -48,5 +49,5 @@ fn note(x: Int, y: Int, name: Str, text: Str) -> Note { Note { cell: Cell { x, y
 
 pub fn abbey() -> Adventure {
   dungeon = Dungeon.read(plan) else panic("The sample can't be read.")
-  Adventure { title: "The Drowned Abbey", dungeon, notes }
+  Adventure { title: "The Drowned Abbey", dungeon, notes: room_notes }
 }
