@@ -42,3 +42,9 @@ pub const a_bit_of_everything: List<Tile> = List.filled(14, Tile.floor) + [
   :key(:gold, :dry), :key(:ruby, :dry), :trap(:wet), :treasure(:wet), :key(:gold, :wet),
   :stairs_up,
 ]
+
+// This makes many closets and small rooms, and few of them have any bare floor.
+pub const crowded: List<Tile> = List.filled(7, Tile.rock) + [
+  :door, :door, :floor, :water, :deep_water, :trap(:wet), :treasure(:dry), :key(:gold, :dry),
+  :entrance, :stairs_down, :stairs_up,
+]

@@ -93,6 +93,15 @@ pub fn border(area: Set<Cell>) -> Set<Cell> {
 
 // Where to write the room's number: on bare floor if there's any, as near the middle as it can be.
 pub fn Room.middle(self, dungeon: Dungeon) -> Cell {
+  claim @cells.has(result)
+  claim every cell in @cells {
+    if dungeon.at(cell) == :floor { dungeon.at(result) == :floor }
+  }
+
+  claim every cell in @cells {
+    if not dungeon.at(cell).has_symbol() { not dungeon.at(result).has_symbol() }
+  }
+
   cells = @cells.keys()
   (total_x, total_y) = (cells.sum(cell => cell.x), cells.sum(cell => cell.y))
   nearest = cells.min_by(cell => {

@@ -35,6 +35,9 @@ pub fn Tile.is_door(self) -> Bool { self is :door | :secret_door | :locked_door(
 
 pub fn Tile.is_stairs(self) -> Bool { self is :stairs_down | :stairs_up }
 
+// Whether a map marks it with a symbol, as it does a door, a key or stairs.
+pub fn Tile.has_symbol(self) -> Bool { self is not :rock | :floor | :water | :deep_water }
+
 pub fn Tile.is_key_to(self, lock: Lock) -> Bool {
   claim result == (self == :key(lock, :dry) or self == :key(lock, :wet))
 

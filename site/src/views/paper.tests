@@ -1,4 +1,6 @@
 import test_tabs { BrowserTab, css }
+import ../rules/helpers { crowded, scattered }
+import ../rules/rooms
 import ../steps { middle_of, open_with }
 
 with test_tabs
@@ -47,5 +49,20 @@ test "a closet shows both its number and what's in it" {
   for handout in ["Players' floor plan", "Players' map so far"] {
     tab.click(handout)
     expect tab.count(css(".room-number")) == 0
+  }
+}
+
+test "on a crowded sheet, each room has a number that covers no symbol and no other number" {
+  set_time_limit(120s)
+  dungeon = scattered(each(0..4), 26, crowded)
+  tab = open_with("{dungeon}")
+  for screen in masters_maps {
+    tab.click(screen)
+    discs = tab.bounding_boxes(css(".room-number circle"))
+    expect discs.size == rooms.find(dungeon).size
+    symbols = tab.bounding_boxes(css(".drawing .symbol"))
+    for disc in discs {
+      expect (symbols + discs).count(other => other.overlaps(disc)) == 1
+    }
   }
 }
