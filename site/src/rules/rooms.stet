@@ -91,7 +91,7 @@ pub fn border(area: Set<Cell>) -> Set<Cell> {
   Set.of(area.keys().flat_map(cell => cell.neighbors())).difference(area)
 }
 
-// Where to write the room's number: on bare floor if there's any, as near the middle as it can be.
+// The cell that's nearest the room's middle, of its bare floor, or failing that, of its bare water.
 pub fn Room.middle(self, dungeon: Dungeon) -> Cell {
   claim @cells.has(result)
   claim every cell in @cells {
@@ -106,7 +106,7 @@ pub fn Room.middle(self, dungeon: Dungeon) -> Cell {
   (total_x, total_y) = (cells.sum(cell => cell.x), cells.sum(cell => cell.y))
   nearest = cells.min_by(cell => {
     (across, down) = (cell.x * cells.size - total_x, cell.y * cells.size - total_y)
-    (dungeon.at(cell) != :floor, across * across + down * down)
+    (dungeon.at(cell) != :floor, dungeon.at(cell).has_symbol(), across * across + down * down)
   })
 
   nearest else panic("A room has at least one cell.")

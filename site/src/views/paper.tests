@@ -52,6 +52,15 @@ test "a closet shows both its number and what's in it" {
   }
 }
 
+test "a number outside its room points to it, and the full map isn't cropped through it" {
+  tab = open_with("<+..#/##..#")
+  tab.click("Print")
+  expect numbered_squares(tab) == [on("B1"), on("A3")]
+  expect tab.attribute(css(".room-number path"), "d") == "M13 0L0 -20L0 -20L0 -20L-13 0z"
+  (number, grid) = (tab.bounding_box(css(".outside")), tab.bounding_box(css(".grid")))
+  expect grid.x < number.x and number.y + number.height < grid.y + grid.height
+}
+
 test "on a crowded sheet, each room has a number that covers no symbol and no other number" {
   set_time_limit(120s)
   dungeon = scattered(each(0..4), 26, crowded)
