@@ -1,4 +1,4 @@
-import test_tabs { BoundingBox, BrowserTab, css }
+import test_tabs { BoundingBox, BrowserTab, css, open_tab }
 import ../rules/dungeon { Dungeon }
 import ../rules/helpers { at }
 import ../rules/sheet { Cell }
@@ -201,4 +201,37 @@ test "the grid covers just the frame" {
   choose(tab, "Full map")
   expect tab.attribute(css(".grid"), "d")
     == "M80 40v120M120 40v120M160 40v120M200 40v120M80 40h120M80 80h120M80 120h120M80 160h120"
+}
+
+// The shorter and the longer side of the printable part of a sheet, in pixels.
+const a4 = (703, 1031)
+const letter = (725, 965)
+
+// Lays the full map out on such a sheet. For each level, this gives the width of the map's grid,
+// and how far it is from the top of the page to the bottom of the legend.
+fn lay_out(tab: BrowserTab, width: Int, height: Int) -> List<(F64, F64)> {
+  tab.resize(width, height)
+  tab.set_printing(true)
+  (grids, legends) = (tab.bounding_boxes(css(".grid")), tab.bounding_boxes(css(".legend")))
+  pages = tab.bounding_boxes(css(".printout"))
+  List.filled_by(pages.size, level => (grids[level].width, bottom(legends[level]) - pages[level].y))
+}
+
+// Whether each level's heading, map and legend fit the sheet in landscape, with maps of one size
+// that's no smaller than in portrait.
+fn fits_landscape(tab: BrowserTab, sides: (Int, Int)) -> Bool {
+  (short, long) = sides
+  choose(tab, "Full map")
+  (upright, turned) = (lay_out(tab, short, long), lay_out(tab, long, short))
+  turned.all(
+    ((width, height)) => height <= F64(short) and width == turned[0].0 and width >= upright[0].0
+  )
+}
+
+test "in landscape, the sample's heading, map and legend share a sheet" {
+  expect fits_landscape(open_tab("/"), each(a4, letter))
+}
+
+test "in landscape, each of two levels fits its sheet, at the same size" {
+  expect fits_landscape(open_with("<.>/... over ..U/..."), each(a4, letter))
 }
