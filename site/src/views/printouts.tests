@@ -206,6 +206,8 @@ test "the grid covers just the frame" {
 // The shorter and the longer side of the printable part of a sheet, in pixels.
 const a4 = (703, 1031)
 const letter = (725, 965)
+const legal = (725, 1253)
+const a3 = (1031, 1496)
 
 // Lays the full map out on such a sheet. For each level, this gives the width of the map's grid,
 // and how far it is from the top of the page to the bottom of the legend.
@@ -234,4 +236,20 @@ test "in landscape, the sample's heading, map and legend share a sheet" {
 
 test "in landscape, each of two levels fits its sheet, at the same size" {
   expect fits_landscape(open_with("<.>/... over ..U/..."), each(a4, letter))
+}
+
+// It has every symbol, for the longest legend.
+const one_of_everything = "<>U+S^$~=/GRJCA..../grjca...."
+
+test "on any paper, a map of any shape fits in landscape, with a long heading and a full legend" {
+  set_time_limit(120s)
+  extent = each("", "/{".".repeat(36)}", "/.".repeat(23), "{"/.".repeat(22)}/{".".repeat(36)}")
+  tab = open_with("{one_of_everything}{extent} over .U", names: [
+    "The Flooded Undercroft ".repeat(3),
+  ])
+  tab.type("Title", "The Drowned Abbey of Saint Wilgefortis under the Black Mere")
+  for sides in [a4, letter, legal, a3] {
+    expect fits_landscape(tab, sides)
+    tab.set_printing(false)
+  }
 }
