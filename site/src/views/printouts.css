@@ -72,6 +72,12 @@ h3.level { margin-right: auto; font-size: 20px }
   .printout + .printout { break-before: page }
   .sideways { page: sideways }
 
+  /*
+   * In landscape, this leaves a quarter of the sheet for the heading and the legend. In portrait the
+   * map's height is only 28/38 of that same short side, so turning the sheet never shrinks it.
+   */
+  .figure { max-height: 75vh }
+
   /* This leaves room for the heading and the legend, on both A4 and Letter. */
   .sideways .figure { max-height: 155mm }
 }
