@@ -280,3 +280,36 @@ test "removing the party's level sends it back without its key, and one Undo res
   tab.click("Undo")
   expect place(tab) == "A2 on level 1" and shown_level(tab) == "1"
 }
+
+test "Ways in takes the party round outside, and a click on the map walks it there" {
+  tab = play("<^g.<")
+  tab.click("The entrance at A5")
+  expect marker(tab) == "A5" and tab.count(css(".news")) == 0
+  expect tab.is_visible("No keys yet.") and not tab.is_checked("The trap at A2")
+  tab.click("Start over")
+  drag(tab, "A5")
+  expect marker(tab) == "A5"
+  expect tab.texts(css(".news")) == ["Picked up the gold key. Sprang a trap!"]
+}
+
+test "Ways in shows the players nothing that lies between two entrances" {
+  tab = play("<...</##.##/##.##/##$##")
+  tab.click("The entrance at A5")
+  tab.click("Players")
+  expect cells_of(tab, "#map .ground") == "A1 A2 A3 A4 A5"
+}
+
+test "Ways in keeps the party's keys and lamp, and does nothing for the entrance that it's on" {
+  tab = play("<g^.<")
+  tab.click("The entrance at A1")
+  expect tab.is_disabled("Undo")
+  tab.click("Torch 20 ft")
+  tab.press("d")
+  tab.click("The entrance at A5")
+  expect marker(tab) == "A5" and tab.texts(css(".carried b")) == ["gold key"]
+  expect tab.texts(css(".lamps [aria-pressed=true]")) == ["Torch 20 ft"]
+  tab.click("Search here")
+  before = (tab.stored(:local, "adventure"), tab.screen())
+  tab.click("The entrance at A5")
+  expect (tab.stored(:local, "adventure"), tab.screen()) == before
+}
