@@ -44,6 +44,25 @@ pub fn masters_tap(edit party: Party, dungeon: Dungeon, target: Cell) -> Text? {
   none
 }
 
+// Takes the party round outside to an entrance, even if it knows a way there through the dungeon.
+pub fn come_in(edit party: Party, dungeon: Dungeon, entrance: Cell) -> Text? {
+  require dungeon.at(entrance) == :entrance
+  claim party.place(dungeon) == entrance and party.lamp == old party.lamp
+  claim if (old party).place(dungeon) == entrance { identical(party, old party) }
+
+  // It keeps its keys, and opens, picks up, springs and sees nothing on the way.
+  claim every cell: Cell {
+    (party.trodden.has(cell) == (old party).trodden.has(cell) or cell == entrance)
+      and party.found.has(cell) == (old party).found.has(cell)
+  }
+
+  claim every cell in party.remembered {
+    (old party).has_seen(dungeon, cell) or party.sees(dungeon, cell)
+  }
+
+  masters_tap(edit party, dungeon, entrance)
+}
+
 pub fn take_stairs(edit party: Party, dungeon: Dungeon) -> Text? {
   if not party.is_on_stairs(dungeon) or party.take_stairs(dungeon) { return none }
   "The stairs lead nowhere."

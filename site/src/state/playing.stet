@@ -54,6 +54,10 @@ pub fn tap(cell: Cell, by_game_master: Bool) {
   }
 }
 
+pub fn come_in(entrance: Cell) {
+  make_move(entrance.level, (party, dungeon) => moves.come_in(edit party, dungeon, entrance))
+}
+
 pub fn search() {
   if @can_act { make_move(@level, moves.search) }
 }
