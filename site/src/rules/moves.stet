@@ -60,7 +60,14 @@ pub fn come_in(edit party: Party, dungeon: Dungeon, entrance: Cell) -> Text? {
     (old party).has_seen(dungeon, cell) or party.sees(dungeon, cell)
   }
 
-  masters_tap(edit party, dungeon, entrance)
+  if party.place(dungeon) != entrance { party.come_in(dungeon, entrance) }
+
+  // An entrance is no door, so treading on it doesn't change the view from there.
+  spec before = (old party).outlook_from(dungeon, entrance)
+  spec after = party.outlook_from(dungeon, entrance)
+  prove every cell: Cell { before.stops_light(cell) == after.stops_light(cell) }
+  prove every cell: Cell { before.is_lit(cell) == after.is_lit(cell) }
+  none
 }
 
 pub fn take_stairs(edit party: Party, dungeon: Dungeon) -> Text? {

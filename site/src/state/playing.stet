@@ -54,7 +54,9 @@ pub fn tap(cell: Cell, by_game_master: Bool) {
   }
 }
 
+// Pressing the entrance that the party is on leaves even the news as it is.
 pub fn come_in(entrance: Cell) {
+  if @place == entrance { return }
   make_move(entrance.level, (party, dungeon) => moves.come_in(edit party, dungeon, entrance))
 }
 
