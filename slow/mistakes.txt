@@ -8,8 +8,8 @@ views/paper.stet
 test views/draw_screen.tests
 
 A room's number is off its middle
-views/paper.stet
-- room.middle(survey.dungeon)
+rules/numbers.stet
+- room.middle(dungeon)
 + room.cells.key_at(0)
 test views/draw_screen.tests
 
@@ -272,3 +272,39 @@ views/print_screen.stet
 - @handout?.pages.size else session.dungeon.level_count()
 + session.dungeon.level_count()
 test views/print_screen.tests
+
+A note that waits in an alcove shows in that room
+rules/notes.stet
+- not @is_waiting() and room.cells.has(@cell)
++ room.cells.has(@cell)
+test rules/adventure.tests
+
+A note follows what's left of its room into the room next door
+rules/notes.stet
+- part.body.has_any(room.cells) and @source_of(part)?.number == room.number
++ part.cells.has_any(room.cells) or @source_of(part)?.number == room.number
+test rules/adventure.tests
+
+A note leaves its room for one that's dug over its alcove
+rules/notes.stet
+- part.cells.has_any(room.body)
++ part.cells.has_any(room.cells)
+test rules/adventure.tests
+
+Two closets write their numbers on one square
+rules/numbers.stet
+- taken.add(place.cell)
++ taken.add(middles[index])
+test rules/numbers.tests
+
+The full map is smaller in landscape than in portrait
+views/printouts.css
+- 75vh
++ 70vh
+test views/printouts.tests
+
+Ways in is taken for a click on the map
+views/party_panel.stet
+- playing.come_in(cell)
++ playing.tap(cell, by_game_master: true)
+test views/play_screen.tests

@@ -201,8 +201,10 @@ fn Adventure.fill(edit self, from: Str, to: Str, tile: Tile) -> ignorable List<T
 test "a lengthened room keeps its note from a room that's painted over any of what it was" {
   var adventure = with_names("#/#/##..../##..../##....", ["Throne"])
   adventure.fill("C7", "E12", :floor)
-  for (from, to) in [("C3", "C6"), ("E3", "E6")] { adventure.fill(from, to, :rock) }
+
+  // What's left of its first squares is an alcove if this is filled in, and otherwise a passage.
   if each(false, true) { adventure.fill("D3", "D3", :rock) }
+  for (from, to) in [("C3", "C6"), ("E3", "E6")] { adventure.fill(from, to, :rock) }
   expect adventure.fill("C1", each("E3", "E4", "E5"), :floor) == ["", "Throne"]
   expect adventure.fill("C1", "E6", :rock) == ["Throne"]
 }
