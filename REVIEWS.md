@@ -1,5 +1,7 @@
 # Reviews
 
+Bugs 1, 2 and 3 of the first review, and bugs 1 and 2 of the second, have been fixed. The rest still stand.
+
 ## 2027-01-08, at 1ceeb4a
 
 Dungeons are written as in a saved file, from A1, with `/` between rows and "over" between levels. All else is rock.
