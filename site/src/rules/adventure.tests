@@ -1,6 +1,6 @@
 import random
 import ./drawing { floor_plan, full_map, players_map, players_scene }
-import ./helpers { a_bit_of_everything, at, drawn, scattered }
+import ./helpers { a_bit_of_everything, at, drawn, key_below, scattered }
 import ./outline { ground_path }
 
 fn room_names(adventure: Adventure) -> List<Text> {
@@ -9,7 +9,7 @@ fn room_names(adventure: Adventure) -> List<Text> {
 
 fn two_rooms() -> Adventure {
   Adventure {
-    dungeon: drawn("###..#......\n###..#......"),
+    dungeon: drawn("###..#....../###..#......"),
     notes: [Note { cell: at("A4"), name: "Cell" }, Note { cell: at("A7"), name: "Hall" }],
   }
 }
@@ -364,7 +364,7 @@ test "traps that are painted on floor and shallow water change none of the playe
 test "water stays on every map and in a file, whatever things are put in it or moved out" (
   strokes: [(u8, u8); 16],
 ) {
-  var adventure = Adventure { dungeon: drawn("<~~=\n#~.#") }
+  var adventure = Adventure { dungeon: drawn("<~~=/#~.#") }
   var wet = Set.of(adventure.dungeon.find(:water))
   for (place, pick) in strokes {
     (cell, symbol) = (Cell { x: 1 + place % 3, y: place % 2 }, "^$ggr~~.=#+>"[pick % 12])
@@ -401,7 +401,7 @@ test "a thing that's painted over one in water is in water too, and one on deep 
 }
 
 test "painting a key moves it from any level" {
-  var adventure = Adventure { dungeon: drawn("<>G../..#.. over .U./..g") }
+  var adventure = Adventure { dungeon: drawn(key_below) }
   adventure.paint([at("B1")], :key(:gold, :dry))
   expect adventure.dungeon == drawn("<>G../g.#.. over .U./...")
 }

@@ -7,7 +7,7 @@ test "walls go round the open cells, and not between them" {
 }
 
 test "each kind of water is drawn where it was painted" {
-  map = full_map(drawn("~\n="), Party {}, 0)
+  map = full_map(drawn("~/="), Party {}, 0)
   expect (map.water, map.deep_water) == ("M0 0h40v40h-40z", "M0 40h40v40h-40z")
 }
 
@@ -73,7 +73,7 @@ fn expected_tile(dungeon: Dungeon, party: Party, cell: Cell) -> Tile {
 
 test "a door lies across its passage, even as half of a pair" {
   expect full_map(drawn(".+."), Party {}, 0).marks.map(mark => mark.is_turned) == [true]
-  expect full_map(drawn("..\n++\n.."), Party {}, 0).marks.map(mark => mark.is_turned)
+  expect full_map(drawn("../++/.."), Party {}, 0).marks.map(mark => mark.is_turned)
     == [false, false]
 }
 
@@ -127,7 +127,7 @@ test "the legend has a thing once, in water or out of it, and has its water" {
 }
 
 test "a false door looks like a real one to the players, until they open it" {
-  (fake, real) = (drawn("<.+#\n..##"), drawn("<.+.\n..##"))
+  (fake, real) = (drawn("<.+#/..##"), drawn("<.+./..##"))
   var party = Party {}
   expect players_map(fake, party, 0) == players_map(real, party, 0)
   back_wall = "M120 0v40"
@@ -166,7 +166,7 @@ test "a false door that's just past an open one isn't given away either" {
 }
 
 test "a double door keeps the walls at its sides, shut or half open" {
-  dungeon = drawn("<+.\n.+.")
+  dungeon = drawn("<+./.+.")
   var party = Party {}
   for label in ["B1", "B2"] {
     expect party.step(dungeon, at(label))

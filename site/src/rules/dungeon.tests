@@ -1,7 +1,7 @@
 import ./helpers { a_bit_of_everything, at, drawn, scattered }
 
 test "a drawing is read cell by cell, and the rest is rock" {
-  dungeon = drawn("<.G\n#g")
+  dungeon = drawn("<.G/#g")
   expect dungeon.at(at("A3")) == :locked_door(:gold)
   expect dungeon.find(:key(:gold, :dry)) == [at("B2")]
   expect dungeon.at(at("B3")) == :rock

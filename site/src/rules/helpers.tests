@@ -3,11 +3,14 @@ import ./dungeon { Dungeon, level_break }
 import ./sheet { Cell }
 import ./tiles { Tile }
 
-// Rows may be parted by "/", and levels by " over ".
+// Rows are parted by "/", and levels by " over ".
 pub fn drawn(text: Str) -> Dungeon {
   Dungeon.read(text.replace("/", "\n").replace(" over ", level_break))
     else panic("That isn't a dungeon.")
 }
+
+// The gold door is on the top level, and its key is in the room at the foot of the stairs.
+pub const key_below = "<>G../..#.. over .U./..g"
 
 // The cell that the margins call `label`, such as "B3", on the level that the page numbers `on`.
 pub fn at(label: Str, on: Int = 1) -> Cell {

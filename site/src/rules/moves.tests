@@ -1,4 +1,4 @@
-import ./helpers { at, drawn }
+import ./helpers { at, drawn, key_below }
 
 const no_way = "The party knows no way there."
 
@@ -26,8 +26,8 @@ test "a search beside a secret door that has been found already turns up nothing
 
 test "a tap goes round a trap that has been found, if there's a way round" {
   (text, searches, way, news) = each(
-    ("<^.\n.g.", true, "B1 B2 B3 A3", "Picked up the gold key."),
-    ("<^.\n.g.", false, "A2 A3", "Sprang a trap!"),
+    ("<^./.g.", true, "B1 B2 B3 A3", "Picked up the gold key."),
+    ("<^./.g.", false, "A2 A3", "Sprang a trap!"),
     ("<^.", true, "A2 A3", ""),
   )
   dungeon = drawn(text)
@@ -40,7 +40,7 @@ test "a tap goes round a trap that has been found, if there's a way round" {
 }
 
 test "stairs are taken only when asked, both ways, with the party's keys and lamp" {
-  dungeon = drawn("<>G../..#.. over .U./..g")
+  dungeon = drawn(key_below)
   var party = Party { lamp: :torch }
   expect take_stairs(edit party, dungeon) is none and party == Party { lamp: :torch }
   _ = drag(edit party, dungeon, at("A2"))

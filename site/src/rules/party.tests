@@ -35,14 +35,14 @@ test "a door hides what's behind it until it's opened, and then stays open" {
 }
 
 test "a door isn't seen through a corner, or beyond the lamp's range" {
-  expect names(Party {}.in_view(drawn("<#\n#+"))) == "A1"
+  expect names(Party {}.in_view(drawn("<#/#+"))) == "A1"
   expect names(Party { lamp: :candle }.in_view(drawn("<..+"))) == "A1 A2 A3"
 }
 
 test "a door isn't seen from behind the wall that it's in" {
-  dungeon = drawn("<...\n....\n##+#")
+  dungeon = drawn("<.../..../##+#")
   expect Party {}.in_view(dungeon).has(at("C3"))
-  behind = drawn("<.\n..\n..\n#.\n+.")
+  behind = drawn("<./../../#./+.")
   expect Party {}.in_view(behind).has(at("E2")) and not Party {}.in_view(behind).has(at("E1"))
 }
 
@@ -63,7 +63,7 @@ test "a secret door is a wall until it's found" {
 }
 
 test "a search reaches one cell, and not through a corner" {
-  dungeon = drawn("^##\n#<.^\n##S")
+  dungeon = drawn("^##/#<.^/##S")
   var party = Party {}
   party.search(dungeon)
   expect names(party.found) == "C3"

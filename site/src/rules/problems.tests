@@ -1,4 +1,4 @@
-import ./helpers { a_bit_of_everything, drawn, scattered }
+import ./helpers { a_bit_of_everything, drawn, key_below, scattered }
 import ./reach { explore }
 import ./rooms
 
@@ -7,7 +7,7 @@ fn said(text: Str) -> List<Text> { find(Survey(drawn(text))).map(problem => prob
 test "a sound dungeon has no problems" { expect said("<gGrR.") == [] }
 
 test "a key behind its own door is reported" {
-  expect said("<.G.g\n..#..") == [
+  expect said("<.G.g/..#..") == [
     "The gold key in room 2 can only be reached through its own door.",
     "Room 2 can't be reached.",
   ]
@@ -15,9 +15,9 @@ test "a key behind its own door is reported" {
 
 test "a way round the door clears the key, but a diagonal or deep water doesn't" {
   own_door = "The gold key in room 1 can only be reached through its own door."
-  expect said("<Gg.\n.#..\n.~..") == []
-  expect said("<Gg.\n.#..\n.=..") == [own_door, "Room 1 can't be reached."]
-  expect said("<Gg\n.#.\n..#") == [own_door, "Room 1 can't be reached."]
+  expect said("<Gg./.#../.~..") == []
+  expect said("<Gg./.#../.=..") == [own_door, "Room 1 can't be reached."]
+  expect said("<Gg/.#./..#") == [own_door, "Room 1 can't be reached."]
 }
 
 test "a spare key behind its own door is reported too" {
@@ -46,7 +46,7 @@ test "other stranded keys say why" {
 }
 
 test "a dungeon needs an entrance" {
-  expect said("..#..\n..#..")
+  expect said("..#../..#..")
     == ["There's no way in. Paint an entrance.", "Rooms 1, 2 can't be reached."]
 }
 
@@ -59,35 +59,35 @@ test "a useless key and a well hidden one are only warnings" {
 }
 
 test "a room can't be reached if there's deep water in the short passage to it" {
-  expect said("<.+.=..\n..###..") == ["Room 2 can't be reached."]
+  expect said("<.+.=../..###..") == ["Room 2 can't be reached."]
 }
 
 test "a key's own door is named if the only other way is through a lock that never opens" {
-  expect said("<.G.g\n..#..\n..R..")[0]
+  expect said("<.G.g/..#../..R..")[0]
     == "The gold key in room 2 can only be reached through its own door."
 }
 
 test "stairs down are no way in, and so don't hide a key that's behind its own door" {
-  expect said("<.#.g\n..G.>") == [
+  expect said("<.#.g/..G.>") == [
     "The gold key in room 2 can only be reached through its own door.",
     "Room 2 can't be reached.",
   ]
-  expect said("<.#.g\n..G.<") == []
-  expect said(">.\n..")[0].starts_with("There's no way in.")
+  expect said("<.#.g/..G.<") == []
+  expect said(">./..")[0].starts_with("There's no way in.")
 }
 
 test "part of a room, treasure and stairs down that are out of reach get warnings" {
-  expect find(Survey(drawn("<.==..\n..==.$"))).map(problem => (problem.severity, problem.text)) == [
+  expect find(Survey(drawn("<.==../..==.$"))).map(problem => (problem.severity, problem.text)) == [
     (Severity.warning, "Part of room 1 can't be reached."),
     (Severity.warning, "The treasure at B6 can't be reached."),
   ]
-  expect said("<.#>\n..") == ["The stairs down at A4 can't be reached."]
-  expect said("<.#U\n..")
+  expect said("<.#>/..") == ["The stairs down at A4 can't be reached."]
+  expect said("<.#U/..")
     == ["The stairs up at A4 can't be reached.", "The stairs up at A4 lead nowhere."]
 }
 
 test "there are no such warnings in a room that's reported whole, or without an entrance" {
-  expect said("<.#$.\n..#.>") == ["Room 2 can't be reached."]
+  expect said("<.#$./..#.>") == ["Room 2 can't be reached."]
   expect said("$#>") == ["There's no way in. Paint an entrance."]
 }
 
@@ -126,9 +126,7 @@ test "just what's out of reach is warned of, once, and at a place that's out of 
   expect warnings.all(warning => warning.cell is some(cell) and expected[warning.text].has(cell))
 }
 
-test "a key that lies below its door is no problem" {
-  expect said("<>G../..#.. over .U./..g") == []
-}
+test "a key that lies below its door is no problem" { expect said(key_below) == [] }
 
 test "the party can go down by one flight and come up by another, unless that one isn't joined" {
   expect said("<.G.>/>.#.g over ....U/U....") == []

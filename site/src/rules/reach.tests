@@ -11,7 +11,7 @@ test "water can be waded, but deep water can't" {
   expect explore(drawn("<~.=.")).route == [at("A1"), at("A2"), at("A3")]
 }
 
-test "nobody squeezes between two corners" { expect explore(drawn("<#\n#.")).route == [at("A1")] }
+test "nobody squeezes between two corners" { expect explore(drawn("<#/#.")).route == [at("A1")] }
 
 test "any entrance is a way in, and without one there's none" {
   expect explore(drawn("<g#<G.")).has(at("A6"))

@@ -6,17 +6,17 @@ fn facts(text: Str) -> List<Text> {
 }
 
 test "a room names each key that it needs, and no other" {
-  expect facts("<g\nrjG.R..\n#####..").last() == "Ruby door. Needs the gold and ruby keys."
+  expect facts("<g/rjG.R../#####..").last() == "Ruby door. Needs the gold and ruby keys."
 }
 
 test "a room with two locked doors needs neither key in particular" {
-  expect facts("<gG..\nr.R..")[1]
+  expect facts("<gG../r.R..")[1]
     == "Gold door, ruby door. Needs a key, and there's a choice of them."
 }
 
 // All that's said about getting to two rooms that are joined by this passage.
 fn access_through(passage: Str) -> (List<Stage>, List<Int>, List<List<Text>>) {
-  findings = Survey(drawn("..{passage}..\ng<{"#".repeat(passage.size)}.."))
+  findings = Survey(drawn("..{passage}../g<{"#".repeat(passage.size)}.."))
   (
     findings.stages(),
     findings.unreached_rooms(),
@@ -33,5 +33,5 @@ test "what it takes to reach a room doesn't depend on the length of the passage 
 }
 
 test "things in water are counted with those on floor, and their water is listed" {
-  expect facts("<^*\n1..") == ["Entrance, 2 traps, water, gold key."]
+  expect facts("<^*/1..") == ["Entrance, 2 traps, water, gold key."]
 }

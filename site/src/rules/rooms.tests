@@ -1,45 +1,43 @@
 import ./helpers { a_bit_of_everything, at, drawn, scattered }
 
 // The size of each room, in the order of their numbers.
-fn sizes(lines: [Str]) -> List<Int> { find(drawn(lines.join("\n"))).map(room => room.cells.size) }
+fn sizes(plan: Str) -> List<Int> { find(drawn(plan)).map(room => room.cells.size) }
 
 test "solid rock and a bare passage have no rooms" {
-  expect sizes([]) == []
-  expect sizes(["......"]) == []
+  expect sizes("") == []
+  expect sizes("......") == []
 }
 
 test "a door, a gap or a passage parts two rooms" {
-  expect sizes(["..+...", "..#..."]) == [4, 6]
-  expect sizes(["......", "..#..."]) == [4, 6]
-  expect sizes([".........", "..####..."]) == [4, 6]
+  expect sizes("..+.../..#...") == [4, 6]
+  expect sizes("....../..#...") == [4, 6]
+  expect sizes("........./..####...") == [4, 6]
 }
 
-test "rooms that touch at a corner are two rooms" {
-  expect sizes(["..", "..", "##...", "##..."]) == [4, 6]
-}
+test "rooms that touch at a corner are two rooms" { expect sizes("../../##.../##...") == [4, 6] }
 
 test "rooms are numbered from the top, and then from the left" {
-  expect sizes(["###...", "..#...", "..####"]) == [6, 4]
+  expect sizes("###.../..#.../..####") == [6, 4]
 }
 
-test "water and things on the floor are part of a room" { expect sizes(["<~=", "g^$"]) == [6] }
+test "water and things on the floor are part of a room" { expect sizes("<~=/g^$") == [6] }
 
 test "an alcove is part of its room, and a long dead end isn't" {
-  expect sizes([".....", ".."]) == [7]
-  expect sizes(["......", ".."]) == [4]
+  expect sizes("...../..") == [7]
+  expect sizes("....../..") == [4]
 }
 
 test "a closet is a room, and the gap between two doors isn't" {
-  expect sizes(["..S$", ".."]) == [4, 1]
-  expect sizes(["..+.+..", "..###.."]) == [4, 4]
+  expect sizes("..S$/..") == [4, 1]
+  expect sizes("..+.+../..###..") == [4, 4]
 }
 
-test "pillars don't split a hall" { expect sizes([".......", ".#.#.#.", "......."]) == [18] }
+test "pillars don't split a hall" { expect sizes("......./.#.#.#./.......") == [18] }
 
 test "a number goes in the middle, but not on top of anything" {
-  bare = drawn("...\n...\n...")
+  bare = drawn(".../.../...")
   expect find(bare)[0].middle(bare) == at("B2")
-  crowded = drawn(".~~\n~g~\n~~~")
+  crowded = drawn(".~~/~g~/~~~")
   expect find(crowded)[0].middle(crowded) == at("A1")
 }
 
@@ -56,7 +54,7 @@ test "each room is one piece of ground, and shares none of it" (seed: Int) {
 }
 
 test "an alcove adds nothing to a room's width" {
-  expect find(drawn("....+..\n..\n..")).map(room => (room.across, room.down)) == [(2, 3), (2, 1)]
+  expect find(drawn("....+../../..")).map(room => (room.across, room.down)) == [(2, 3), (2, 1)]
 }
 
 test "numbers run on from one level to the next, and no room is on two" {

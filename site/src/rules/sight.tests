@@ -5,16 +5,16 @@ fn lit_from(text: Str, lamp: Str, range: Int = 20) -> Text {
 }
 
 test "sight doesn't slip between two rocks that touch at a corner, in any direction" {
-  expect lit_from(".#.\n#.#\n.#.", "B2") == "B2"
+  expect lit_from(".#./#.#/.#.", "B2") == "B2"
 }
 
 test "a diagonal wall is as solid as a straight one" {
-  expect lit_from("...#\n..#.\n.#..\n#...", "A1") == "A1 A2 A3 B1 B2 C1"
+  expect lit_from("...#/..#./.#../#...", "A1") == "A1 A2 A3 B1 B2 C1"
 }
 
 test "sight grazes a single corner, on either side" {
-  expect lit_from(".#\n..", "A1") == "A1 B1 B2"
-  expect lit_from("..\n#.", "A1") == "A1 A2 B2"
+  expect lit_from(".#/..", "A1") == "A1 B1 B2"
+  expect lit_from("../#.", "A1") == "A1 A2 B2"
 }
 
 test "every kind of door stops light, and water doesn't" {

@@ -14,17 +14,17 @@ test "a quick drag reveals all that it passes" {
 }
 
 test "a drag across a wall stops at it, though there's a way round" {
-  dungeon = drawn("<.#.\n#.#.\n#...")
+  dungeon = drawn("<.#./#.#./#...")
   expect dragged(dungeon, "A4").place(dungeon) == at("A2")
 }
 
 test "a drag slides along a wall" {
-  dungeon = drawn("<##\n...")
+  dungeon = drawn("<##/...")
   expect dragged(dungeon, "B3").place(dungeon) == at("B3")
 }
 
 test "a tap goes round by a known way, but not to a place that hasn't been seen" {
-  dungeon = drawn("<.#.\n#.#.\n#...")
+  dungeon = drawn("<.#./#.#./#...")
   var party = Party {}
   walk_known_way(edit party, dungeon, at("A4"))
   expect party == Party {}
@@ -34,14 +34,14 @@ test "a tap goes round by a known way, but not to a place that hasn't been seen"
 }
 
 test "a tap doesn't take a way that hasn't been seen, though its end is in sight" {
-  dungeon = drawn("<=.\n.#.\n...")
+  dungeon = drawn("<=./.#./...")
   var party = Party {}
   walk_known_way(edit party, dungeon, at("A3"))
   expect party.seen(dungeon).has(at("A3")) and party == Party {}
 }
 
 test "a tap opens no door on its way" {
-  dungeon = drawn("<+.\n...")
+  dungeon = drawn("<+./...")
   var party = dragged(dungeon, "B1 B3 A3")
   walk_known_way(edit party, dungeon, at("A1"))
   expect party.place(dungeon) == at("A1") and not party.trodden.has(at("A2"))

@@ -32,7 +32,7 @@ test "Escape or Undo in the middle of a drag takes it back, and the rest of it p
 }
 
 test "the party walks and searches by the keyboard" {
-  tab = open_with("<.S\n##.")
+  tab = open_with("<.S/##.")
   tab.click("Play")
   for key in "d d s".words() { tab.press(key) }
   expect tab.texts(css(".place")) == ["A2"]

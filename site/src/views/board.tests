@@ -28,7 +28,7 @@ test "zoomed in, the map follows the keyboard's cursor to the edge of the sheet"
 
 // A sheet that's all floor, with an entrance at N19.
 fn open_hall() -> BrowserTab {
-  row = ".".repeat(36) + "\n"
+  row = ".".repeat(36) + "/"
   open_with("{row.repeat(13)}{row[..18]}<{row[19..]}{row.repeat(12)}")
 }
 

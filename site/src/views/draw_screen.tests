@@ -81,7 +81,7 @@ test "two quick dabs of paint don't zoom the map" {
 }
 
 test "each kind of water, and a room's number, is drawn in its place" {
-  tab = open_with("~..\n...\n..=")
+  tab = open_with("~../.../..=")
   expect cells_of(tab, "#map .water") == "A1" and cells_of(tab, "#map .deep-water") == "C3"
   expect tab.attribute(css(".room-number"), "transform") == "translate(60 60)"
 }

@@ -1,9 +1,8 @@
 import test_tabs { css, open_tab }
+import ../rules/helpers { key_below }
 import ../steps { cells_of, drag, hold, open_with, point, shown_level }
 
 with test_tabs
-
-const key_below = "<>G../..#.. over .U./..g"
 
 test "each level has its own map and room numbers, and the check covers them all" {
   tab = open_with(key_below)

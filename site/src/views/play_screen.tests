@@ -1,4 +1,5 @@
 import test_tabs { BrowserTab, css, open_tab }
+import ../rules/helpers { key_below }
 import ../steps { cells_of, drag, open_with, shown_level }
 
 with test_tabs
@@ -152,7 +153,7 @@ test "whatever a click does on a square that can't be walked to, a control in th
 }
 
 test "stairs down neither start the party in a secret room, nor bring it there, nor print it" {
-  tab = play("###.>\n<.S..\n..###")
+  tab = play("###.>/<.S../..###")
   expect marker(tab) == "B1" and not tab.has_text(css(".panel"), "A5")
   drag(tab, "A5")
   expect marker(tab) == "B1"
@@ -163,8 +164,6 @@ test "stairs down neither start the party in a secret room, nor bring it there, 
     expect tab.texts(css(".legend span")) == ["entrance"]
   }
 }
-
-const key_below = "<>G../..#.. over .U./..g"
 
 fn place(tab: BrowserTab) -> Text { tab.texts(css(".place")).join(" ") }
 

@@ -1,4 +1,5 @@
 import test_tabs { BrowserTab, css, open_tab }
+import ../rules/helpers { key_below }
 import ../steps { cells_of, drag, open_with }
 
 with test_tabs
@@ -65,12 +66,12 @@ fn ink(tab: BrowserTab, choice: Str) -> (List<Text>, List<Text?>, Int) {
 
 test "a handout is the same whether a wall has a secret door or not" {
   choice = each("Players' floor plan", "Players' map so far")
-  with_secret = ink(open_with("<..S~$\n...#.."), choice)
-  expect with_secret == ink(open_with("<..\n..."), choice)
+  with_secret = ink(open_with("<..S~$/...#.."), choice)
+  expect with_secret == ink(open_with("<../..."), choice)
 }
 
 test "a trap in a pool is water on the handouts, even from a file, and is in water once sprung" {
-  home = open_with("<~~~\n.~~~")
+  home = open_with("<~~~/.~~~")
   before = ["Players' floor plan", "Players' map so far"].map(choice => (choice, ink(home, choice)))
   home.click("Draw")
   home.click("Trap")
@@ -91,7 +92,7 @@ test "a trap in a pool is water on the handouts, even from a file, and is in wat
 }
 
 test "a key and treasure stay in their water, and a key that's moved leaves it behind" {
-  tab = open_with("<~~~\n.~~~")
+  tab = open_with("<~~~/.~~~")
   for (tool, label) in [("Treasure", "B4"), ("Key", "B3")] {
     tab.click(tool)
     drag(tab, label)
@@ -127,7 +128,7 @@ test "printing from the players' view begins with their own map" {
 }
 
 test "each kind of stairs has its own tool, symbol, and name in the legend and the room list" {
-  tab = open_with("..\n..")
+  tab = open_with("../..")
   for (tool, labels) in [("Entrance", ["A1", "A2"]), ("Stairs down", ["B1", "B2"])] {
     tab.click(tool)
     for label in labels { drag(tab, label) }
@@ -141,7 +142,7 @@ test "each kind of stairs has its own tool, symbol, and name in the legend and t
 }
 
 test "stairs up have their own tool, key, symbol and name" {
-  tab = open_with("<>\n..")
+  tab = open_with("<>/..")
   tab.click("Stairs up")
   drag(tab, "B1")
   for key in ["f", "u"] { tab.press(key) }
@@ -181,7 +182,7 @@ test "a dungeon of one level has a level's heading only if that's named" {
 }
 
 test "the map so far gains a page when the party takes the stairs" {
-  tab = open_with("<>G../..#.. over .U./..g")
+  tab = open_with(key_below)
   for (key, count) in [("d", 1), ("t", 2)] {
     tab.click("Play")
     tab.press(key)

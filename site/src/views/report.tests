@@ -44,7 +44,7 @@ test "pressing a problem shows where it is" {
 }
 
 test "pressing a warning about something out of reach shows where it is" {
-  tab = open_with("<=.#$\n.=.")
+  tab = open_with("<=.#$/.=.")
   tab.click("The treasure at A5 can't be reached.")
   expect cells_of(tab, ".chosen") == "A5"
   tab.click("Part of room 1 can't be reached.")

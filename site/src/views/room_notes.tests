@@ -13,7 +13,7 @@ test "each room is described from the map" {
 }
 
 test "a name goes to the room that's open, and is one step to undo" {
-  tab = open_with("<.#..\n..#..")
+  tab = open_with("<.#../..#..")
   expect tab.texts(css(".facts")) == ["Entrance.", "Empty. Can't be reached."]
   tab.click("Notes for room 1")
   tab.type("Room name", "Great hall")
@@ -27,7 +27,7 @@ test "a name goes to the room that's open, and is one step to undo" {
 }
 
 test "notes outlast a reload" {
-  tab = open_with("..\n..")
+  tab = open_with("../..")
   tab.click("Notes for room 1")
   tab.type("Room notes", "Two ghouls.")
   tab.reload()
@@ -44,7 +44,7 @@ test "the Select tool opens a room's notes from the map, and paints nothing" {
 }
 
 test "a closet keeps its notes while its door is changed" {
-  tab = open_with("<.+$\n..")
+  tab = open_with("<.+$/..")
   tab.click("Notes for room 2")
   tab.type("Room name", "Hoard")
   for tool in ["Rock", "Secret door"] {
