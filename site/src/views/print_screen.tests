@@ -1,6 +1,9 @@
 import test_tabs { BrowserTab, css, open_tab }
 import ../rules/helpers { key_below }
-import ../steps { cells_of, drag, open_with }
+import ../steps {
+  cells_of, drag, open_in_another_browser, open_with, paint, put_on_paper, show_printout,
+  texts_by_page,
+}
 
 with test_tabs
 
@@ -32,8 +35,7 @@ test "each of two stranded keys is reported on paper" {
 
 test "the floor plan has the whole layout, and the map so far has only what was seen" {
   tab = open_with("<g^G.$S..")
-  tab.click("Print")
-  tab.click("Players' floor plan")
+  show_printout(tab, "Players' floor plan")
   expect cells_of(tab, ".ground") == "A1 A2 A3 A4 A5 A6"
   expect tab.texts(css(".legend span")) == ["door", "entrance"]
   tab.click("Players' map so far")
@@ -46,8 +48,7 @@ test "the handouts have what the party has found and seen in play" {
   tab.click("Play")
   tab.click("Search here")
   drag(tab, "A1 A3")
-  tab.click("Print")
-  tab.click("Players' floor plan")
+  show_printout(tab, "Players' floor plan")
   expect cells_of(tab, ".ground") == "A1 A2 A3 A4 A5"
   tab.click("Players' map so far")
   expect cells_of(tab, ".ground") == "A1 A2 A3 A4"
@@ -55,8 +56,7 @@ test "the handouts have what the party has found and seen in play" {
 
 // All the words, strokes and elements of a printout, and its frame.
 fn ink(tab: BrowserTab, choice: Str) -> (List<Text>, List<Text?>, Int) {
-  tab.click("Print")
-  tab.click(choice)
+  show_printout(tab, choice)
   paths = ["ground", "water", "ripples", "walls", "shade", "hatching"].map(
     layer => tab.attribute(css(".drawing .{layer}"), "d")
   )
@@ -73,13 +73,8 @@ test "a handout is the same whether a wall has a secret door or not" {
 test "a trap in a pool is water on the handouts, even from a file, and is in water once sprung" {
   home = open_with("<~~~/.~~~")
   before = ["Players' floor plan", "Players' map so far"].map(choice => (choice, ink(home, choice)))
-  home.click("Draw")
-  home.click("Trap")
-  drag(home, "A3")
-  home.click("Save")
-  club = open_tab("/", browser: "club")
-  club.add_file("pool.json", "application/json", home.downloads()[0].body)
-  club.type(css("input[type=file]"), "pool.json")
+  paint(home, "Trap", ["A3"])
+  club = open_in_another_browser(home)
   for (choice, handout) in before {
     expect ink(home, choice) == handout and ink(club, choice) == handout
   }
@@ -91,32 +86,13 @@ test "a trap in a pool is water on the handouts, even from a file, and is in wat
   expect cells_of(club, "#map .water") == "A2 A3 A4 B2 B3 B4"
 }
 
-test "a key and treasure stay in their water, and a key that's moved leaves it behind" {
-  tab = open_with("<~~~/.~~~")
-  for (tool, label) in [("Treasure", "B4"), ("Key", "B3")] {
-    tab.click(tool)
-    drag(tab, label)
-  }
-
-  tab.click("Print")
-  tab.click("Players' floor plan")
-  expect cells_of(tab, ".drawing .water") == "A2 A3 A4 B2 B3 B4"
-  tab.click("Draw")
-  drag(tab, "B1")
-  expect cells_of(tab, "#map .water") == "A2 A3 A4 B2 B3 B4"
-  expect tab.count(css("#map [data-cell=B3]")) == 0 and tab.count(css("[data-cell=B1] .key")) == 1
-}
-
 test "only the sheet goes to the printer, and the sample fits one page" {
   tab = open_tab("/")
   tab.click("Print")
   expect tab.is_visible("Print this sheet") and tab.is_visible("Undo")
-
-  // This is the printable part of a page, by A4's width and Letter's height.
-  tab.resize(703, 965)
-  tab.set_printing(true)
+  page_height = put_on_paper(tab, :a4_or_letter)
   expect not tab.is_visible("Print this sheet") and not tab.is_visible("Undo")
-  expect tab.bounding_box(css(".printout")).height <= 965.0
+  expect tab.bounding_box(css(".printout")).height <= page_height
 }
 
 test "printing from the players' view begins with their own map" {
@@ -127,41 +103,9 @@ test "printing from the players' view begins with their own map" {
   expect tab.is_checked("Players' map so far") and tab.count(css(".secret-door")) == 0
 }
 
-test "each kind of stairs has its own tool, symbol, and name in the legend and the room list" {
-  tab = open_with("../..")
-  for (tool, labels) in [("Entrance", ["A1", "A2"]), ("Stairs down", ["B1", "B2"])] {
-    tab.click(tool)
-    for label in labels { drag(tab, label) }
-  }
-
-  tab.click("Print")
-  expect tab.count(css(".drawing [data-cell^=A] .entrance")) == 2
-  expect tab.count(css(".drawing [data-cell^=B] .stairs-down")) == 2
-  expect tab.texts(css(".legend span")) == ["entrance", "stairs down"]
-  expect tab.texts(css(".room-list p")) == ["2 entrances, stairs down."]
-}
-
-test "stairs up have their own tool, key, symbol and name" {
-  tab = open_with("<>/..")
-  tab.click("Stairs up")
-  drag(tab, "B1")
-  for key in ["f", "u"] { tab.press(key) }
-  drag(tab, "B2")
-  tab.reload()
-  tab.click("Print")
-  expect tab.count(css(".drawing [data-cell^=B] .stairs-up")) == 2
-  expect tab.texts(css(".legend span")) == ["entrance", "stairs down", "stairs up"]
-  expect tab.texts(css(".room-list p")) == ["Entrance, stairs down, stairs up."]
-}
-
 // The level's heading on each page of a printout, or "" for a page that has none.
 fn pages(tab: BrowserTab, choice: Str) -> List<Text> {
-  tab.click("Print")
-  tab.click(choice)
-  List.filled_by(
-    tab.count(css(".printout")),
-    index => tab.texts(css(".printout:nth-of-type({index + 1}) .level")).join(""),
-  )
+  texts_by_page(tab, choice, ".level").map(headings => headings.join(""))
 }
 
 test "the full map has a page for each level, with its number, name, problems and rooms" {
@@ -194,9 +138,8 @@ test "the map so far gains a page when the party takes the stairs" {
 
 // What the button says for the full map, the floor plan and the map so far.
 fn buttons(tab: BrowserTab) -> List<Text> {
-  tab.click("Print")
   ["Full map", "Players' floor plan", "Players' map so far"].flat_map(choice => {
-    tab.click(choice)
+    show_printout(tab, choice)
     tab.texts(css(".panel button"))
   })
 }

@@ -2,7 +2,7 @@ import test_tabs { BoundingBox, BrowserTab, css, open_tab }
 import ../rules/dungeon { Dungeon }
 import ../rules/helpers { at }
 import ../rules/sheet { Cell }
-import ../steps { drag, open_with }
+import ../steps { PaperSize, open_with, paint, put_on_paper, show_printout, texts_by_page }
 
 with test_tabs
 
@@ -12,17 +12,6 @@ fn open_room(from: Str, to: Str, entrance: Str) -> BrowserTab {
   for cell in sheet.rectangle(at(from), at(to)) { dungeon.paint(cell, :floor) }
   dungeon.paint(at(entrance), :entrance)
   open_with("{dungeon}")
-}
-
-fn paint(tab: BrowserTab, tool: Str, labels: Str) {
-  tab.click("Draw")
-  tab.click(tool)
-  drag(tab, labels)
-}
-
-fn choose(tab: BrowserTab, choice: Str) {
-  tab.click("Print")
-  tab.click(choice)
 }
 
 // What the margins say of a frame with these corners, which is its columns and then its rows.
@@ -36,11 +25,7 @@ expect names("G9", "I10") == ["9", "10", "G", "H", "I"]
 
 // What the margins say on each page of a printout.
 fn margins(tab: BrowserTab, choice: Str) -> List<List<Text>> {
-  choose(tab, choice)
-  List.filled_by(
-    tab.count(css(".printout")),
-    index => tab.texts(css(".printout:nth-of-type({index + 1}) .margins text")),
-  )
+  texts_by_page(tab, choice, ".margins text")
 }
 
 const cropped: List<Text> = ["Full map", "Players' floor plan"]
@@ -78,9 +63,9 @@ test "doors and water count as floor does, and the frame follows Undo while it's
   set_time_limit(120s)
   choice = cropped[each(0..cropped.size)]
   tab = open_room("H10", "L16", "I10")
-  paint(tab, "Floor", "J17 J25")
-  paint(tab, "Door", "J26")
-  paint(tab, "Deep water", "M12")
+  paint(tab, "Floor", ["J17 J25"])
+  paint(tab, "Door", ["J26"])
+  paint(tab, "Deep water", ["M12"])
   expect margins(tab, choice) == [names("G9", "N27")]
   tab.click("Undo")
   expect tab.texts(css(".margins text")) == names("G9", "M27")
@@ -89,10 +74,10 @@ test "doors and water count as floor does, and the frame follows Undo while it's
 test "every level has the same frame at the same size, so that the stairs line up" {
   set_time_limit(120s)
   tab = open_room("H10", "L16", "I10")
-  paint(tab, "Stairs down", "L16")
+  paint(tab, "Stairs down", ["L16"])
   tab.click("Add a level")
-  paint(tab, "Room", "L16 T30")
-  paint(tab, "Stairs up", "L16")
+  paint(tab, "Room", ["L16 T30"])
+  paint(tab, "Stairs up", ["L16"])
   for choice in cropped {
     expect margins(tab, choice) == List.filled(2, names("G9", "U31"))
     expect tab.is_visible("Print these sheets")
@@ -148,16 +133,6 @@ fn is_inside(inner: BoundingBox, outer: BoundingBox) -> Bool {
 
 const pixels_per_mm = 96.0 / 25.4
 
-// Lays a printout out in the printable part of a page, by the lesser of A4's and Letter's sides.
-// Returns that page's height.
-fn put_on_paper(tab: BrowserTab, choice: Str) -> F64 {
-  choose(tab, choice)
-  (width, height) = if choice == "Full map" { (703, 965) } else { (965, 703) }
-  tab.resize(width, height)
-  tab.set_printing(true)
-  F64(height)
-}
-
 // The whole sheet's squares are 4.9 mm on the full map, and 5.5 mm on the floor plan.
 test "on paper, the map is centered in its space, and fills it or has squares of 25 mm" {
   set_time_limit(120s)
@@ -172,7 +147,8 @@ test "on paper, the map is centered in its space, and fills it or has squares of
     ("Players' floor plan", "M1", "N36", 36, 2, 67),
   )
   tab = open_room(from, to, from)
-  page_height = put_on_paper(tab, choice)
+  show_printout(tab, choice)
+  page_height = put_on_paper(tab, :a4_or_letter, is_landscape: choice != "Full map")
   (ground, paper, space) = (box(tab, ".ground"), box(tab, ".paper"), box(tab, ".figure"))
   square_mm = ground.width / F64(columns) / pixels_per_mm
   expect (square_mm * 10.0).round() == F64(tenths_of_mm) and square_mm <= 25.0
@@ -187,7 +163,8 @@ test "a square has the same name on paper as in Draw, and none of the ink is cut
   choice = cropped[each(0..cropped.size)]
   (from, to, entrance) = each(("H10", "L16", "I10"), ("A1", "B3", "A1"), ("Y34", "Z36", "Z36"))
   tab = open_room(from, to, entrance)
-  _ = put_on_paper(tab, choice)
+  show_printout(tab, choice)
+  put_on_paper(tab, :a4_or_letter, is_landscape: choice != "Full map")
   (x, y) = middle(box(tab, ".drawing .entrance"))
   expect are_close(middle(tab.bounding_box(css(".margins text", text: entrance[..1]))).1, y)
   expect are_close(middle(tab.bounding_box(css(".margins text", text: entrance[1..]))).0, x)
@@ -198,22 +175,14 @@ test "a square has the same name on paper as in Draw, and none of the ink is cut
 
 test "the grid covers just the frame" {
   tab = open_with("#/#/###<")
-  choose(tab, "Full map")
+  show_printout(tab, "Full map")
   expect tab.attribute(css(".grid"), "d")
     == "M80 40v120M120 40v120M160 40v120M200 40v120M80 40h120M80 80h120M80 120h120M80 160h120"
 }
 
-// The shorter and the longer side of the printable part of a sheet, in pixels.
-const a4 = (703, 1031)
-const letter = (725, 965)
-const legal = (725, 1253)
-const a3 = (1031, 1496)
-
-// Lays the full map out on such a sheet. For each level, this gives the width of the map's grid,
-// and how far it is from the top of the page to the bottom of the legend.
-fn lay_out(tab: BrowserTab, width: Int, height: Int) -> List<(F64, F64)> {
-  tab.resize(width, height)
-  tab.set_printing(true)
+// For each level of the full map, the width of its grid, and how far it is from the top of the page
+// to the bottom of the legend.
+fn measure_levels(tab: BrowserTab) -> List<(F64, F64)> {
   (grids, legends) = (tab.bounding_boxes(css(".grid")), tab.bounding_boxes(css(".legend")))
   pages = tab.bounding_boxes(css(".printout"))
   List.filled_by(pages.size, level => (grids[level].width, bottom(legends[level]) - pages[level].y))
@@ -221,21 +190,23 @@ fn lay_out(tab: BrowserTab, width: Int, height: Int) -> List<(F64, F64)> {
 
 // Whether each level's heading, map and legend fit the sheet in landscape, with maps of one size
 // that's no smaller than in portrait.
-fn fits_landscape(tab: BrowserTab, sides: (Int, Int)) -> Bool {
-  (short, long) = sides
-  choose(tab, "Full map")
-  (upright, turned) = (lay_out(tab, short, long), lay_out(tab, long, short))
+fn fits_landscape(tab: BrowserTab, size: PaperSize) -> Bool {
+  show_printout(tab, "Full map")
+  put_on_paper(tab, size)
+  upright = measure_levels(tab)
+  page_height = put_on_paper(tab, size, is_landscape: true)
+  turned = measure_levels(tab)
   turned.all(
-    ((width, height)) => height <= F64(short) and width == turned[0].0 and width >= upright[0].0
+    ((width, height)) => height <= page_height and width == turned[0].0 and width >= upright[0].0
   )
 }
 
 test "in landscape, the sample's heading, map and legend share a sheet" {
-  expect fits_landscape(open_tab("/"), each(a4, letter))
+  expect fits_landscape(open_tab("/"), each(PaperSize.a4, PaperSize.letter))
 }
 
 test "in landscape, each of two levels fits its sheet, at the same size" {
-  expect fits_landscape(open_with("<.>/... over ..U/..."), each(a4, letter))
+  expect fits_landscape(open_with("<.>/... over ..U/..."), each(PaperSize.a4, PaperSize.letter))
 }
 
 // It has every symbol, for the longest legend.
@@ -248,8 +219,8 @@ test "on any paper, a map of any shape fits in landscape, with a long heading an
     "The Flooded Undercroft ".repeat(3),
   ])
   tab.type("Title", "The Drowned Abbey of Saint Wilgefortis under the Black Mere")
-  for sides in [a4, letter, legal, a3] {
-    expect fits_landscape(tab, sides)
+  for size in [PaperSize.a4, :letter, :legal, :a3] {
+    expect fits_landscape(tab, size)
     tab.set_printing(false)
   }
 }

@@ -1,5 +1,5 @@
 import test_tabs { BrowserTab, css, open_tab }
-import ../steps { cells_of, drag, open_with }
+import ../steps { cells_of, drag, open_with, paint }
 
 with test_tabs
 
@@ -47,29 +47,18 @@ test "a closet keeps its notes while its door is changed" {
   tab = open_with("<.+$/..")
   tab.click("Notes for room 2")
   tab.type("Room name", "Hoard")
-  for tool in ["Rock", "Secret door"] {
-    tab.click(tool)
-    drag(tab, "A3")
-  }
-
+  for tool in ["Rock", "Secret door"] { paint(tab, tool, ["A3"]) }
   expect tab.texts(css(".rooms strong")) == ["Room 1", "Hoard"]
 }
 
 test "two rooms keep their own notes when the door between them is made a double one" {
   tab = open_tab("/")
   names = tab.texts(css(".rooms strong"))
-  tab.click("Floor")
-  drag(tab, "V31 V32")
+  paint(tab, "Floor", ["V31 V32"])
   expect tab.is_visible("Crypt / The Abbot's rest")
   tab.reload()
-  tab.click("Door")
-  for label in ["V31", "V32"] { drag(tab, label) }
+  paint(tab, "Door", ["V31", "V32"])
   expect tab.texts(css(".rooms strong")) == names
-}
-
-fn paint(tab: BrowserTab, tool: Str, strokes: [Str]) {
-  tab.click(tool)
-  for labels in strokes { drag(tab, labels) }
 }
 
 fn name_room(tab: BrowserTab, number: Int, name: Str, text: Str) {

@@ -1,5 +1,5 @@
 import test_tabs { css, open_tab }
-import ../steps { cells_of, drag, open_with, shown_level }
+import ../steps { cells_of, drag, open_file, open_in_another_browser, open_with, shown_level }
 
 with test_tabs
 
@@ -26,19 +26,14 @@ test "work is replaced only after a question, even after a reload" {
 test "a saved file opens in another browser" {
   home = open_with("<g.G")
   home.type("Title", "Barrow")
-  home.click("Save")
-  file = home.downloads()[0]
-  expect file.name == "Barrow.json"
-  club = open_tab("/", browser: "club")
-  club.add_file(file.name, "application/json", file.body)
-  club.type(css("input[type=file]"), file.name)
+  club = open_in_another_browser(home)
+  expect home.downloads()[0].name == "Barrow.json"
   expect club.value("Title") == "Barrow" and cells_of(club, "#map .ground") == "A1 A2 A3 A4"
 }
 
 test "any other file is refused, and the dungeon is kept" {
   tab = open_tab("/")
-  tab.add_file("other.json", "application/json", each("", `{}`, `{"dungeon":"..?"}`).bytes)
-  tab.type(css("input[type=file]"), "other.json")
+  open_file(tab, "other.json", each("", `{}`, `{"dungeon":"..?"}`).bytes)
   expect tab.is_visible("That isn't a dungeon that was saved from this page.")
   expect tab.value("Title") == "The Drowned Abbey"
 }
@@ -58,8 +53,7 @@ test "a file whose party and notes are far off the sheet can still be painted an
   far = `{"x":9223372036854775807,"y":-9223372036854775807}`
   text = `{"dungeon":"<S.","notes":[{"cell":X}],"party":{"marker":X,"trodden":[X],"found":[X],"remembered":[X]}}`
   tab = open_tab("/")
-  tab.add_file("far.json", "application/json", text.replace("X", far).bytes)
-  tab.type(css("input[type=file]"), "far.json")
+  open_file(tab, "far.json", text.replace("X", far).bytes)
   drag(tab, "A4")
   tab.click("Play")
   tab.click("Search here")
@@ -80,10 +74,7 @@ test "six levels, a name and a party at the bottom outlast a reload, and Save an
   home.click("Play")
   home.click("The entrance at C3 on level 6")
   home.reload()
-  home.click("Save")
-  club = open_tab("/", browser: "club")
-  club.add_file("deep.json", "application/json", home.downloads()[0].body)
-  club.type(css("input[type=file]"), "deep.json")
+  club = open_in_another_browser(home)
   club.click("Play")
   for tab in [home, club] {
     expect tab.count(css("[aria-label=Levels] button")) == 6 and shown_level(tab) == "6"
