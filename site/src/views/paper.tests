@@ -61,6 +61,13 @@ test "a number outside its room points to it, and the full map isn't cropped thr
   expect grid.x < number.x and number.y + number.height < grid.y + grid.height
 }
 
+test "a number with no free square beside its room on the sheet goes in the margin" {
+  tab = open_with("$$+/$$+/+++")
+  tab.click("Print")
+  expect numbered_squares(tab) == ["translate(20 -20)"]
+  expect tab.attribute(css(".room-number path"), "d") == "M-13 0L0 20L0 20L0 20L13 0z"
+}
+
 test "on a crowded sheet, each room has a number that covers no symbol and no other number" {
   set_time_limit(120s)
   dungeon = scattered(each(0..4), 26, crowded)

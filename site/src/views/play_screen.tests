@@ -114,6 +114,29 @@ test "the players' view has no notes, numbers or list of secrets, even after a r
   expect tab.count(private) == 0 and marker(tab) == "E3"
 }
 
+test "the game master's panel says where the party is, and when there are no notes or secrets" {
+  tab = play("<....../..###..")
+  expect tab.texts(css(".here h2, .here p, .secrets small"))
+    == ["Room 1", "You have no notes for this room.", "There are no secret doors or traps."]
+  drag(tab, "A1 A4")
+  expect tab.texts(css(".here")) == ["Between rooms"]
+  drag(tab, "A4 A6")
+  expect tab.texts(css(".here h2")) == ["Room 2"]
+}
+
+test "a sprung trap can be hidden again once the party is off it, and then springs again" {
+  tab = play("<^./...")
+  tab.press("d")
+  expect tab.texts(css(".news")) == ["Sprang a trap!"]
+  expect tab.is_checked("The trap at A2") and tab.is_disabled("The trap at A2")
+  tab.press("d")
+  tab.click("The trap at A2")
+  tab.click("Players")
+  expect cells_of(tab, "#map .ground") == "A1 A2 A3 B1 B2 B3" and tab.count(css("#map .trap")) == 0
+  tab.press("a")
+  expect tab.texts(css(".news")) == ["Sprang a trap!"] and tab.count(css("#map .trap")) == 1
+}
+
 test "without an entrance, the page says what to do" {
   tab = play("....")
   expect tab.is_visible("The party has no way in. Go to Draw, and paint an entrance.")
@@ -311,4 +334,14 @@ test "Ways in keeps the party's keys and lamp, and does nothing for the entrance
   before = (tab.stored(:local, "adventure"), tab.screen())
   tab.click("The entrance at A5")
   expect (tab.stored(:local, "adventure"), tab.screen()) == before
+}
+
+test "a party that has moved remembers its first room after Ways in, and Undo takes it back there" {
+  tab = play("<.#<./..#..")
+  tab.press("s")
+  tab.click("The entrance at A4")
+  tab.click("Players")
+  expect cells_of(tab, "#map .ground") == "A1 A2 A4 A5 B1 B2 B4 B5"
+  tab.click("Undo")
+  expect marker(tab) == "B1" and cells_of(tab, "#map .ground") == "A1 A2 B1 B2"
 }

@@ -95,6 +95,23 @@ test "only the sheet goes to the printer, and the sample fits one page" {
   expect tab.bounding_box(css(".printout")).height <= page_height
 }
 
+test "a blank title is saved and printed as Untitled dungeon" {
+  tab = open_with("../..")
+  tab.type("Title", "   ")
+  tab.click("Save")
+  expect tab.downloads()[0].name == "Untitled dungeon.json"
+  expect texts_by_page(tab, "Full map", "h2") == [["Untitled dungeon"]]
+}
+
+test "without an entrance, neither of the players' printouts has a page, and each says why" {
+  tab = open_with("../..")
+  for choice in ["Players' floor plan", "Players' map so far"] {
+    show_printout(tab, choice)
+    expect tab.count(css(".printout")) == 0
+    expect tab.is_visible("A players' map starts from an entrance, and there's none yet.")
+  }
+}
+
 test "printing from the players' view begins with their own map" {
   tab = open_tab("/")
   tab.click("Play")

@@ -14,6 +14,17 @@ test "the sample's rooms are listed under the keys that open them" {
   ]
 }
 
+test "a key that opens no room says so, and a room behind three locks names all their keys" {
+  tab = open_with("<gG.R.J../rj#####..")
+  expect tab.texts(css(".facts"))[1] == "Jade door. Needs the gold, ruby and jade keys."
+  expect tab.texts(css(".stages p")) == [
+    "From the entrance 1",
+    "With the gold key no rooms",
+    "With the ruby key no rooms",
+    "With the jade key 2",
+  ]
+}
+
 test "a key that's moved behind its own door is reported at once, and ringed on the map" {
   tab = open_tab("/")
   tab.click("Key")

@@ -141,3 +141,33 @@ test "rooms that are knocked together get their own names back when they're wall
   paint(tab, "Rock", ["A4 C4"])
   expect tab.texts(css(".rooms strong")) == ["Hall", "Cell"]
 }
+
+test "a room that's painted over a half-erased one has both notes, until they're walled apart" {
+  set_time_limit(120s)
+  tab = open_with("...#.../......./...#...")
+  name_room(tab, 1, "Kitchen", "Soup.")
+  name_room(tab, 2, "Lair", "Bones.")
+  paint(tab, "Rock", ["A5 A7 C7 C5"])
+  expect tab.texts(css(".rooms strong")) == ["Kitchen"]
+  paint(tab, "Room", ["A1 C7"])
+  expect tab.texts(css(".rooms strong, .rooms .size")) == ["Kitchen / Lair", "35 × 15 ft"]
+  tab.click("Notes for room 1")
+  expect tab.value("Room notes") == "Soup.\nBones."
+  paint(tab, "Rock", ["A4 C4"])
+  expect tab.texts(css(".rooms strong")) == ["Kitchen", "Lair"]
+}
+
+test "the only note of two joined rooms goes back to its own, or stays if that's too narrow" {
+  set_time_limit(120s)
+  tab = open_with("...#../...+../...#..")
+  name_room(tab, 2, "Cell", "")
+  paint(tab, "Floor", ["A4 C4"])
+  expect tab.texts(css(".rooms strong")) == ["Cell"]
+  paint(tab, "Rock", ["A4 C4"])
+  expect tab.texts(css(".rooms strong")) == ["Room 1", "Cell"]
+  tab.click("Undo")
+  tab.key_down("shift")
+  drag(tab, "A4 C5")
+  tab.key_up("shift")
+  expect tab.texts(css(".rooms strong, .rooms .size")) == ["Cell", "15 × 15 ft"]
+}
