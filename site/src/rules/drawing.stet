@@ -3,7 +3,7 @@
 import ./dungeon { Dungeon, same_tiles_are_found }
 import ./frames { Frame, whole_sheet }
 import ./outline { Wall, ground_path }
-import ./outlook { is_sealed, seeming_tile, seems_solid }
+import ./outlook { seeming_tile, seems_solid, seems_walled_in }
 import ./party { Party, has_seen_nothing_outside }
 import ./secrets { disguise }
 import ./sheet { Cell, share_a_side }
@@ -146,7 +146,7 @@ fn plan_squares(dungeon: Dungeon, found: Set<Cell>) -> List<Square> {
 
   // It has no secret room or level.
   claim every area: Set<Cell> {
-    if is_sealed(dungeon, found, area)
+    if seems_walled_in(dungeon, found, area)
         and has_both_ends(dungeon, area)
         and has_all_entrances(dungeon, area) {
       every square in result { area.has(square.cell) }
@@ -173,9 +173,9 @@ fn plan_squares(dungeon: Dungeon, found: Set<Cell>) -> List<Square> {
 }
 
 fn joined_to_entrances(dungeon: Dungeon) -> Set<Cell> {
-  claim has_all_entrances(dungeon, result) and is_walled_in(dungeon, result)
+  claim has_all_entrances(dungeon, result) and has_no_way_out(dungeon, result)
   claim every area: Set<Cell> {
-    if has_all_entrances(dungeon, area) and is_walled_in(dungeon, area) {
+    if has_all_entrances(dungeon, area) and has_no_way_out(dungeon, area) {
       every cell in result { area.has(cell) }
     }
   }
@@ -187,7 +187,8 @@ fn joined_to_entrances(dungeon: Dungeon) -> Set<Cell> {
   )
 }
 
-spec fn is_walled_in(dungeon: Dungeon, area: Set<Cell>) -> Bool {
+// Whether the area has only real rock around it, and no stairs lead out of it either.
+spec fn has_no_way_out(dungeon: Dungeon, area: Set<Cell>) -> Bool {
   has_both_ends(dungeon, area) and every cell in area {
     every other: Cell {
       if share_a_side(cell, other) { area.has(other) or dungeon.at(other) == :rock }
@@ -416,7 +417,7 @@ pub proof fn secret_rooms_never_widen_the_frame(
   area: Set<Cell>,
   enough: Frame,
 ) {
-  require is_sealed(dungeon, party.found, area)
+  require seems_walled_in(dungeon, party.found, area)
     and has_both_ends(dungeon, area)
     and has_all_entrances(dungeon, area)
   require any cell: Cell { dungeon.at(cell) == :entrance }

@@ -18,8 +18,9 @@ pub spec fn seeming_tile(dungeon: Dungeon, found: Set<Cell>, cell: Cell) -> Tile
   }
 }
 
-// Whether there's no way out of the area that the players know of. A secret room lies outside one.
-pub spec fn is_sealed(dungeon: Dungeon, found: Set<Cell>, area: Set<Cell>) -> Bool {
+// Whether the area has only rock and undiscovered secret doors around it, so that the players know
+// of no way out but stairs. A secret room lies outside such an area.
+pub spec fn seems_walled_in(dungeon: Dungeon, found: Set<Cell>, area: Set<Cell>) -> Bool {
   every cell in area {
     every other: Cell {
       if share_a_side(cell, other) { area.has(other) or seems_solid(dungeon, found, other) }
@@ -64,7 +65,7 @@ pub spec fn Outlook.faces_light(self, cell: Cell) -> Bool {
 // From an area whose sides all stop light, the party sees nothing outside but its shut doors,
 // though its corners may be open.
 pub proof fn view_stays_inside(outlook: Outlook, area: Set<Cell>, cell: Cell) {
-  require outlook.is_enclosed(area) and outlook.shows(cell)
+  require outlook.lets_no_light_out(area) and outlook.shows(cell)
   claim area.has(cell)
     or (outlook.is_shut_door(cell) and any inner in area { share_a_side(inner, cell) })
 
@@ -77,7 +78,8 @@ pub proof fn view_stays_inside(outlook: Outlook, area: Set<Cell>, cell: Cell) {
   }
 }
 
-pub spec fn Outlook.is_enclosed(self, area: Set<Cell>) -> Bool {
+// Whether the lamp is in the area, and all around it stops light. A shut door is enough for that.
+pub spec fn Outlook.lets_no_light_out(self, area: Set<Cell>) -> Bool {
   area.has(@lamp) and every inner in area {
     every other: Cell {
       if share_a_side(inner, other) { area.has(other) or @stops_light(other) }
@@ -86,7 +88,7 @@ pub spec fn Outlook.is_enclosed(self, area: Set<Cell>) -> Bool {
 }
 
 proof fn ray_stays_inside(outlook: Outlook, area: Set<Cell>, to: Cell, ray: [Cell], index: Int) {
-  require outlook.is_enclosed(area) and outlook.is_ray(to, ray) and 0 <= index < ray.size
+  require outlook.lets_no_light_out(area) and outlook.is_ray(to, ray) and 0 <= index < ray.size
   claim area.has(ray[index])
 
   if index > 0 { ray_stays_inside(outlook, area, to, ray, index - 1) }

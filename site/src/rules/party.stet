@@ -1,7 +1,7 @@
 // The party: where it stands, what it has found, and what it remembers.
 import json { Json }
 import ./dungeon { Dungeon }
-import ./outlook { Outlook, is_sealed, seems_solid, view_stays_inside }
+import ./outlook { Outlook, seems_solid, seems_walled_in, view_stays_inside }
 import ./secrets
 import ./sheet { Cell, share_a_side }
 import ./sight
@@ -167,7 +167,7 @@ pub spec fn Party.has_only_walked(self, before: Party, dungeon: Dungeon) -> Bool
 
 // Whether the party and all that it remembers are in an area with no way out that it has found.
 pub spec fn Party.is_confined(self, dungeon: Dungeon, area: Set<Cell>) -> Bool {
-  is_sealed(dungeon, @found, area)
+  seems_walled_in(dungeon, @found, area)
     and (if @place(dungeon) is some(place) { area.has(place) } else { true })
     and every cell in @remembered { area.has(cell) }
 }

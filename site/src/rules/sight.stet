@@ -147,34 +147,3 @@ fn next_on_line(dungeon: Dungeon, from: Cell, to: Cell, cell: Cell) -> Cell {
 
   if leaves_column < leaves_row { beside } else { beyond }
 }
-
-// No light gets out of an area whose sides are all walled, though its corners may be open.
-pub proof fn light_stays_inside(dungeon: Dungeon, area: Set<Cell>, lamp: Cell, range: Int) {
-  require area.has(lamp) and is_walled(dungeon, area)
-  claim every cell in lit(dungeon, lamp, range) { area.has(cell) }
-
-  prove every cell: Cell {
-    every ray: List<Cell> {
-      if is_ray(dungeon, lamp, cell, ray) { area.has(cell) }
-    }
-  } by {
-    chain_stays_inside(dungeon, area, ray, ray.size - 1)
-  }
-}
-
-pub spec fn is_walled(dungeon: Dungeon, area: Set<Cell>) -> Bool {
-  every cell in area {
-    every other: Cell {
-      if share_a_side(cell, other) and is_clear(dungeon.at(other)) { area.has(other) }
-    }
-  }
-}
-
-proof fn chain_stays_inside(dungeon: Dungeon, area: Set<Cell>, chain: [Cell], index: Int) {
-  require 0 <= index < chain.size and area.has(chain[0]) and is_walled(dungeon, area)
-  require every cell in chain { is_clear(dungeon.at(cell)) }
-  require every i in 1..chain.size { share_a_side(chain[i - 1], chain[i]) }
-  claim area.has(chain[index])
-
-  if index > 0 { chain_stays_inside(dungeon, area, chain, index - 1) }
-}

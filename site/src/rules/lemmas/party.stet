@@ -1,8 +1,8 @@
-// Why a party neither sees nor steps out of a sealed area.
+// Why a party neither sees nor steps out of an area that seems walled in.
 part of party
 
 proof fn sees_nothing_outside(from_place: Outlook, area: Set<Cell>) {
-  require is_sealed(from_place.dungeon, from_place.found, area) and area.has(from_place.lamp)
+  require seems_walled_in(from_place.dungeon, from_place.found, area) and area.has(from_place.lamp)
   claim every cell: Cell {
     if from_place.shows(cell) { area.has(cell) }
   }
