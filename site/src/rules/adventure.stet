@@ -134,7 +134,7 @@ pub fn Adventure.paint(edit self, cells: [Cell], tile: Tile) {
   }
 
   new_rooms = levels.flat_map(level => rooms.find_on(@dungeon, level))
-  is_digging = tile != :rock and not tile.is_door()
+  is_digging = tile.is_ground()
   @notes = repinned(@notes, Change { dungeon: @dungeon, levels, old_rooms, new_rooms, is_digging })
 }
 

@@ -7,7 +7,6 @@ import ./outlook { seeming_tile, seems_solid, seems_walled_in }
 import ./party { Party, has_seen_nothing_outside }
 import ./secrets { disguise }
 import ./sheet { Cell, share_a_side }
-import ./sight { is_clear }
 import ./stairs { are_joined, has_both_ends }
 import ./tiles { Tile }
 
@@ -239,7 +238,7 @@ fn ink(ground: [Square], trodden: Set<Cell>) -> Drawing {
   walls = ground.flat_map(square => square.walls)
   Drawing {
     ground: path_of(ground),
-    water: path_of(ground.filter(square => square.tile.emptied() == :water)),
+    water: path_of(ground.filter(square => square.tile.has_shallow_water())),
     deep_water: path_of(ground.filter(square => square.tile == :deep_water)),
     ripples: ground.map(square => outline.ripple_path(square.cell, square.tile.emptied())).join(""),
     walls: outline.wall_path(walls),
@@ -251,14 +250,22 @@ fn ink(ground: [Square], trodden: Set<Cell>) -> Drawing {
 fn path_of(ground: [Square]) -> Text { ground_path(ground.map(square => square.cell)) }
 
 fn mark_for(square: Square, trodden: Set<Cell>) -> Mark? {
-  Square { cell, tile, walls } = square
-  if tile is :floor | :water | :deep_water { return none }
+  Square { cell, tile, .. } = square
+  if not tile.has_symbol() { return none }
   Mark {
     cell,
     tile: tile.on_floor(),
-    is_turned: tile.is_door() and 2 * walls.count(wall => wall.rock.x == cell.x) > walls.size,
+    is_turned: tile.is_door() and square.runs_left_to_right(),
     is_used: (tile.is_door() or tile is :key(_, _)) and trodden.has(cell),
   }
+}
+
+// A passage that runs from left to right has its walls above and below. It's enough that most of
+// the walls are there, since half of a double door has just one, and a false door has a third
+// behind it.
+fn Square.runs_left_to_right(self) -> Bool {
+  above_or_below = @walls.count(wall => wall.rock.x == @cell.x)
+  above_or_below > @walls.size - above_or_below
 }
 
 spec fn covers(ground: [Square], cell: Cell) -> Bool {
@@ -296,7 +303,7 @@ spec fn is_behind_shut_door(dungeon: Dungeon, party: Party, wall: Wall) -> Bool 
 }
 
 spec fn is_seen_ground(dungeon: Dungeon, party: Party, cell: Cell) -> Bool {
-  party.has_seen(dungeon, cell) and is_clear(dungeon.at(cell))
+  party.has_seen(dungeon, cell) and dungeon.at(cell).is_ground()
 }
 
 spec fn is_seen_doorway(dungeon: Dungeon, party: Party, cell: Cell) -> Bool {
@@ -362,10 +369,10 @@ fn without_back_walls(
 fn is_back_wall(dungeon: Dungeon, seen: Set<Cell>, trodden: Set<Cell>, wall: Wall) -> Bool {
   (door, front) = (wall.open, wall.opposite())
   if not dungeon.at(door).is_door() or trodden.has(door) or not seen.has(front) { return false }
-  if is_clear(dungeon.at(front)) { return true }
+  if dungeon.at(front).is_ground() { return true }
 
   // Ground comes first, since the open half of a double door isn't in front of the other half.
-  has_ground = door.neighbors().any(cell => seen.has(cell) and is_clear(dungeon.at(cell)))
+  has_ground = door.neighbors().any(cell => seen.has(cell) and dungeon.at(cell).is_ground())
   not has_ground and dungeon.at(front).is_door() and trodden.has(front)
 }
 

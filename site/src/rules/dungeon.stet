@@ -90,6 +90,13 @@ pub fn Dungeon.find(self, tile: Tile) -> List<Cell> {
   @cells().filter(cell => @at(cell) == tile)
 }
 
+pub fn Dungeon.has_entrance(self) -> Bool {
+  claim result == any cell: Cell { @at(cell) == :entrance }
+
+  prove every index, tile in @tiles { @at(@cells()[index]) == tile }
+  @tiles.has(:entrance)
+}
+
 // The cells that have a key to this lock, in water or out of it.
 pub fn Dungeon.find_keys(self, lock: Lock) -> List<Cell> {
   claim every cell: Cell { result.has(cell) == @at(cell).is_key_to(lock) }

@@ -93,9 +93,7 @@ pub fn Party.in_view(self, dungeon: Dungeon) -> Set<Cell> {
     .filter(cell => scene.at(cell).is_door() and sight.is_in_range(place, cell, @lamp.range))
 
   spec expected = @outlook_from(dungeon, place)
-  prove every cell: Cell {
-    sight.is_clear(scene.at(cell)) == not expected.stops_light(cell)
-  }
+  prove every cell: Cell { scene.at(cell).is_ground() == not expected.stops_light(cell) }
 
   prove every cell: Cell { scene.at(cell).is_door() == expected.is_shut_door(cell) }
   prove every cell: Cell {
@@ -331,12 +329,12 @@ pub spec fn Party.can_find(self, dungeon: Dungeon, cell: Cell) -> Bool {
     and is_in_reach(dungeon, place, cell)
 }
 
-// A cell at a corner is in reach if there's a clear cell on either side of that corner.
+// A cell at a corner is in reach if there's ground on either side of that corner.
 pub spec fn is_in_reach(dungeon: Dungeon, place: Cell, cell: Cell) -> Bool {
   is_at_corner =
     cell.level == place.level and (cell.x - place.x).abs() == 1 and (cell.y - place.y).abs() == 1
-  has_way_round = sight.is_clear(dungeon.at(Cell { ..place, x: cell.x }))
-    or sight.is_clear(dungeon.at(Cell { ..place, y: cell.y }))
+  has_way_round = dungeon.at(Cell { ..place, x: cell.x }).is_ground()
+    or dungeon.at(Cell { ..place, y: cell.y }).is_ground()
   share_a_side(place, cell) or (is_at_corner and has_way_round)
 }
 
@@ -345,9 +343,7 @@ fn cells_in_reach(dungeon: Dungeon, place: Cell) -> List<Cell> {
 
   place.ring().filter(cell => {
     (beside, beyond) = (Cell { ..place, x: cell.x }, Cell { ..place, y: cell.y })
-    place.distance(cell) == 1
-      or sight.is_clear(dungeon.at(beside))
-      or sight.is_clear(dungeon.at(beyond))
+    place.distance(cell) == 1 or dungeon.at(beside).is_ground() or dungeon.at(beyond).is_ground()
   })
 }
 

@@ -36,7 +36,7 @@ pub fn find(survey: Survey) -> List<Problem> {
 }
 
 fn missing_entrance(survey: Survey) -> List<Problem> {
-  if not survey.reach.route.is_empty() { return [] }
+  if survey.dungeon.has_entrance() { return [] }
   [Problem { severity: :error, cell: none, text: "There's no way in. Paint an entrance." }]
 }
 
@@ -99,14 +99,14 @@ pub fn unreached_goals(survey: Survey) -> List<Cell> {
   claim every cell: Cell {
     result.has(cell)
       == (survey.dungeon.at(cell) is :treasure(_) | :stairs_down | :stairs_up
-        and not survey.reach.route.is_empty()
+        and survey.dungeon.has_entrance()
         and not survey.reach.has(cell)
         and every room in survey.rooms {
           if room.cells.has(cell) { survey.stage_of(room) is not none }
         })
   }
 
-  if survey.reach.route.is_empty() { return [] }
+  if not survey.dungeon.has_entrance() { return [] }
   survey.dungeon.cells()
     .filter(cell => survey.dungeon.at(cell) is :treasure(_) | :stairs_down | :stairs_up)
     .filter(cell => not survey.reach.has(cell) and not is_in_unreached_room(survey, cell))

@@ -28,7 +28,7 @@ fn features(survey: Survey, room: Room) -> Text {
   var counts = Map<Tile, Int>()
   for tile in room.cells.map(cell => survey.dungeon.at(cell))
       + doors.sorted_by(door => door.noun()) {
-    if tile.emptied() == :water { counts[:water] = 1 }
+    if tile.has_shallow_water() { counts[:water] = 1 }
     if tile is not :floor | :water { counts.get_or_insert(tile.on_floor(), 0) += 1 }
   }
 

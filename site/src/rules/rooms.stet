@@ -27,7 +27,7 @@ pub fn find(dungeon: Dungeon) -> List<Room> {
 }
 
 pub fn find_on(dungeon: Dungeon, level: Int, first_number: Int = 1) -> List<Room> {
-  ground = sheet.cells(level).filter(cell => is_ground(dungeon, cell))
+  ground = sheet.cells(level).filter(cell => dungeon.at(cell).is_ground())
   wide = Set.of(ground.filter(cell => is_wide(dungeon, cell)))
   var areas = patches(wide)
   for patch in patches(Set.of(ground).difference(wide)) {
@@ -44,21 +44,16 @@ fn measured(number: Int, level: Int, cells: Set<Cell>, wide: Set<Cell>) -> Room 
   Room { number, level, cells, body, across: xs.size, down: ys.size }
 }
 
-fn is_ground(dungeon: Dungeon, cell: Cell) -> Bool {
-  tile = dungeon.at(cell)
-  tile != :rock and not tile.is_door()
-}
-
 // Whether a cell is in a two-by-two block of ground. A pillar counts, so that it splits no hall.
 fn is_wide(dungeon: Dungeon, cell: Cell) -> Bool {
   [(-1, -1), (1, -1), (1, 1), (-1, 1)].any(((across, down)) => {
     block = [cell.moved(across, 0), cell.moved(0, down), cell.moved(across, down)]
-    block.all(other => is_ground(dungeon, other) or is_pillar(dungeon, other))
+    block.all(other => dungeon.at(other).is_ground() or is_pillar(dungeon, other))
   })
 }
 
 fn is_pillar(dungeon: Dungeon, cell: Cell) -> Bool {
-  cell.ring().all(other => is_ground(dungeon, other))
+  cell.ring().all(other => dungeon.at(other).is_ground())
 }
 
 // Splits cells into groups that are joined side to side.

@@ -1,15 +1,9 @@
 // What a lamp lights. Light goes in straight lines, from the middle of one cell to that of another.
+// A cell is clear if it's ground, so the caller makes floor of any door that's open.
 import ./dungeon { Dungeon }
 import ./sheet { Cell, is_between, share_a_side }
-import ./tiles { Tile }
 
 part lemmas/sight
-
-pub fn is_clear(tile: Tile) -> Bool {
-  claim result == (tile is not :rock | :door | :secret_door | :locked_door(_))
-
-  tile != :rock and not tile.is_door()
-}
 
 // The clear cells that a lamp lights, if it shines for `range` cells.
 pub fn lit(dungeon: Dungeon, lamp: Cell, range: Int) -> List<Cell> {
@@ -52,7 +46,9 @@ pub spec fn has_ray(dungeon: Dungeon, from: Cell, to: Cell) -> Bool {
 pub spec fn is_ray(dungeon: Dungeon, from: Cell, to: Cell, ray: [Cell]) -> Bool {
   ray.first() == from
     and ray.last() == to
-    and (every cell in ray { is_clear(dungeon.at(cell)) and touches_line(from, to, cell) })
+    and (every cell in ray {
+      dungeon.at(cell).is_ground() and touches_line(from, to, cell)
+    })
     and (every i in 1..ray.size { share_a_side(ray[i - 1], ray[i]) })
 }
 
@@ -80,13 +76,13 @@ fn cast(dungeon: Dungeon, from: Cell, to: Cell) -> List<Cell>? {
     not has_ray(dungeon, from, to)
   }
 
-  if not is_clear(dungeon.at(from)) { return none }
+  if not dungeon.at(from).is_ground() { return none }
   var ray: List<Cell> = [from], cell = from
   while cell != to {
     invariant ray.first() == from and ray.last() == cell and is_between(from, to, cell)
 
     cell = next_on_line(dungeon, from, to, cell)
-    if not is_clear(dungeon.at(cell)) {
+    if not dungeon.at(cell).is_ground() {
       prove every other: List<Cell> { not is_ray(dungeon, from, to, other) } by {
         if is_ray(dungeon, from, to, other) {
           chain_skips_nothing(from, to, other, other.size - 1, progress(from, to, cell))
@@ -119,8 +115,8 @@ fn next_on_line(dungeon: Dungeon, from: Cell, to: Cell, cell: Cell) -> Cell {
   claim every other: Cell {
     if touches_line(from, to, other)
         and progress(from, to, other) == progress(from, to, result)
-        and is_clear(dungeon.at(other)) {
-      is_clear(dungeon.at(result))
+        and dungeon.at(other).is_ground() {
+      dungeon.at(result).is_ground()
     }
   }
 
@@ -142,7 +138,7 @@ fn next_on_line(dungeon: Dungeon, from: Cell, to: Cell, cell: Cell) -> Cell {
 
   // If it leaves exactly by a corner, it may graze one rock, but it needs the other side clear.
   if leaves_column == leaves_row {
-    return if is_clear(dungeon.at(beside)) { beside } else { beyond }
+    return if dungeon.at(beside).is_ground() { beside } else { beyond }
   }
 
   if leaves_column < leaves_row { beside } else { beyond }

@@ -33,6 +33,13 @@ pub fn Tile.is_walkable(self) -> Bool { self is not :rock | :deep_water }
 
 pub fn Tile.is_door(self) -> Bool { self is :door | :secret_door | :locked_door(_) }
 
+// Rooms are made of ground, and light passes over it. Water and things count, but doors don't.
+pub fn Tile.is_ground(self) -> Bool {
+  claim result == (self is not :rock | :door | :secret_door | :locked_door(_))
+
+  self != :rock and not @is_door()
+}
+
 pub fn Tile.is_stairs(self) -> Bool { self is :stairs_down | :stairs_up }
 
 // Whether a map marks it with a symbol, as it does a door, a key or stairs.
@@ -53,9 +60,12 @@ pub fn Tile.emptied(self) -> Tile {
   }
 }
 
+// Whether there's shallow water here, bare or with a thing in it.
+pub fn Tile.has_shallow_water(self) -> Bool { @emptied() == :water }
+
 // A thing keeps any shallow water that it's painted on. Other tiles replace all that was there.
 pub fn Tile.painted_on(self, under: Tile) -> Tile {
-  footing = if under.emptied() == :water { Footing.wet } else { Footing.dry }
+  footing = if under.has_shallow_water() { Footing.wet } else { Footing.dry }
   match self {
     :key(lock, _) => :key(lock, footing)
     :trap(_) => :trap(footing)

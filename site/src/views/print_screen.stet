@@ -41,7 +41,7 @@ pub view PrintScreen() {
           </label>
         }
       </section>
-      if @choice != :full and session.dungeon.find(:entrance).is_empty() {
+      if @choice != :full and not session.dungeon.has_entrance() {
         <p class="alert warning">"A players' map starts from an entrance, and there's none yet."</p>
       }
       <button class="primary" on.click={Window.print()}>

@@ -26,7 +26,7 @@ pub view Report(survey: Survey, on.show: Cell) {
         </button>
       }
     </div>
-    if not survey.reach.route.is_empty() { <Stages survey={survey}/> }
+    if survey.dungeon.has_entrance() { <Stages survey={survey}/> }
   </section>
 }
 
