@@ -9,7 +9,7 @@ test views/draw_screen.tests
 
 A room's number is off its middle
 rules/numbers.stet
-- room.middle(dungeon)
+- middle(room, dungeon)
 + room.cells.key_at(0)
 test views/draw_screen.tests
 

@@ -17,7 +17,7 @@ pub fn places(dungeon: Dungeon, all_rooms: [Room]) -> List<Place> {
     }
   }
 
-  middles = all_rooms.map(room => room.middle(dungeon))
+  middles = all_rooms.map(room => middle(room, dungeon))
   var found = List<Place>(), taken = Set.of(middles)
   for index, room in all_rooms {
     place = if dungeon.at(middles[index]).has_symbol() {
@@ -31,6 +31,28 @@ pub fn places(dungeon: Dungeon, all_rooms: [Room]) -> List<Place> {
   }
 
   found
+}
+
+// The cell that's nearest the room's middle, of its bare floor, or failing that, of its bare water.
+// A number goes here unless it has a symbol, and it stands for the room when one is pointed out.
+pub fn middle(room: Room, dungeon: Dungeon) -> Cell {
+  claim room.cells.has(result)
+  claim every cell in room.cells {
+    if dungeon.at(cell) == :floor { dungeon.at(result) == :floor }
+  }
+
+  claim every cell in room.cells {
+    if not dungeon.at(cell).has_symbol() { not dungeon.at(result).has_symbol() }
+  }
+
+  cells = room.cells.keys()
+  (total_x, total_y) = (cells.sum(cell => cell.x), cells.sum(cell => cell.y))
+  best = cells.min_by(cell => {
+    (across, down) = (cell.x * cells.size - total_x, cell.y * cells.size - total_y)
+    (dungeon.at(cell) != :floor, dungeon.at(cell).has_symbol(), across * across + down * down)
+  })
+
+  best else panic("A room has at least one cell.")
 }
 
 // The best free square that touches the room, or if there's none, of those that are next nearest.

@@ -3,6 +3,13 @@ import ./helpers { at, crowded, drawn, scattered }
 
 fn places_in(plan: Str) -> List<Place> { places(drawn(plan), rooms.find(drawn(plan))) }
 
+test "a number goes in the middle, but not on top of anything" {
+  bare = drawn(".../.../...")
+  expect middle(rooms.find(bare)[0], bare) == at("B2")
+  pool = drawn(".~~/~g~/~~~")
+  expect middle(rooms.find(pool)[0], pool) == at("A1")
+}
+
 test "a room with no square to spare has its number on the rock beside it, pointing to it" {
   expect places_in("<.+g/..##")[1] == Place { cell: at("A5"), target: at("A4") }
   expect places_in("<+..#/##..#")[0] == Place { cell: at("B1"), target: at("A1") }

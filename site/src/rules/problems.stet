@@ -1,5 +1,6 @@
 // What's wrong with a dungeon, in words.
 import ./keys { Cause }
+import ./numbers { middle }
 import ./rooms { Room }
 import ./sheet { Cell }
 import ./stairs
@@ -70,7 +71,7 @@ fn unreached_rooms(survey: Survey) -> List<Problem> {
   first = numbers.first() else return []
   noun = if numbers.size == 1 { "Room" } else { "Rooms" }
   text = "{noun} {numbers.map(number => "{number}").join(", ")} can't be reached."
-  [Problem { severity: :error, cell: survey.rooms[first - 1].middle(survey.dungeon), text }]
+  [Problem { severity: :error, cell: middle(survey.rooms[first - 1], survey.dungeon), text }]
 }
 
 fn doubtful_key(survey: Survey, lock: Lock) -> Problem? {

@@ -85,24 +85,3 @@ fn add_nook(dungeon: Dungeon, edit areas: List<Set<Cell>>, nook: Set<Cell>) {
 pub fn border(area: Set<Cell>) -> Set<Cell> {
   Set.of(area.keys().flat_map(cell => cell.neighbors())).difference(area)
 }
-
-// The cell that's nearest the room's middle, of its bare floor, or failing that, of its bare water.
-pub fn Room.middle(self, dungeon: Dungeon) -> Cell {
-  claim @cells.has(result)
-  claim every cell in @cells {
-    if dungeon.at(cell) == :floor { dungeon.at(result) == :floor }
-  }
-
-  claim every cell in @cells {
-    if not dungeon.at(cell).has_symbol() { not dungeon.at(result).has_symbol() }
-  }
-
-  cells = @cells.keys()
-  (total_x, total_y) = (cells.sum(cell => cell.x), cells.sum(cell => cell.y))
-  nearest = cells.min_by(cell => {
-    (across, down) = (cell.x * cells.size - total_x, cell.y * cells.size - total_y)
-    (dungeon.at(cell) != :floor, dungeon.at(cell).has_symbol(), across * across + down * down)
-  })
-
-  nearest else panic("A room has at least one cell.")
-}

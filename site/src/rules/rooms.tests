@@ -34,18 +34,11 @@ test "a closet is a room, and the gap between two doors isn't" {
 
 test "pillars don't split a hall" { expect sizes("......./.#.#.#./.......") == [18] }
 
-test "a number goes in the middle, but not on top of anything" {
-  bare = drawn(".../.../...")
-  expect find(bare)[0].middle(bare) == at("B2")
-  crowded = drawn(".~~/~g~/~~~")
-  expect find(crowded)[0].middle(crowded) == at("A1")
-}
-
 test "each room is one piece of ground, and shares none of it" (seed: Int) {
   dungeon = scattered(seed, 10, a_bit_of_everything)
   var taken = Set<Cell>()
   for room in find(dungeon) {
-    expect sheet.flood([room.middle(dungeon)], cell => room.cells.has(cell)).same_as(room.cells)
+    expect sheet.flood([room.cells.key_at(0)], cell => room.cells.has(cell)).same_as(room.cells)
     for cell in room.cells {
       expect dungeon.at(cell) != :rock and not dungeon.at(cell).is_door()
       expect taken.add(cell)

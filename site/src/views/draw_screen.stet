@@ -1,6 +1,7 @@
 // Where the game master paints the dungeon.
 import ../rules/drawing { Mark }
 import ../rules/keys
+import ../rules/numbers
 import ../rules/outline { ground_path }
 import ../rules/party { Party }
 import ../rules/sheet { Cell }
@@ -9,9 +10,10 @@ import ../state/painting
 import ../state/session
 import ./board { Board, Press }
 import ./level_bar { LevelEditor }
-import ./paper { Paper, RoomNumbers }
+import ./paper { Paper }
 import ./report { Report }
 import ./room_notes { RoomNotes }
+import ./room_numbers { RoomNumbers }
 import ./symbols { Symbol, centered_on }
 import ./toolbox { Toolbox }
 
@@ -27,7 +29,7 @@ pub view DrawScreen() {
   }
 
   fn choose_room(number: Int?) {
-    choose(number.map(it => session.findings.rooms[it - 1].middle(session.dungeon)))
+    choose(number.map(it => numbers.middle(session.findings.rooms[it - 1], session.dungeon)))
   }
 
   <div class="screen with-tools">

@@ -3,7 +3,8 @@ import ../rules/drawing { Drawing, Scene }
 import ../rules/outline { unit }
 import ../rules/sheet { Cell }
 import ../rules/survey { Survey }
-import ./paper { Paper, RoomNumbers }
+import ./paper { Paper }
+import ./room_numbers { RoomNumbers }
 import ./symbols { centered_on }
 
 // Here the darkness is only for show, since what the players haven't seen isn't drawn under it.

@@ -1,11 +1,9 @@
 // The layers of a map's picture. They go inside an <svg> whose viewBox is `view_box(frame)`.
 import ../rules/drawing { Drawing }
 import ../rules/frames { Frame, whole_sheet }
-import ../rules/numbers { Place }
 import ../rules/outline { unit }
 import ../rules/sheet
-import ../rules/survey { Survey }
-import ./symbols { Symbol, centered_on }
+import ./symbols { Symbol }
 
 // The picture has a margin of one cell, for the names of the rows and columns.
 pub fn cells_across(frame: Frame) -> Int { frame.column_count() + 2 }
@@ -61,33 +59,4 @@ view Margins(frame: Frame) {
       <text x={frame.left * unit - unit / 2} y={y * unit + unit / 2}>{sheet.row_letter(y)}</text>
     }
   </g>
-}
-
-pub view RoomNumbers(survey: Survey, level: Int) {
-  live shown = survey.rooms.filter(room => room.level == level)
-  live places = numbers.places(survey.dungeon, @shown)
-
-  for index, room in @shown {
-    Place { cell, target } = @places[index]
-    <g
-      class="room-number"
-      class.unreached={survey.stage_of(room) is none}
-      class.outside={target is not none}
-      transform={centered_on(cell)}
-    >
-      if target is some(to) { <path d={pointer_path(to.x - cell.x, to.y - cell.y)}/> }
-      <circle r={if target is none { 17 } else { 13 }}/>
-      <text>"{room.number}"</text>
-    </g>
-  }
-}
-
-// A point from a number's disc to the edge of its square, and then a line to the side or the corner
-// of the square that's this far across and down.
-fn pointer_path(across: Int, down: Int) -> Text {
-  (x, y) = (across.clamp(-1, 1), down.clamp(-1, 1))
-  tip = "{x * unit / 2} {y * unit / 2}"
-  end = "{across * unit - x * unit / 2} {down * unit - y * unit / 2}"
-  base = if x == 0 or y == 0 { 13 } else { 7 }
-  "M{-y * base} {x * base}L{tip}L{end}L{tip}L{y * base} {-x * base}z"
 }

@@ -8,7 +8,8 @@ import ../rules/problems { Problem }
 import ../rules/room_list { Entry }
 import ../rules/survey { Survey }
 import ../rules/tiles { Tile }
-import ./paper { Paper, RoomNumbers }
+import ./paper { Paper }
+import ./room_numbers { RoomNumbers }
 import ./symbols { Swatch }
 
 const widest_square_mm = 25
