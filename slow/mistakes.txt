@@ -305,6 +305,6 @@ test views/printouts.tests
 
 Ways in is taken for a click on the map
 views/party_panel.stet
-- playing.come_in(cell)
+- playing.choose_way_in(cell)
 + playing.tap(cell, by_game_master: true)
 test views/play_screen.tests

@@ -422,7 +422,7 @@ test "a level that's removed takes its keys, name and notes, and one that's adde
   upstairs.party.marker = none
   adventure.name_level(1, "Vault")
   adventure.write_note(rooms.find(adventure.dungeon)[1], "Hoard", "")
-  adventure.party.come_in(adventure.dungeon, at("A1", on: 2))
+  expect adventure.party.come_in(adventure.dungeon, at("A1", on: 2))
   adventure.party.search(adventure.dungeon)
   expect adventure.party.step(adventure.dungeon, at("A2", on: 2))
   adventure.remove_level()

@@ -1,5 +1,5 @@
 // What a drag, a tap, a search and the stairs do. Each returns what to say if it came to nothing or
-// fell short.
+// fell short. Ways in never has anything to say, so the page calls `Party.come_in` for that.
 import ./dungeon { Dungeon, same_tiles_are_found }
 import ./outlook { seems_solid }
 import ./party { Party }
@@ -39,35 +39,7 @@ pub fn masters_tap(edit party: Party, dungeon: Dungeon, target: Cell) -> Text? {
 
   is_on_level = target.level == party.level(dungeon)
   remark = if is_on_level { tap(edit party, dungeon, target) } else { none }
-  if dungeon.at(target) != :entrance or party.place(dungeon) == target { return remark }
-  party.come_in(dungeon, target)
-  none
-}
-
-// Takes the party round outside to an entrance, even if it knows a way there through the dungeon.
-pub fn come_in(edit party: Party, dungeon: Dungeon, entrance: Cell) -> Text? {
-  require dungeon.at(entrance) == :entrance
-  claim party.place(dungeon) == entrance and party.lamp == old party.lamp
-  claim if (old party).place(dungeon) == entrance { identical(party, old party) }
-
-  // It keeps its keys, and opens, picks up, springs and sees nothing on the way.
-  claim every cell: Cell {
-    (party.trodden.has(cell) == (old party).trodden.has(cell) or cell == entrance)
-      and party.found.has(cell) == (old party).found.has(cell)
-  }
-
-  claim every cell in party.remembered {
-    (old party).has_seen(dungeon, cell) or party.sees(dungeon, cell)
-  }
-
-  if party.place(dungeon) != entrance { party.come_in(dungeon, entrance) }
-
-  // An entrance is no door, so treading on it doesn't change the view from there.
-  spec before = (old party).outlook_from(dungeon, entrance)
-  spec after = party.outlook_from(dungeon, entrance)
-  prove every cell: Cell { before.stops_light(cell) == after.stops_light(cell) }
-  prove every cell: Cell { before.is_lit(cell) == after.is_lit(cell) }
-  none
+  if dungeon.at(target) == :entrance and party.come_in(dungeon, target) { none } else { remark }
 }
 
 pub fn take_stairs(edit party: Party, dungeon: Dungeon) -> Text? {

@@ -32,7 +32,8 @@ pub data Party {
 
 pub Party is Json
 
-// The party waits at the first entrance if it hasn't moved, or if its cell has been painted over.
+// The party waits at the topmost entrance if it hasn't moved, or if its cell has been painted over.
+// That's the first in reading order, on the highest level that has one.
 pub fn Party.place(self, dungeon: Dungeon) -> Cell? {
   spec is_placed = @marker is some(cell)
     and not seems_solid(dungeon, @found, cell)
@@ -236,13 +237,37 @@ pub fn Party.is_on_stairs(self, dungeon: Dungeon) -> Bool {
   @place(dungeon) is some(place) and dungeon.at(place).is_stairs()
 }
 
-// Comes in by this entrance. If the party hasn't moved yet, it was never at the first one.
-pub fn Party.come_in(edit self, dungeon: Dungeon, entrance: Cell) {
+// Goes round outside to an entrance, even if it knows a way there through the dungeon. It returns
+// false if it's there already.
+pub fn Party.come_in(edit self, dungeon: Dungeon, entrance: Cell) -> Bool {
   require dungeon.at(entrance) == :entrance
-  claim @has_arrived(Party { ..old self, marker: old @marker else entrance }, dungeon, entrance)
+  claim result == ((old self).place(dungeon) != entrance)
+  claim @place(dungeon) == entrance and @lamp == old @lamp
+  claim if not result { identical(self, old self) }
 
+  // If the party hasn't moved yet, it was never at the topmost entrance.
+  claim if result {
+    @has_arrived(Party { ..old self, marker: old @marker else entrance }, dungeon, entrance)
+  }
+
+  // It keeps its keys, and opens, picks up, springs and sees nothing on the way.
+  claim every cell: Cell {
+    (@trodden.has(cell) == (old @trodden).has(cell) or cell == entrance)
+      and @found.has(cell) == (old @found).has(cell)
+  }
+
+  claim every cell in @remembered { (old self).has_seen(dungeon, cell) or @sees(dungeon, cell) }
+
+  if @place(dungeon) == entrance { return false }
   if @marker is none { @marker = entrance }
   @move_to(dungeon, entrance)
+
+  // An entrance is no door, so treading on it doesn't change the view from there.
+  spec before = (old self).outlook_from(dungeon, entrance)
+  spec after = @outlook_from(dungeon, entrance)
+  prove every cell: Cell { before.stops_light(cell) == after.stops_light(cell) }
+  prove every cell: Cell { before.is_lit(cell) == after.is_lit(cell) }
+  true
 }
 
 // The view is remembered on arrival, so that painting can't take it away, and again on leaving, in

@@ -55,9 +55,9 @@ pub fn tap(cell: Cell, by_game_master: Bool) {
 }
 
 // Pressing the entrance that the party is on leaves even the news as it is.
-pub fn come_in(entrance: Cell) {
-  if @place == entrance { return }
-  make_move(entrance.level, (party, dungeon) => moves.come_in(edit party, dungeon, entrance))
+pub fn choose_way_in(entrance: Cell) {
+  var after = copy session.party
+  if after.come_in(session.dungeon, entrance) { keep_move(entrance.level, after, remark: none) }
 }
 
 pub fn search() {
@@ -87,9 +87,13 @@ pub fn start_over() {
 }
 
 fn make_move(on_level: Int, move: fn(edit Party, Dungeon) -> Text?) {
-  before = copy session.party
-  var after = copy before
+  var after = copy session.party
   remark = move(edit after, session.dungeon)
+  keep_move(on_level, after, remark)
+}
+
+fn keep_move(on_level: Int, after: Party, remark: Text?) {
+  before = copy session.party
   session.change(on_level, it => it.party = copy after)
   tell(before, on_level, remark)
 }

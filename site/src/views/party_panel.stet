@@ -84,7 +84,7 @@ pub view WaysIn() {
       <h2>"Ways in"</h2>
       <small class="muted">"Press one, or click it on the map, to take the party there."</small>
       for cell in @entrances key session.dungeon.label(cell) {
-        <button on.click={playing.come_in(cell)}>
+        <button on.click={playing.choose_way_in(cell)}>
           "The entrance at {session.dungeon.label(cell)}"
         </button>
       }
