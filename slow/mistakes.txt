@@ -82,13 +82,13 @@ rules/adventure.stet
 prove rules/adventure.stet paint
 
 The players' map has ground that they haven't seen
-rules/drawing.stet
+rules/drawing/players_map.stet
 - party.seen(disguised)
 + joined_to_entrances(disguised)
 prove rules/drawing.stet seen_squares
 
 The floor plan has the secret rooms
-rules/drawing.stet
+rules/drawing/floor_plan.stet
 - joined_to_entrances(disguised)
 + joined_to_entrances(dungeon)
 prove rules/drawing.stet plan_squares
@@ -250,7 +250,7 @@ rules/handouts.stet
 test views/print_screen.tests
 
 The full map's frame cuts off deep water
-rules/drawing.stet
+rules/drawing/full_map.stet
 - dungeon.cells().filter(cell => dungeon.at(cell) != :rock)
 + dungeon.cells().filter(cell => dungeon.at(cell).is_walkable())
 prove rules/drawing.stet full_frame
