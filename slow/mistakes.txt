@@ -277,19 +277,19 @@ A note that waits in an alcove shows in that room
 rules/notes.stet
 - not @is_waiting() and room.cells.has(@cell)
 + room.cells.has(@cell)
-test rules/adventure.tests
+test rules/notes.tests
 
 A note follows what's left of its room into the room next door
 rules/notes.stet
 - part.body.has_any(room.cells) and @source_of(part)?.number == room.number
 + part.cells.has_any(room.cells) or @source_of(part)?.number == room.number
-test rules/adventure.tests
+test rules/notes.tests
 
 A note leaves its room for one that's dug over its alcove
 rules/notes.stet
 - part.cells.has_any(room.body)
 + part.cells.has_any(room.cells)
-test rules/adventure.tests
+test rules/notes.tests
 
 Two closets write their numbers on one square
 rules/numbers.stet
