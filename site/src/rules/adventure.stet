@@ -5,7 +5,7 @@ import ./notes { Change, Note, repinned }
 import ./party { Party }
 import ./rooms { Room }
 import ./sheet { Cell }
-import ./tiles { Tile }
+import ./tiles { Lock, Tile }
 
 pub data Adventure {
   title: Text = "",
@@ -93,37 +93,60 @@ pub fn Adventure.paint(edit self, cells: [Cell], tile: Tile) {
 
   // Finding rooms is slow, and a key that's moved from another level changes none there.
   levels = Set.of(cells.map(cell => cell.level)).keys()
-  old_rooms = levels.flat_map(level => rooms.find_on(@dungeon, level))
-  if tile is :key(lock, _) {
-    keys = @dungeon.find_keys(lock)
-    for index, cell in keys {
-      invariant every other: Cell {
-        if @dungeon.at(other).is_key_to(lock) { cells.has(other) or keys[index..].has(other) }
-      }
+  old_rooms = rooms_on(@dungeon, levels)
+  if tile is :key(lock, _) { @remove_key(lock, unless_in: cells) }
+  @paint_cells(cells, tile)
+  (new_rooms, is_digging) = (rooms_on(@dungeon, levels), tile.is_ground())
+  @notes = repinned(@notes, Change { dungeon: @dungeon, levels, old_rooms, new_rooms, is_digging })
+}
 
-      invariant @is_repainting_of(old self)
-      invariant every other in old @party.remembered {
-        @party.remembered.has(other) or not @dungeon.has(other)
-      }
+fn rooms_on(dungeon: Dungeon, levels: [Int]) -> List<Room> {
+  levels.flat_map(level => rooms.find_on(dungeon, level))
+}
 
-      if not cells.has(cell) { @paint_cell(cell, @dungeon.at(cell).emptied()) }
-    }
+// Takes this lock's key off every level, and leaves the floor or water that it stood in.
+fn Adventure.remove_key(edit self, lock: Lock, unless_in: [Cell]) {
+  spec before = old @dungeon
+  claim every cell: Cell {
+    is_taken = before.at(cell).is_key_to(lock) and not unless_in.has(cell)
+    @dungeon.at(cell) == if is_taken { before.at(cell).emptied() } else { before.at(cell) }
   }
 
-  for index, cell in cells {
+  claim @is_repainting_of(old self)
+
+  keys = @dungeon.find_keys(lock).filter(cell => not unless_in.has(cell))
+  for index, cell in keys {
+    invariant every other: Cell {
+      is_taken = keys[..index].has(other)
+      @dungeon.at(other) == if is_taken { before.at(other).emptied() } else { before.at(other) }
+    }
+
     invariant @is_repainting_of(old self)
-    invariant if tile is :key(lock, _) {
-      every other: Cell {
-        if @dungeon.at(other).is_key_to(lock) { cells.has(other) }
-      }
+    invariant every other in old @party.remembered {
+      @party.remembered.has(other) or not @dungeon.has(other)
     }
 
-    invariant every i in 0..index {
-      if @dungeon.has(cells[i]) {
-        @dungeon.at(cells[i]) == tile.painted_on((old @dungeon).at(cells[i]))
-      }
+    @paint_cell(cell, @dungeon.at(cell).emptied())
+  }
+}
+
+fn Adventure.paint_cells(edit self, cells: [Cell], tile: Tile) {
+  spec before = old @dungeon
+  claim every cell: Cell {
+    is_painted = cells.has(cell) and @dungeon.has(cell)
+    @dungeon.at(cell) == if is_painted { tile.painted_on(before.at(cell)) } else { before.at(cell) }
+  }
+
+  claim @is_repainting_of(old self)
+
+  for index, cell in cells {
+    invariant every other: Cell {
+      is_painted = cells[..index].has(other) and @dungeon.has(other)
+      @dungeon.at(other)
+        == if is_painted { tile.painted_on(before.at(other)) } else { before.at(other) }
     }
 
+    invariant @is_repainting_of(old self)
     invariant every other in old @party.remembered {
       @party.remembered.has(other)
         or (tile is :rock | :secret_door and cells.has(other))
@@ -132,10 +155,12 @@ pub fn Adventure.paint(edit self, cells: [Cell], tile: Tile) {
 
     @paint_cell(cell, tile.painted_on(@dungeon.at(cell)))
   }
+}
 
-  new_rooms = levels.flat_map(level => rooms.find_on(@dungeon, level))
-  is_digging = tile.is_ground()
-  @notes = repinned(@notes, Change { dungeon: @dungeon, levels, old_rooms, new_rooms, is_digging })
+fn Adventure.paint_cell(edit self, cell: Cell, tile: Tile) {
+  if @dungeon.at(cell) == tile { return }
+  @dungeon.paint(cell, tile)
+  @party.reset_cell(@dungeon, cell)
 }
 
 pub spec fn is_wet(tile: Tile) -> Bool {
@@ -150,17 +175,13 @@ pub spec fn Adventure.is_repainting_of(self, before: Adventure) -> Bool {
     }
 }
 
-fn Adventure.paint_cell(edit self, cell: Cell, tile: Tile) {
-  if @dungeon.at(cell) == tile { return }
-  @dungeon.paint(cell, tile)
-  @party.reset_cell(@dungeon, cell)
-}
+// All that the game master has written about a room.
+pub data Writing { name: Text, text: Text }
 
-// If rooms have been knocked together, this has all of their notes.
-pub fn Adventure.note_for(self, room: Room) -> Note {
+// If rooms have been knocked together, this has the words of all of their notes.
+pub fn Adventure.writing_for(self, room: Room) -> Writing {
   notes = @notes.filter(note => note.is_in(room))
-  Note {
-    cell: room.cells.key_at(0),
+  Writing {
     name: notes.map(note => note.name).filter(name => not name.is_empty()).join(" / "),
     text: notes.map(note => note.text).filter(text => not text.is_empty()).join("\n"),
   }

@@ -15,7 +15,7 @@ fn with_names(plan: Str, names: [Str]) -> Adventure {
 }
 
 fn room_names(adventure: Adventure) -> List<Text> {
-  rooms.find(adventure.dungeon).map(room => adventure.note_for(room).name)
+  rooms.find(adventure.dungeon).map(room => adventure.writing_for(room).name)
 }
 
 // Paints a rectangle, and returns the rooms' names.
@@ -222,7 +222,7 @@ data Named { room: Room, names: List<Text> }
 
 fn Adventure.named(self) -> List<Named> {
   rooms.find(@dungeon).map(room => {
-    name = @note_for(room).name
+    name = @writing_for(room).name
     Named { room, names: name.replace(" / ", " ").words().list().map(word => copy word) }
   })
 }

@@ -9,14 +9,14 @@ pub data Entry { key number: Int, level: Int, name: Text, size: Text, facts: Tex
 
 pub fn entries(adventure: Adventure, survey: Survey) -> List<Entry> {
   survey.rooms.map(room => {
-    note = adventure.note_for(room)
+    writing = adventure.writing_for(room)
     Entry {
       number: room.number,
       level: room.level,
-      name: if note.name.is_blank() { "Room {room.number}" } else { note.name },
+      name: if writing.name.is_blank() { "Room {room.number}" } else { writing.name },
       size: "{room.across * feet_per_cell} × {room.down * feet_per_cell} ft",
       facts: ([features(survey, room)] + access(survey, room)).join(" "),
-      notes: note.text,
+      notes: writing.text,
     }
   })
 }

@@ -63,12 +63,12 @@ pub view RoomHere() {
 
   <section class="here">
     if session.findings.room_at(cell) is some(room) {
-      note = session.current.note_for(room)
+      writing = session.current.writing_for(room)
       <h2>
-        if note.name.is_blank() { "Room {room.number}" } else { "{room.number}. {note.name}" }
+        if writing.name.is_blank() { "Room {room.number}" } else { "{room.number}. {writing.name}" }
       </h2>
       <p>
-        if note.text.is_blank() { "You have no notes for this room." } else { {note.text} }
+        if writing.text.is_blank() { "You have no notes for this room." } else { {writing.text} }
       </p>
     } else {
       <h2>"Between rooms"</h2>

@@ -50,7 +50,7 @@ view Summary(entry: Entry) {
 }
 
 view NoteFields(room: Room) {
-  live note = session.current.note_for(room)
+  live writing = session.current.writing_for(room)
 
   fn write(name: Str, text: Str) {
     session.type_in("room {room.number}", room.level, it => it.write_note(room, name, text))
@@ -62,14 +62,14 @@ view NoteFields(room: Room) {
     <input
       aria-label="Room name"
       placeholder="Give it a name"
-      value={@note.name}
-      on.input={write(value, @note.text)}
+      value={@writing.name}
+      on.input={write(value, @writing.text)}
     />
     <textarea
       aria-label="Room notes"
       placeholder="What happens here?"
-      value={@note.text}
-      on.input={write(@note.name, value)}
+      value={@writing.text}
+      on.input={write(@writing.name, value)}
     ></textarea>
   </div>
 }
