@@ -275,18 +275,18 @@ test views/print_screen.tests
 
 A note that waits in an alcove shows in that room
 rules/notes.stet
-- not @is_waiting() and room.cells.has(@cell)
+- @state() != :waiting and room.cells.has(@cell)
 + room.cells.has(@cell)
 test rules/notes.tests
 
 A note follows what's left of its room into the room next door
-rules/notes.stet
+rules/changes.stet
 - part.body.has_any(room.cells) and @source_of(part)?.number == room.number
 + part.cells.has_any(room.cells) or @source_of(part)?.number == room.number
 test rules/notes.tests
 
 A note leaves its room for one that's dug over its alcove
-rules/notes.stet
+rules/changes.stet
 - part.cells.has_any(room.body)
 + part.cells.has_any(room.cells)
 test rules/notes.tests

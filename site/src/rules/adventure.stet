@@ -1,7 +1,8 @@
 // An adventure is all that's saved: the dungeon, the game master's notes and the party's progress.
 import json { Json }
+import ./changes { Change }
 import ./dungeon { Dungeon }
-import ./notes { Change, Note, repinned }
+import ./notes { Note, repinned }
 import ./party { Party }
 import ./rooms { Room }
 import ./sheet { Cell }
