@@ -1,5 +1,5 @@
 import test_tabs { css, open_blank_tab, open_tab }
-import ./steps { cells_of, drag, open_with }
+import ./steps { cells_of, drag, open_with, paint, show_printout }
 
 with test_tabs
 
@@ -7,6 +7,45 @@ test "the first visit shows the sample, with its rooms numbered" {
   tab = open_tab("/")
   expect tab.texts(css(".room-number")).join(" ") == "1 2 3 4 5 6 7 8 9 10"
   expect tab.count(css("[data-cell=E23] .locked.lock-gold")) == 1
+}
+
+test "the first dungeon in README.md goes as it says" {
+  set_time_limit(120s)
+  tab = open_tab("/")
+  for control in ["New", "Blank sheet"] { tab.click(control) }
+  paint(tab, "Room", ["B2 D5", "B7 D10", "F2 G5"])
+  expect tab.texts(css(".room-number")) == ["1", "2", "3"]
+  expect tab.is_visible("There's no way in. Paint an entrance.")
+  for (tool, label) in [("Entrance", "C3"), ("Locked door", "C6"), ("Secret door", "E3")] {
+    paint(tab, tool, [label])
+  }
+
+  paint(tab, "Key", ["C9"])
+  expect tab.texts(css(".verdict")) == [
+    "The gold key in room 2 can only be reached through its own door.",
+    "Room 2 can't be reached.",
+  ]
+  drag(tab, "C2")
+  expect tab.texts(css(".verdict")) == ["Every room and key can be reached."]
+  tab.click("Notes for room 2")
+  tab.type("Room name", "Vault")
+  for control in ["Play", "Players"] { tab.click(control) }
+  expect cells_of(tab, "#map .ground") == "B2 B3 B4 B5 C2 C3 C4 C5 C6 D2 D3 D4 D5"
+  for (labels, place, news) in [
+    ("C3 C9", "C5", "The door needs the gold key."),
+    ("C5 C2", "C2", "Picked up the gold key."),
+    ("C2 C9", "C9", "Unlocked the gold door."),
+  ] {
+    drag(tab, labels)
+    expect tab.texts(css(".news, .place")) == [news, place]
+  }
+
+  show_printout(tab, "Full map")
+  expect tab.texts(css(".room-list li"))[1] == "2. Vault 20 × 15 ft Gold door. Needs the gold key."
+  expect cells_of(tab, ".ground").ends_with("D10 E3 F2 F3 F4 F5 G2 G3 G4 G5")
+  tab.click("Players' floor plan")
+  expect cells_of(tab, ".ground").ends_with("D10") and tab.is_visible("Print this sheet")
+  expect tab.texts(css(".legend span")) == ["door", "entrance"]
 }
 
 test "a tunnel round the jade door opens the crypt from the start" {
