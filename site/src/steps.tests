@@ -90,11 +90,11 @@ pub fn texts_by_page(tab: BrowserTab, choice: Str, selector: Str) -> List<List<T
 
 // The sides of the printable part of a sheet, in pixels. What fits the last fits A4 and Letter.
 pub table PaperSize | short: Int | long: Int {
-  a4 | 703 | 1031
-  letter | 725 | 965
-  legal | 725 | 1253
-  a3 | 1031 | 1496
-  a4_or_letter | 703 | 965
+  a4                | 703        | 1031
+  letter            | 725        | 965
+  legal             | 725        | 1253
+  a3                | 1031       | 1496
+  a4_or_letter      | 703        | 965
 }
 
 // Lays the page out as a printer would, and returns the sheet's height.
