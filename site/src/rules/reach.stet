@@ -76,6 +76,7 @@ pub fn explore(dungeon: Dungeon, avoided: [Tile] = []) -> Reach {
   }
 
   loop {
+    // Each key only adds to the route, so it stays a real one that has every entrance.
     invariant reach.is_sound(dungeon, avoided) and reach.has_all_entrances(dungeon)
 
     reach.spread(dungeon, avoided)
