@@ -79,7 +79,7 @@ A secret that's painted over a found one is found too
 rules/adventure.stet
 - @party.reset_cell(@dungeon, cell)
 + if tile is not :trap(_) { @party.reset_cell(@dungeon, cell) }
-prove rules/adventure.stet paint
+prove rules/adventure.stet paint_cells
 
 The players' map has ground that they haven't seen
 rules/drawing/players_map.stet
